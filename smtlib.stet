@@ -1,0 +1,3 @@
+// Builds typed formulas, and writes them as SMT-LIB scripts for a solver.
+
+pub module
