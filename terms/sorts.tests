@@ -1,0 +1,17 @@
+expect "{Sort.array(:int, :array(:bool, :int))}" == "(Array Int (Array Bool Int))"
+
+test result_sort {
+  :conjunction, [:bool, :bool, :bool]               => :bool
+  :conjunction, [:bool, :int]                       => none
+  :less, [:int, :int]                               => :bool
+  :less, [:bool, :bool]                             => none
+  :equal, [:array(:int, :int), :array(:int, :int)]  => :bool
+  :equal, [:array(:int, :int), :array(:int, :bool)] => none
+  :distinct, [:int, :int, :bool]                    => none
+  :ite, [:bool, :int, :int]                         => :int
+  :ite, [:bool, :int, :bool]                        => none
+  :select, [:array(:int, :bool), :int]              => :bool
+  :select, [:array(:int, :bool), :bool]             => none
+  :store, [:array(:int, :bool), :int, :bool]        => :array(:int, :bool)
+  :store, [:array(:int, :bool), :bool, :int]        => none
+}
