@@ -1,3 +1,149 @@
 // Builds typed formulas, and writes them as SMT-LIB scripts for a solver.
 
 pub module
+
+import big
+
+import ./terms/graph { Graph, NodeId, Shape }
+import ./terms/sorts { Operator }
+
+// A term's type: `:bool`, `:int`, or `:array(index, element)`.
+pub type Sort = sorts.Sort
+
+// A small handle for a term in a Builder. Equal terms have equal handles, and a handle stays valid
+// whatever is pushed or popped.
+pub type Term { id: NodeId, fingerprint: u64 }
+
+pub Term is Equal
+
+// Why a call was refused. A refused call leaves the Builder as it was.
+pub type Problem =
+  | wrong_sorts(Text, List<Sort>)  // An operator, and the sorts that it was given.
+  | name_taken(Text, Sort)         // A variable's name, and the sort that it already has.
+  | foreign_term
+
+Problem is Shown {
+  fn text(self) -> Text {
+    match self {
+      :wrong_sorts(operator, given) => {
+        "`{operator}` can't be applied to {given.map(sort => sort.text()).join(", ")}"
+      }
+      :name_taken(name, sort) => "the variable `{name}` already has the sort {sort}"
+      :foreign_term => "the term was made by another builder"
+    }
+  }
+}
+
+// Holds the terms that have been built.
+pub type Builder { graph: Graph }
+  claim every pub method {
+    if fails { identical(self, old self) }
+  }
+
+pub fn Builder.new() -> Builder { Builder { graph: Graph.new() } }
+
+// Returns the variable with this name, which may be any text, and makes it if it's new.
+pub fn Builder.variable(edit self, name: Str, sort: Sort) -> Term fails Problem {
+  shape = Shape.variable(name)
+  if @graph.find(shape) is some(id) and @graph.nodes[id].sort != sort {
+    fail Problem.name_taken(name, @graph.nodes[id].sort)
+  }
+
+  @intern(shape, sort)
+}
+
+pub fn Builder.bool(edit self, value: Bool) -> Term { @intern(:boolean(value), :bool) }
+pub fn Builder.int(edit self, value: Int) -> Term { @big_int(big.Integer.from_int(value)) }
+pub fn Builder.big_int(edit self, value: big.Integer) -> Term { @intern(:integer(value), :int) }
+
+pub fn Builder.sort_of(self, term: Term) -> Sort fails Problem { @graph.nodes[@id_of(term)].sort }
+
+// Logic. The `and` of no terms is true, and the `or` of none is false.
+pub fn Builder.not(edit self, a: Term) -> Term fails Problem { @apply(:negation, [a]) }
+pub fn Builder.and(edit self, terms: [Term]) -> Term fails Problem { @apply(:conjunction, terms) }
+pub fn Builder.or(edit self, terms: [Term]) -> Term fails Problem { @apply(:disjunction, terms) }
+pub fn Builder.xor(edit self, a: Term, b: Term) -> Term fails Problem { @apply(:xor, [a, b]) }
+
+pub fn Builder.implies(edit self, a: Term, b: Term) -> Term fails Problem {
+  @apply(:implies, [a, b])
+}
+
+// These compare terms of any one sort. Fewer than two terms are always distinct.
+pub fn Builder.equal(edit self, a: Term, b: Term) -> Term fails Problem { @apply(:equal, [a, b]) }
+pub fn Builder.distinct(edit self, terms: [Term]) -> Term fails Problem { @apply(:distinct, terms) }
+
+// If-then-else, for two terms of any one sort.
+pub fn Builder.ite(edit self, condition: Term, if_true: Term, if_false: Term) -> Term
+    fails Problem {
+  @apply(:ite, [condition, if_true, if_false])
+}
+
+// Arithmetic. The sum of no terms is 0, and their product is 1.
+pub fn Builder.add(edit self, terms: [Term]) -> Term fails Problem { @apply(:add, terms) }
+pub fn Builder.multiply(edit self, terms: [Term]) -> Term fails Problem { @apply(:multiply, terms) }
+
+pub fn Builder.subtract(edit self, a: Term, b: Term) -> Term fails Problem {
+  @apply(:subtract, [a, b])
+}
+
+pub fn Builder.negate(edit self, a: Term) -> Term fails Problem { @apply(:negate, [a]) }
+pub fn Builder.abs(edit self, a: Term) -> Term fails Problem { @apply(:abs, [a]) }
+
+// SMT-LIB's division is Euclidean, so unlike Stet's it never leaves a negative remainder.
+pub fn Builder.div(edit self, a: Term, b: Term) -> Term fails Problem { @apply(:div, [a, b]) }
+pub fn Builder.mod(edit self, a: Term, b: Term) -> Term fails Problem { @apply(:mod, [a, b]) }
+
+// a < b, a <= b, a > b and a >= b, for integers.
+pub fn Builder.less(edit self, a: Term, b: Term) -> Term fails Problem { @apply(:less, [a, b]) }
+
+pub fn Builder.at_most(edit self, a: Term, b: Term) -> Term fails Problem {
+  @apply(:at_most, [a, b])
+}
+
+pub fn Builder.greater(edit self, a: Term, b: Term) -> Term fails Problem {
+  @apply(:greater, [a, b])
+}
+
+pub fn Builder.at_least(edit self, a: Term, b: Term) -> Term fails Problem {
+  @apply(:at_least, [a, b])
+}
+
+// The element of an array at an index.
+pub fn Builder.select(edit self, array: Term, index: Term) -> Term fails Problem {
+  @apply(:select, [array, index])
+}
+
+// An array that's like the given one, except that it has `value` at `index`.
+pub fn Builder.store(edit self, array: Term, index: Term, value: Term) -> Term fails Problem {
+  @apply(:store, [array, index, value])
+}
+
+fn Builder.apply(edit self, operator: Operator, operands: [Term]) -> Term {
+  ids = operands.map(term => @id_of(term))
+  given = ids.map(id => @graph.nodes[id].sort)
+  sort = sorts.result_sort(operator, given) else fail Problem.wrong_sorts(operator.symbol, given)
+
+  // SMT-LIB wants at least two operands for each operator that takes a list.
+  match (operator, operands.size) {
+    (:conjunction, 0) | (:distinct, 0 | 1) => @bool(true)
+    (:disjunction, 0) => @bool(false)
+    (:add, 0) => @int(0)
+    (:multiply, 0) => @int(1)
+    (:conjunction | :disjunction | :add | :multiply, 1) => operands[0]
+    else => @intern(:application(operator, ids), sort)
+  }
+}
+
+fn Builder.intern(edit self, take shape: Shape, take sort: Sort) -> Term {
+  id = @graph.intern(shape, sort)
+  @term_at(id)
+}
+
+fn Builder.term_at(self, id: NodeId) -> Term {
+  Term { id, fingerprint: @graph.nodes[id].fingerprint }
+}
+
+fn Builder.id_of(self, term: Term) -> NodeId {
+  if Int(term.id) >= @graph.nodes.size or @term_at(term.id) != term { fail Problem.foreign_term }
+  term.id
+}

@@ -1,0 +1,58 @@
+// Stores terms as a graph in which equal terms are one node. That's how repeated subterms are
+// found, whether the user kept a term and reused it or built it a second time.
+
+import big
+import fnv
+import splitmix
+
+import ./sorts { Operator, Sort }
+
+pub type NodeId = index of Graph.nodes
+
+pub type Shape =
+  | boolean(Bool)
+  | integer(big.Integer)
+  | variable(Text)
+  | application(Operator, List<NodeId>)
+
+// The fingerprint is a hash of the whole term. It tells this node from one that has the same id in
+// another graph.
+pub data Node { shape: Shape, sort: Sort, fingerprint: u64 }
+
+pub type Graph { pub readonly nodes: List<Node>, ids: Map<Shape, NodeId> }
+  claim every shape, id in @ids { Int(id) < @nodes.size and @nodes[id].shape == shape }
+
+pub fn Graph.new() -> Graph { Graph { nodes: [], ids: Map() } }
+
+pub fn Graph.find(self, shape: Shape) -> NodeId? { try @ids.get(shape) }
+
+// Returns the node that has this shape, and adds it if it's new. Its operands are already in the
+// graph, so they always have smaller ids than it does.
+pub fn Graph.intern(edit self, take shape: Shape, take sort: Sort) -> NodeId {
+  claim Int(result) < @nodes.size and @nodes[result].shape == old shape
+  claim (old @nodes).is_prefix_of(@nodes)
+  claim @find(old shape) == result
+  claim if (old self).find(old shape) is some(id) { result == id and identical(self, old self) }
+
+  if @find(shape) is some(id) { return id }
+
+  @nodes.push(Node { shape, sort, fingerprint: @fingerprint(shape, sort) })
+  id = NodeId.at(@nodes, @nodes.size - 1)
+  @ids.put(shape, id)
+  id
+}
+
+fn Graph.fingerprint(self, shape: Shape, sort: Sort) -> u64 {
+  match shape {
+    :boolean(value) => fnv.hash_64("{value}")
+    :integer(value) => fnv.hash_64(value.decimal())
+    :variable(name) => fnv.hash_64("{sort} {name}")
+    :application(operator, operands) => @mix_in(fnv.hash_64(operator.symbol), operands)
+  }
+}
+
+fn Graph.mix_in(self, seed: u64, parts: [NodeId]) -> u64 {
+  var hash = seed
+  for id in parts { hash = splitmix.mix(hash +% @nodes[id].fingerprint) }
+  hash
+}

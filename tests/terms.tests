@@ -1,0 +1,71 @@
+import big
+import smtlib { Builder }
+
+test "a term that's built twice is one term" {
+  var smt = Builder()
+  x = smt.variable("x", :int)
+  next = smt.add([x, smt.int(1)])
+  again = smt.add([smt.variable("x", :int), smt.big_int(big.Integer.from_int(1))])
+  expect next == again
+  expect Set.of([next, again, smt.add([smt.int(1), x])]).size == 2
+}
+
+test "an array may hold arrays" {
+  var smt = Builder()
+  grid = smt.variable("grid", :array(:int, :array(:int, :bool)))
+  row = smt.select(grid, smt.int(0))
+  expect smt.sort_of(row) == :array(:int, :bool)
+  expect smt.sort_of(smt.select(row, smt.int(1))) == :bool
+  expect smt.sort_of(smt.store(grid, smt.int(1), row)) == smt.sort_of(grid)
+}
+
+test "operands of the wrong sorts are refused" {
+  var smt = Builder()
+  x = smt.variable("x", :int)
+  p = smt.variable("p", :bool)
+  expect smt.add([x, p]) fails :wrong_sorts("+", [:int, :bool])
+  expect smt.and([x]) fails :wrong_sorts("and", [:int])
+  expect smt.select(x, x) fails :wrong_sorts("select", [:int, :int])
+}
+
+test "a name has one sort" {
+  var smt = Builder()
+  _ = smt.variable("x", :int)
+  expect smt.variable("x", :bool) fails :name_taken("x", :int)
+}
+
+test "a list of fewer than two operands gives the term that it means" {
+  var smt = Builder()
+  x = smt.variable("x", :int)
+  p = smt.variable("p", :bool)
+  expect smt.and([]) == smt.bool(true) and smt.or([]) == smt.bool(false)
+  expect smt.add([]) == smt.int(0) and smt.multiply([]) == smt.int(1)
+  expect smt.and([p]) == p and smt.or([p]) == p
+  expect smt.add([x]) == x and smt.multiply([x]) == x
+  expect smt.distinct([]) == smt.bool(true) and smt.distinct([x]) == smt.bool(true)
+}
+
+test "another builder's term isn't mistaken for one of ours" {
+  var ours = Builder(), theirs = Builder()
+  y = theirs.variable("y", :int)
+  expect ours.negate(y) fails :foreign_term
+  _ = ours.variable("x", :int)
+  expect ours.negate(y) fails :foreign_term
+}
+
+test "a copy of a builder shares the terms from before it was copied" {
+  var original = Builder()
+  x = original.variable("x", :int)
+  var fork = copy original
+  negated = fork.negate(x)
+  _ = original.abs(x)
+  expect original.sort_of(negated) fails :foreign_term
+}
+
+fn message(problem: smtlib.Problem) -> Text { "{problem}" }
+
+test message {
+  :wrong_sorts("+", [:int, :bool]) => "`+` can't be applied to Int, Bool"
+  :name_taken("x", :int)           => "the variable `x` already has the sort Int"
+  :foreign_term                    => "the term was made by another builder"
+}
