@@ -119,8 +119,15 @@ pub fn Builder.store(edit self, array: Term, index: Term, value: Term) -> Term f
 }
 
 fn Builder.apply(edit self, operator: Operator, operands: [Term]) -> Term {
+  spec before = old self
+  spec are_ours = every term in operands { before.has(term) }
+
+  // A call is refused exactly when it's ill-typed, or uses a term that isn't in this builder.
+  claim succeeds
+    == (are_ours and sorts.result_sort(operator, before.sorts_of(operands)) is not none)
+
   ids = operands.map(term => @id_of(term))
-  given = ids.map(id => @graph.nodes[id].sort)
+  given = @sorts_of(operands)
   sort = sorts.result_sort(operator, given) else fail Problem.wrong_sorts(operator.symbol, given)
 
   // SMT-LIB wants at least two operands for each operator that takes a list.
@@ -135,6 +142,8 @@ fn Builder.apply(edit self, operator: Operator, operands: [Term]) -> Term {
 }
 
 fn Builder.intern(edit self, take shape: Shape, take sort: Sort) -> Term {
+  proved require graph.is_well_sorted(shape, sort, @graph.nodes, @graph.nodes.size)
+
   id = @graph.intern(shape, sort)
   @term_at(id)
 }
@@ -143,7 +152,15 @@ fn Builder.term_at(self, id: NodeId) -> Term {
   Term { id, fingerprint: @graph.nodes[id].fingerprint }
 }
 
+fn Builder.has(self, term: Term) -> Bool {
+  Int(term.id) < @graph.nodes.size and @term_at(term.id) == term
+}
+
+fn Builder.sorts_of(self, terms: [Term]) -> List<Sort> {
+  terms.map(term => @graph.nodes[term.id].sort)
+}
+
 fn Builder.id_of(self, term: Term) -> NodeId {
-  if Int(term.id) >= @graph.nodes.size or @term_at(term.id) != term { fail Problem.foreign_term }
+  if not @has(term) { fail Problem.foreign_term }
   term.id
 }

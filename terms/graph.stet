@@ -20,15 +20,18 @@ pub type Shape =
 pub data Node { shape: Shape, sort: Sort, fingerprint: u64 }
 
 pub type Graph { pub readonly nodes: List<Node>, ids: Map<Shape, NodeId> }
+  // Every term is well sorted, and comes after the terms that it's made of.
+  claim every at, node in @nodes { is_well_sorted(node.shape, node.sort, @nodes, at) }
   claim every shape, id in @ids { Int(id) < @nodes.size and @nodes[id].shape == shape }
 
 pub fn Graph.new() -> Graph { Graph { nodes: [], ids: Map() } }
 
 pub fn Graph.find(self, shape: Shape) -> NodeId? { try @ids.get(shape) }
 
-// Returns the node that has this shape, and adds it if it's new. Its operands are already in the
-// graph, so they always have smaller ids than it does.
+// Returns the node that has this shape, and adds it if it's new.
 pub fn Graph.intern(edit self, take shape: Shape, take sort: Sort) -> NodeId {
+  proved require is_well_sorted(shape, sort, @nodes, @nodes.size)
+
   claim Int(result) < @nodes.size and @nodes[result].shape == old shape
   claim (old @nodes).is_prefix_of(@nodes)
   claim @find(old shape) == result
@@ -55,4 +58,17 @@ fn Graph.mix_in(self, seed: u64, parts: [NodeId]) -> u64 {
   var hash = seed
   for id in parts { hash = splitmix.mix(hash +% @nodes[id].fingerprint) }
   hash
+}
+
+// Whether a shape has this sort, and is made only of the first `count` nodes.
+pub spec fn is_well_sorted(shape: Shape, sort: Sort, nodes: [Node], count: Int) -> Bool {
+  match shape {
+    :boolean(_) => sort is :bool
+    :integer(_) => sort is :int
+    :variable(_) => true
+    :application(operator, operands) => {
+      (every id in operands { Int(id) < count <= nodes.size })
+        and sorts.has_signature(operator, operands.map(id => nodes[Int(id)].sort), sort)
+    }
+  }
 }
