@@ -4,6 +4,8 @@ pub module
 
 import big
 
+import ./output/schedule { Command }
+import ./output/writer
 import ./terms/graph { Graph, NodeId, Shape }
 import ./terms/sorts { Operator }
 
@@ -21,6 +23,7 @@ pub type Problem =
   | wrong_sorts(Text, List<Sort>)  // An operator, and the sorts that it was given.
   | name_taken(Text, Sort)         // A variable's name, and the sort that it already has.
   | foreign_term
+  | model_without_check
 
 Problem is Shown {
   fn text(self) -> Text {
@@ -30,12 +33,26 @@ Problem is Shown {
       }
       :name_taken(name, sort) => "the variable `{name}` already has the sort {sort}"
       :foreign_term => "the term was made by another builder"
+      :model_without_check => "a model can only be asked for straight after a check"
     }
   }
 }
 
-// Holds the terms that have been built.
-pub type Builder { graph: Graph }
+// The name of an SMT-LIB logic, such as "QF_LIA".
+pub type Logic = Text where is_logic_name(it)
+
+pub fn is_logic_name(name: Str) -> Bool {
+  name.size > 0
+    and name[0].is_letter()
+    and name.bytes.all(c => c.is_letter() or c.is_digit() or c == '_')
+}
+
+// `variables` has an entry for each variable that the text mentions, under its symbol there.
+pub data Script { text: Text, variables: Map<Text, Variable> }
+pub data Variable { name: Text, sort: Sort, term: Term }
+
+// Holds the terms that have been built, and the commands of a script.
+pub type Builder { graph: Graph, commands: List<Command> = [] }
   claim every pub method {
     if fails { identical(self, old self) }
   }
@@ -116,6 +133,37 @@ pub fn Builder.select(edit self, array: Term, index: Term) -> Term fails Problem
 // An array that's like the given one, except that it has `value` at `index`.
 pub fn Builder.store(edit self, array: Term, index: Term, value: Term) -> Term fails Problem {
   @apply(:store, [array, index, value])
+}
+
+// Tells the solver that a Boolean term holds.
+pub fn Builder.assert(edit self, formula: Term) fails Problem {
+  sort = @sort_of(formula)
+  if sort is not :bool { fail Problem.wrong_sorts("assert", [sort]) }
+  @commands.push(:assert(formula.id))
+}
+
+// Asks the solver whether the assertions that are in force can all hold.
+pub fn Builder.check_sat(edit self) { @commands.push(:check_sat) }
+
+// Asks the solver for the values that it found. Any other command makes it discard them, so this
+// has to come straight after `check_sat`.
+pub fn Builder.get_model(edit self) fails Problem {
+  if @commands.last() is not some(:check_sat | :get_model) { fail Problem.model_without_check }
+  @commands.push(:get_model)
+}
+
+// Writes the commands so far as a whole script. It's left to the solver to check that the formulas
+// are within the logic.
+pub fn Builder.script(self, logic: Logic = "ALL") -> Script {
+  output = writer.write(@graph, schedule.steps(@graph, @commands), logic)
+  variables = Map.of_pairs(output.variable_symbols.map((id, symbol) => (symbol, @variable_at(id))))
+  Script { text: output.text, variables }
+}
+
+fn Builder.variable_at(self, id: NodeId) -> Variable {
+  node = @graph.nodes[id]
+  :variable(name) = node.shape else panic("only a variable has a variable's symbol")
+  Variable { name, sort: node.sort, term: @term_at(id) }
 }
 
 fn Builder.apply(edit self, operator: Operator, operands: [Term]) -> Term {

@@ -32,3 +32,10 @@ pub proof fn variables_never_collide(name: Str, number: Size, other_name: Str, o
 
   claim for_variable(name, number) != for_variable(other_name, other_number)
 }
+
+// Returns the symbol for a shared term, such as `$1`, which no variable can have.
+pub fn for_shared_term(number: Size) -> Text {
+  claim not is_identifier(result)
+
+  "${number}"
+}

@@ -1,0 +1,104 @@
+// Writes a schedule as SMT-LIB 2.6 text.
+
+import ../terms/graph { Graph, NodeId }
+import ./schedule { Command, Step }
+import ./symbols
+
+pub data Output { text: Text, variable_symbols: Map<NodeId, Text> }
+
+type Writer {
+  graph: read Graph,
+  text: Text = "",
+  variable_symbols: Map<NodeId, Text> = Map(),
+  shared_symbols: Map<NodeId, Text> = Map(),
+  shared_count: Size = 0,
+}
+
+pub fn write(graph: Graph, steps: [Step], logic: Str) -> Output {
+  var writer = Writer { graph }
+  if steps.has(:run(:get_model)) { writer.text.add("(set-option :produce-models true)\n") }
+  writer.text.add("(set-logic {logic})\n")
+  for step in steps { writer.write_step(step) }
+
+  Output { text: writer.text, variable_symbols: writer.variable_symbols }
+}
+
+fn Writer.write_step(edit self, step: Step) {
+  match step {
+    :declare(id) => @text.add("(declare-fun {@variable_symbol(id)} () {@graph.nodes[id].sort})\n")
+    :define(id) => {
+      @text.add("(define-fun {@name(id)} () {@graph.nodes[id].sort} ")
+      @write_term(:in_full(id))
+      @text.add(")\n")
+    }
+    :leave_unnamed(_) => {}
+    :run(command) => @write_command(command)
+  }
+}
+
+fn Writer.write_command(edit self, command: Command) {
+  match command {
+    :assert(id) => {
+      @text.add("(assert")
+      @write_term(:operand(id))
+      @text.add(")\n")
+    }
+    :check_sat => @text.add("(check-sat)\n")
+    :get_model => @text.add("(get-model)\n")
+  }
+}
+
+// A piece of a term that's still to be written.
+type Piece =
+  | operand(NodeId)  // A space, and then the term's name, or the term itself if it has none.
+  | in_full(NodeId)
+  | close
+
+// This keeps its own stack, since a term can be deeper than the call stack.
+fn Writer.write_term(edit self, first: Piece) {
+  var pending: List<Piece> = [first]
+  while pending.pop() is some(piece) {
+    match piece {
+      :operand(id) => {
+        @text.push(' ')
+        match @shared_symbols.get(id) {
+          some(symbol) => @text.add(symbol)
+          none => pending.push(:in_full(id))
+        }
+      }
+      :in_full(id) => @begin_term(id, edit pending)
+      :close => @text.push(')')
+    }
+  }
+}
+
+// Writes the start of a term, and pushes the rest with its last piece first.
+fn Writer.begin_term(edit self, id: NodeId, edit pending: List<Piece>) {
+  match @graph.nodes[id].shape {
+    :boolean(value) => @text.add("{value}")
+    // SMT-LIB has no negative numerals.
+    :integer(value) if value.negative => @text.add("(- {value.magnitude})")
+    :integer(value) => @text.add("{value}")
+    :variable(_) => @text.add(@variable_symbol(id))
+    :application(operator, operands) => {
+      @text.add("({operator.symbol}")
+      pending.push(:close)
+      for operand in reverse operands { pending.push(:operand(operand)) }
+    }
+  }
+}
+
+// Gives a shared term a new name, and returns it.
+fn Writer.name(edit self, id: NodeId) -> Text {
+  @shared_count += 1
+  symbol = symbols.for_shared_term(@shared_count)
+  @shared_symbols[id] = symbol
+  symbol
+}
+
+// A variable gets its symbol when it's first written, and keeps it to the end of the script.
+fn Writer.variable_symbol(edit self, id: NodeId) -> Text {
+  :variable(name) = @graph.nodes[id].shape else panic("only a variable is declared or bound")
+  number = @variable_symbols.size + 1
+  @variable_symbols.get_or_insert_by(id, () => symbols.for_variable(name, number))
+}
