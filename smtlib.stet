@@ -23,6 +23,7 @@ pub type Problem =
   | wrong_sorts(Text, List<Sort>)  // An operator, and the sorts that it was given.
   | name_taken(Text, Sort)         // A variable's name, and the sort that it already has.
   | foreign_term
+  | no_checkpoint
   | model_without_check
 
 Problem is Shown {
@@ -33,6 +34,7 @@ Problem is Shown {
       }
       :name_taken(name, sort) => "the variable `{name}` already has the sort {sort}"
       :foreign_term => "the term was made by another builder"
+      :no_checkpoint => "there's no checkpoint to pop"
       :model_without_check => "a model can only be asked for straight after a check"
     }
   }
@@ -51,8 +53,11 @@ pub fn is_logic_name(name: Str) -> Bool {
 pub data Script { text: Text, variables: Map<Text, Variable> }
 pub data Variable { name: Text, sort: Sort, term: Term }
 
-// Holds the terms that have been built, and the commands of a script.
-pub type Builder { graph: Graph, commands: List<Command> = [] }
+// Holds the terms that have been built, and the commands of a script. `depth` counts the
+// checkpoints that have been pushed and not yet popped.
+pub type Builder { graph: Graph, commands: List<Command> = [], pub readonly depth: Size = 0 }
+  claim @depth == schedule.depth_after(@commands)
+  claim every end in 0..=@commands.size { schedule.depth_after(@commands[..end]) >= 0 }
   claim every pub method {
     if fails { identical(self, old self) }
   }
@@ -140,6 +145,24 @@ pub fn Builder.assert(edit self, formula: Term) fails Problem {
   sort = @sort_of(formula)
   if sort is not :bool { fail Problem.wrong_sorts("assert", [sort]) }
   @commands.push(:assert(formula.id))
+}
+
+// Sets a checkpoint.
+pub fn Builder.push(edit self) {
+  claim @depth == old @depth + 1
+
+  @commands.push(:push)
+  @depth += 1
+}
+
+// Takes back the assertions since the latest checkpoint, and removes it. Every term can still be
+// used afterward.
+pub fn Builder.pop(edit self) fails Problem {
+  claim if old @depth == 0 { fails } else { succeeds and @depth == old @depth - 1 }
+
+  if @depth == 0 { fail Problem.no_checkpoint }
+  @commands.push(:pop)
+  @depth -= 1
 }
 
 // Asks the solver whether the assertions that are in force can all hold.

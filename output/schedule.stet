@@ -2,7 +2,12 @@
 
 import ../terms/graph { Graph, NodeId }
 
-pub type Command = assert(NodeId) | check_sat | get_model
+pub type Command = assert(NodeId) | push | pop | check_sat | get_model
+
+// How many checkpoints are open after these commands.
+pub spec fn depth_after(commands: [Command]) -> Int {
+  commands.count_of(:push) - commands.count_of(:pop)
+}
 
 pub type Step =
   | declare(NodeId)
@@ -12,23 +17,39 @@ pub type Step =
 
 type Schedule {
   steps: List<Step>,
-  // For each term that the script has so far, the position of the step that introduced it.
+  // For each term that the solver has at this point, the position of the step that introduced it.
+  // The newest come last.
   introduced: Map<NodeId, Size>,
+  // The size of `introduced` at each open checkpoint.
+  checkpoints: List<Size>,
 }
 
 pub fn steps(graph: Graph, commands: [Command]) -> List<Step> {
-  var schedule = Schedule { steps: [], introduced: Map() }
+  var schedule = Schedule { steps: [], introduced: Map(), checkpoints: [] }
   for command in commands {
-    if command is :assert(id) { schedule.introduce_all(graph, id) }
+    match command {
+      :assert(id) => schedule.introduce_all(graph, id)
+      :push => schedule.checkpoints.push(schedule.introduced.size)
+      :pop => schedule.forget_since_checkpoint()
+      :check_sat | :get_model => {}
+    }
+
     schedule.steps.push(:run(command))
   }
 
   schedule.steps
 }
 
+// A pop makes the solver forget declarations and definitions too, so they have to be introduced
+// again if they're needed later.
+fn Schedule.forget_since_checkpoint(edit self) {
+  kept = @checkpoints.pop() else panic("a Builder refuses a pop that has no push")
+  for at in reverse kept..@introduced.size { @introduced.swap_remove(@introduced.key_at(at)) }
+}
+
 type Visit = enter(NodeId) | leave(NodeId)
 
-// Introduces the parts of a term that the script doesn't have yet, each before the terms that use
+// Introduces the parts of a term that the solver doesn't have yet, each before the terms that use
 // it. This keeps its own stack, since a term can be deeper than the call stack.
 fn Schedule.introduce_all(edit self, graph: Graph, root: NodeId) {
   var visits: List<Visit> = [:enter(root)]

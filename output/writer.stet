@@ -31,7 +31,7 @@ fn Writer.write_step(edit self, step: Step) {
       @write_term(:in_full(id))
       @text.add(")\n")
     }
-    :leave_unnamed(_) => {}
+    :leave_unnamed(id) => @shared_symbols.swap_remove(id)  // It may have had a name before a pop.
     :run(command) => @write_command(command)
   }
 }
@@ -43,6 +43,8 @@ fn Writer.write_command(edit self, command: Command) {
       @write_term(:operand(id))
       @text.add(")\n")
     }
+    :push => @text.add("(push 1)\n")
+    :pop => @text.add("(pop 1)\n")
     :check_sat => @text.add("(check-sat)\n")
     :get_model => @text.add("(get-model)\n")
   }
