@@ -1,0 +1,246 @@
+// Reads a script back by SMT-LIB's rules of scope, and expands every name, so that a test can
+// compare what a solver would see with what was built. It calls none of the package's code.
+//
+// It's stricter than a solver, since it also rejects a script that breaks the package's own rules.
+
+import scan
+import smtlib { Script, Variable }
+
+pub type Flaw =
+  | malformed(Text)
+  | not_in_scope(Text)
+  | already_in_scope(Text)
+  | wrong_sort(Text)
+  | wrong_in_map(Text)
+  | captured(Text)  // A name is used where one of its variables has a different binder.
+  | written_twice(Text)
+  | not_needed(Text)
+
+type Expression = atom(Text) | list(List<Expression>)
+
+Expression is Shown {
+  fn text(self) -> Text {
+    match self {
+      :atom(word) => word
+      :list(items) => "({items.map(item => item.text()).join(" ")})"
+    }
+  }
+}
+
+const word_bytes = ascii_set_where(c => c.is_letter() or c.is_digit() or "$*_-+=<>:".has(c))
+
+fn parse(edit input: scan.Scanner) -> Expression {
+  if input.eat_token("(") {
+    var items = List<Expression>()
+    while not input.eat_token(")") { items.push(parse(edit input)) }
+    return :list(items)
+  }
+
+  word = input.eat_word(word_bytes)
+  if word.is_empty() { fail Flaw.malformed("at byte {input.offset()}") }
+  :atom(word)
+}
+
+// A term in full, with the user's names, and the entry that each of its free variables refers to.
+data Meaning { text: Text, sort: Expression, binders: Map<Text, Size> = Map() }
+
+// Something that has a symbol, and how many more uses it takes to justify that.
+data Entry { symbol: Text, meaning: Meaning, parameters: List<Text> = [], uses_owed: Int }
+
+// A pop restores all of this.
+data Level { visible: Map<Text, Size> = Map(), written: Set<(Text, List<Size>)> = Set() }
+
+type Reader {
+  variables: Map<Text, Variable>,
+  entries: List<Entry> = [],
+  level: Level = Level {},
+  outer_levels: List<Level> = [],
+}
+
+// Returns the script's assertions, pushes, pops and checks, in order.
+pub fn read_back(script: Script) -> List<Text> {
+  var reader = Reader { variables: script.variables }, commands = List<Text>()
+  var input = scan.new(script.text)
+  while input.skip_to_token() is not none {
+    if reader.run(parse(edit input)) is some(command) { commands.push(command) }
+  }
+
+  for entry in reader.entries {
+    if entry.uses_owed > 0 { fail Flaw.not_needed(entry.symbol) }
+  }
+
+  for symbol, _ in script.variables {
+    if not reader.entries.any(entry => entry.symbol == symbol) { fail Flaw.wrong_in_map(symbol) }
+  }
+
+  commands
+}
+
+fn Reader.run(edit self, command: Expression) -> Text? {
+  match command {
+    :list([:atom("assert"), term]) => return @meaning_of(term).text
+    :list([:atom("check-sat")]) => return "check-sat"
+    :list([:atom("push"), :atom("1")]) => {
+      @outer_levels.push(@level)
+      return "push"
+    }
+    :list([:atom("pop"), :atom("1")]) => {
+      @level = @outer_levels.pop() else fail Flaw.malformed("{command}")
+      return "pop"
+    }
+    :list([:atom("set-logic"), :atom(_)]) => {}
+    :list([:atom("declare-fun"), :atom(symbol), :list([]), sort]) => {
+      if @level.visible.has(symbol) { fail Flaw.already_in_scope(symbol) }
+      @add_variable(symbol, sort, uses_owed: 1)
+    }
+    :list([:atom("define-fun"), :atom(symbol), :list(sorted_variables), sort, body]) => {
+      (parameters, meaning) = @meaning_under(sorted_variables, body)
+      if meaning.sort != sort { fail Flaw.wrong_sort(symbol) }
+      @add_name(symbol, parameters, meaning)
+    }
+    else => fail Flaw.malformed("{command}")
+  }
+
+  none
+}
+
+fn Reader.add_variable(edit self, symbol: Str, sort: Expression, uses_owed: Int = 0) {
+  variable = @variables.get(symbol) else fail Flaw.wrong_in_map(symbol)
+  if "{variable.sort}" != "{sort}" { fail Flaw.wrong_sort(symbol) }
+  var meaning = Meaning { text: variable.name, sort }
+  meaning.binders[symbol] = @entries.size
+  @add(Entry { symbol, meaning, uses_owed })
+}
+
+// A plain name has to be used twice. A function's other calls may be beyond a pop.
+fn Reader.add_name(edit self, symbol: Str, parameters: [Text], meaning: Meaning) {
+  if @level.visible.has(symbol) { fail Flaw.already_in_scope(symbol) }
+  @add(Entry { symbol, meaning, parameters, uses_owed: if parameters.is_empty() { 2 } else { 1 } })
+}
+
+fn Reader.add(edit self, take entry: Entry) {
+  @level.visible[entry.symbol] = @entries.size
+  @entries.push(entry)
+}
+
+fn Reader.meaning_of(edit self, term: Expression) -> Meaning {
+  match term {
+    :atom("true" | "false") => Meaning { text: "{term}", sort: :atom("Bool") }
+    :atom(word) | :list([:atom("-"), :atom(word)]) if word.bytes.all(c => c.is_digit()) => {
+      Meaning { text: "{term}", sort: :atom("Int") }
+    }
+    :atom(symbol) => @look_up(symbol, [])
+    :list([:atom("let"), :list([:list([:atom(symbol), value])]), body]) => {
+      @add_name(symbol, [], @meaning_of(value))
+      meaning = @meaning_of(body)
+      @level.visible.swap_remove(symbol)
+      meaning
+    }
+    :list([:atom(head), :list(sorted_variables), body]) if head is "forall" | "exists" => {
+      (bound, meaning) = @meaning_under(sorted_variables, body)
+      names = bound.map(symbol => @variables[symbol].name).join(" ")
+      @note_written(Meaning { ..meaning, text: "({head} ({names}) {meaning.text})" })
+    }
+    :list(items) if items is [:atom(head), _, ..] => @note_written(@application(head, items[1..]))
+    else => fail Flaw.malformed("{term}")
+  }
+}
+
+// Reads the body of a quantifier or a definition, and returns the symbols that it binds too.
+fn Reader.meaning_under(
+  edit self,
+  sorted_variables: [Expression],
+  body: Expression,
+) -> (List<Text>, Meaning) {
+  outside = copy @level.visible
+  var bound = List<Text>()
+  for variable in sorted_variables {
+    :list([:atom(symbol), sort]) = variable else fail Flaw.malformed("{variable}")
+    if bound.has(symbol) { fail Flaw.already_in_scope(symbol) }
+    @add_variable(symbol, sort)
+    bound.push(symbol)
+  }
+
+  var meaning = @meaning_of(body)
+  meaning.binders.retain((symbol, _) => not bound.has(symbol))
+  @level.visible = outside
+  (bound, meaning)
+}
+
+// A name can be replaced by its text as long as its variables mean here what they meant where it
+// was defined, and its arguments are its own parameters.
+fn Reader.look_up(edit self, symbol: Str, arguments: [Expression]) -> Meaning {
+  at = @level.visible.get(symbol) else fail Flaw.not_in_scope(symbol)
+  @entries[at].uses_owed -= 1
+  entry = copy @entries[at]
+  if entry.meaning.binders.any((variable, binder) => @level.visible.get(variable) != binder) {
+    fail Flaw.captured(symbol)
+  }
+
+  if arguments.map(argument => argument.text()) != entry.parameters { fail Flaw.malformed(symbol) }
+  var meaning = entry.meaning
+  for argument in arguments { meaning.depend_on(@meaning_of(argument)) }
+  meaning
+}
+
+fn Reader.application(edit self, head: Str, arguments: [Expression]) -> Meaning {
+  if @level.visible.has(head) { return @look_up(head, arguments) }
+
+  operands = arguments.map(argument => @meaning_of(argument))
+  sort: Expression = match head {
+    "not" | "and" | "or" | "xor" | "=>" => :atom("Bool")
+    "=" | "distinct" | "<" | "<=" | ">" | ">=" => :atom("Bool")
+    "+" | "-" | "*" | "div" | "mod" | "abs" => :atom("Int")
+    "ite" => operands[1].sort
+    "store" => operands[0].sort
+    "select" if operands[0].sort is :list([_, _, element]) => element
+    else => fail Flaw.not_in_scope(head)
+  }
+
+  var meaning = Meaning { text: "({head} {operands.map(each => each.text).join(" ")})", sort }
+  for operand in operands { meaning.depend_on(operand) }
+  meaning
+}
+
+fn Meaning.depend_on(edit self, part: Meaning) {
+  for variable, binder in part.binders { @binders[variable] = binder }
+}
+
+// Two terms are the same term in the same scope if their text and their binders are the same.
+fn Reader.note_written(edit self, take meaning: Meaning) -> Meaning {
+  is_new = @level.written.put((meaning.text, meaning.binders.values().sorted()))
+  if not is_new { fail Flaw.written_twice(meaning.text) }
+  meaning
+}
+
+fn read_with_x(text: Str) -> List<Text> {
+  var smt = smtlib.Builder(), script = Script { text, variables: Map() }
+  script.variables["x"] = Variable {
+    name: "user's",
+    sort: :bool,
+    term: smt.variable("user's", :bool),
+  }
+
+  read_back(script)
+}
+
+const declare_x = "(declare-fun x () Bool)"
+
+test "the reader expands names" {
+  expect read_with_x("{declare_x} (assert (let ((a (not x))) (or a a)))")
+    == ["(or (not user's) (not user's))"]
+}
+
+test "the reader rejects each kind of bad script" {
+  expect read_with_x("(assert (not true)") fails :malformed(_)
+  expect read_with_x("(push 1) {declare_x} (pop 1) (assert x)") fails :not_in_scope("x")
+  expect read_with_x("{declare_x} {declare_x}") fails :already_in_scope("x")
+  expect read_with_x("(define-fun a () Int true)") fails :wrong_sort("a")
+  expect read_with_x("(declare-fun y () Bool)") fails :wrong_in_map("y")
+  expect read_with_x("{declare_x} (assert (or (not x) (not x)))") fails :written_twice(_)
+  expect read_with_x("{declare_x} (assert (let ((a (not x))) a))") fails :not_needed("a")
+
+  lifted = "(let ((a (not x))) (forall ((x Bool)) (or a a)))"
+  expect read_with_x("(assert {lifted})") fails :not_in_scope("x")
+  expect read_with_x("{declare_x} (assert {lifted})") fails :captured("a")
+}
