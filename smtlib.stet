@@ -4,9 +4,10 @@ pub module
 
 import big
 
+import ./output/placement
 import ./output/schedule { Command }
 import ./output/writer
-import ./terms/graph { Graph, NodeId, Shape }
+import ./terms/graph { Graph, NodeId, Quantifier, Shape }
 import ./terms/sorts { Operator }
 
 // A term's type: `:bool`, `:int`, or `:array(index, element)`.
@@ -23,6 +24,7 @@ pub type Problem =
   | wrong_sorts(Text, List<Sort>)  // An operator, and the sorts that it was given.
   | name_taken(Text, Sort)         // A variable's name, and the sort that it already has.
   | foreign_term
+  | not_a_variable
   | no_checkpoint
   | model_without_check
 
@@ -34,6 +36,7 @@ Problem is Shown {
       }
       :name_taken(name, sort) => "the variable `{name}` already has the sort {sort}"
       :foreign_term => "the term was made by another builder"
+      :not_a_variable => "a quantifier can only bind variables"
       :no_checkpoint => "there's no checkpoint to pop"
       :model_without_check => "a model can only be asked for straight after a check"
     }
@@ -140,6 +143,16 @@ pub fn Builder.store(edit self, array: Term, index: Term, value: Term) -> Term f
   @apply(:store, [array, index, value])
 }
 
+// A quantifier binds its variables inside its body only. The same variables may also be bound by
+// other quantifiers, even nested ones, and may be used outside any, where they're declared.
+pub fn Builder.forall(edit self, variables: [Term], body: Term) -> Term fails Problem {
+  @quantify(:forall, variables, body)
+}
+
+pub fn Builder.exists(edit self, variables: [Term], body: Term) -> Term fails Problem {
+  @quantify(:exists, variables, body)
+}
+
 // Tells the solver that a Boolean term holds.
 pub fn Builder.assert(edit self, formula: Term) fails Problem {
   sort = @sort_of(formula)
@@ -178,7 +191,9 @@ pub fn Builder.get_model(edit self) fails Problem {
 // Writes the commands so far as a whole script. It's left to the solver to check that the formulas
 // are within the logic.
 pub fn Builder.script(self, logic: Logic = "ALL") -> Script {
-  output = writer.write(@graph, schedule.steps(@graph, @commands), logic)
+  formulas = @commands.filter_map(command => if command is :assert(id) { some(id) } else { none })
+  layout = placement.place(@graph, formulas)
+  output = writer.write(@graph, layout, schedule.steps(@graph, layout, @commands), logic)
   variables = Map.of_pairs(output.variable_symbols.map((id, symbol) => (symbol, @variable_at(id))))
   Script { text: output.text, variables }
 }
@@ -210,6 +225,18 @@ fn Builder.apply(edit self, operator: Operator, operands: [Term]) -> Term {
     (:conjunction | :disjunction | :add | :multiply, 1) => operands[0]
     else => @intern(:application(operator, ids), sort)
   }
+}
+
+fn Builder.quantify(edit self, kind: Quantifier, variables: [Term], body: Term) -> Term {
+  sort = @sort_of(body)
+  if sort is not :bool { fail Problem.wrong_sorts(kind.name, [sort]) }
+
+  // Solvers reject a list that's empty or has repeats, though its meaning is clear.
+  ids = Set.of(variables.map(term => @id_of(term))).into_list()
+  if ids.any(id => @graph.nodes[id].shape is not :variable(_)) { fail Problem.not_a_variable }
+  if ids.is_empty() { return body }
+
+  @intern(:quantified(kind, ids, body.id), :bool)
 }
 
 fn Builder.intern(edit self, take shape: Shape, take sort: Sort) -> Term {

@@ -21,6 +21,7 @@ pub spec fn NumberSet.has(self, block: Int, bit: Int) -> Bool {
 
 pub fn NumberSet.of(number: Size) -> NumberSet { with_block(number / 64, u64(1) << (number % 64)) }
 
+// allow(deep-input): each call halves the block, so there are at most 57.
 fn with_block(block: Size, bits: u64) -> NumberSet {
   claim terminates
 

@@ -1,6 +1,7 @@
 // Decides which declarations and definitions go before each of the user's commands.
 
 import ../terms/graph { Graph, NodeId }
+import ./placement { Layout, PlacedId }
 
 pub type Command = assert(NodeId) | push | pop | check_sat | get_model
 
@@ -10,25 +11,25 @@ pub spec fn depth_after(commands: [Command]) -> Int {
 }
 
 pub type Step =
-  | declare(NodeId)
-  | define(NodeId)         // The term is shared, so it's given a name.
-  | leave_unnamed(NodeId)  // The term has one use, and is written there.
+  | declare(PlacedId)
+  | define(PlacedId)         // The term is shared, so it's given a name.
+  | leave_unnamed(PlacedId)  // The term has one use, and is written there.
   | run(Command)
 
 type Schedule {
   steps: List<Step>,
-  // For each term that the solver has at this point, the position of the step that introduced it.
-  // The newest come last.
-  introduced: Map<NodeId, Size>,
+  // For each term that the solver has at this point, the position of the step that introduced it,
+  // if it needed one. The newest come last.
+  introduced: Map<PlacedId, Size?>,
   // The size of `introduced` at each open checkpoint.
   checkpoints: List<Size>,
 }
 
-pub fn steps(graph: Graph, commands: [Command]) -> List<Step> {
+pub fn steps(graph: Graph, layout: Layout, commands: [Command]) -> List<Step> {
   var schedule = Schedule { steps: [], introduced: Map(), checkpoints: [] }
   for command in commands {
     match command {
-      :assert(id) => schedule.introduce_all(graph, id)
+      :assert(id) => schedule.introduce_all(graph, layout, layout.root(id))
       :push => schedule.checkpoints.push(schedule.introduced.size)
       :pop => schedule.forget_since_checkpoint()
       :check_sat | :get_model => {}
@@ -47,35 +48,44 @@ fn Schedule.forget_since_checkpoint(edit self) {
   for at in reverse kept..@introduced.size { @introduced.swap_remove(@introduced.key_at(at)) }
 }
 
-type Visit = enter(NodeId) | leave(NodeId)
+type Visit = enter(PlacedId) | leave(PlacedId)
 
 // Introduces the parts of a term that the solver doesn't have yet, each before the terms that use
 // it. This keeps its own stack, since a term can be deeper than the call stack.
-fn Schedule.introduce_all(edit self, graph: Graph, root: NodeId) {
+fn Schedule.introduce_all(edit self, graph: Graph, layout: Layout, root: PlacedId) {
   var visits: List<Visit> = [:enter(root)]
   while visits.pop() is some(visit) {
     match visit {
       :enter(id) if @introduced.has(id) => @use_again(id)
-      :enter(id) => match graph.nodes[id].shape {
-        :boolean(_) | :integer(_) => {}
-        :variable(_) => @introduce(id, :declare(id))
-        :application(_, operands) => {
-          visits.push(:leave(id))
-          for operand in reverse operands { visits.push(:enter(operand)) }
-        }
+      :enter(id) => {
+        visits.push(:leave(id))
+        for operand in reverse layout.terms[id].operands { visits.push(:enter(operand)) }
       }
-      :leave(id) => @introduce(id, :leave_unnamed(id))
+      :leave(id) => @introduce(id, first_step(graph, layout, id))
     }
   }
 }
 
-fn Schedule.introduce(edit self, id: NodeId, step: Step) {
-  @introduced[id] = @steps.size
-  @steps.push(step)
+// A literal needs no step, and nor does anything whose home is a quantifier.
+fn first_step(graph: Graph, layout: Layout, id: PlacedId) -> Step? {
+  placed = layout.terms[id]
+  if placed.home is not none { return none }
+
+  match graph.nodes[placed.node].shape {
+    :boolean(_) | :integer(_) => none
+    :variable(_) => :declare(id)
+    :application(_, _) | :quantified(_, _, _) => :leave_unnamed(id)
+  }
+}
+
+fn Schedule.introduce(edit self, id: PlacedId, step: Step?) {
+  @introduced[id] = step.map(_ => @steps.size)
+  if step is some(needed) { @steps.push(needed) }
 }
 
 // A second use shows that a term is shared, so this goes back and names it before its first.
-fn Schedule.use_again(edit self, id: NodeId) {
-  edit step = @steps[@introduced[id]]
+fn Schedule.use_again(edit self, id: PlacedId) {
+  at = @introduced[id] else return
+  edit step = @steps[at]
   if step is :leave_unnamed(_) { step = :define(id) }
 }

@@ -1,6 +1,7 @@
 // Writes a schedule as SMT-LIB 2.6 text.
 
 import ../terms/graph { Graph, NodeId }
+import ./placement { Layout, Placed, PlacedId }
 import ./schedule { Command, Step }
 import ./symbols
 
@@ -8,14 +9,15 @@ pub data Output { text: Text, variable_symbols: Map<NodeId, Text> }
 
 type Writer {
   graph: read Graph,
+  layout: read Layout,
   text: Text = "",
   variable_symbols: Map<NodeId, Text> = Map(),
-  shared_symbols: Map<NodeId, Text> = Map(),
+  shared_symbols: Map<PlacedId, Text> = Map(),
   shared_count: Size = 0,
 }
 
-pub fn write(graph: Graph, steps: [Step], logic: Str) -> Output {
-  var writer = Writer { graph }
+pub fn write(graph: Graph, layout: Layout, steps: [Step], logic: Str) -> Output {
+  var writer = Writer { graph, layout }
   if steps.has(:run(:get_model)) { writer.text.add("(set-option :produce-models true)\n") }
   writer.text.add("(set-logic {logic})\n")
   for step in steps { writer.write_step(step) }
@@ -25,9 +27,13 @@ pub fn write(graph: Graph, steps: [Step], logic: Str) -> Output {
 
 fn Writer.write_step(edit self, step: Step) {
   match step {
-    :declare(id) => @text.add("(declare-fun {@variable_symbol(id)} () {@graph.nodes[id].sort})\n")
+    :declare(id) => {
+      node = @layout.terms[id].node
+      @text.add("(declare-fun {@variable_symbol(node)} () {@graph.nodes[node].sort})\n")
+    }
     :define(id) => {
-      @text.add("(define-fun {@name(id)} () {@graph.nodes[id].sort} ")
+      node = @layout.terms[id].node
+      @text.add("(define-fun {@name(id)} () {@graph.nodes[node].sort} ")
       @write_term(:in_full(id))
       @text.add(")\n")
     }
@@ -40,7 +46,7 @@ fn Writer.write_command(edit self, command: Command) {
   match command {
     :assert(id) => {
       @text.add("(assert")
-      @write_term(:operand(id))
+      @write_term(:operand(@layout.root(id)))
       @text.add(")\n")
     }
     :push => @text.add("(push 1)\n")
@@ -52,8 +58,9 @@ fn Writer.write_command(edit self, command: Command) {
 
 // A piece of a term that's still to be written.
 type Piece =
-  | operand(NodeId)  // A space, and then the term's name, or the term itself if it has none.
-  | in_full(NodeId)
+  | operand(PlacedId)  // A space, and then the term's name, or the term itself if it has none.
+  | in_full(PlacedId)
+  | binding(PlacedId)  // A `let`, up to where its body starts.
   | close
 
 // This keeps its own stack, since a term can be deeper than the call stack.
@@ -69,29 +76,49 @@ fn Writer.write_term(edit self, first: Piece) {
         }
       }
       :in_full(id) => @begin_term(id, edit pending)
+      :binding(id) => {
+        @text.add(" (let (({@name(id)} ")
+        pending.extend([:close, :close, :in_full(id)])
+      }
       :close => @text.push(')')
     }
   }
 }
 
-// Writes the start of a term, and pushes the rest with its last piece first.
-fn Writer.begin_term(edit self, id: NodeId, edit pending: List<Piece>) {
-  match @graph.nodes[id].shape {
+// Writes the start of a term, and pushes the rest.
+fn Writer.begin_term(edit self, id: PlacedId, edit pending: List<Piece>) {
+  placed = @layout.terms[id]
+  match @graph.nodes[placed.node].shape {
     :boolean(value) => @text.add("{value}")
     // SMT-LIB has no negative numerals.
     :integer(value) if value.negative => @text.add("(- {value.magnitude})")
     :integer(value) => @text.add("{value}")
-    :variable(_) => @text.add(@variable_symbol(id))
-    :application(operator, operands) => {
+    :variable(_) => @text.add(@variable_symbol(placed.node))
+    :application(operator, _) => {
       @text.add("({operator.symbol}")
-      pending.push(:close)
-      for operand in reverse operands { pending.push(:operand(operand)) }
+      push_rest(placed, edit pending)
+    }
+    :quantified(kind, variables, _) => {
+      @text.add("({kind.name} ({@sorted_variables(variables)})")
+      push_rest(placed, edit pending)
     }
   }
 }
 
+// Pushes what follows the head of a compound term, with the last piece first.
+fn push_rest(placed: Placed, edit pending: List<Piece>) {
+  pending.grow_by(1 + placed.lets.size, :close)
+  for operand in reverse placed.operands { pending.push(:operand(operand)) }
+  for shared in placed.lets { pending.push(:binding(shared)) }
+}
+
+// Lists variables with their sorts, as in `(i_1 Int) (p_2 Bool)`.
+fn Writer.sorted_variables(edit self, variables: [NodeId]) -> Text {
+  variables.map(id => "({@variable_symbol(id)} {@graph.nodes[id].sort})").join(" ")
+}
+
 // Gives a shared term a new name, and returns it.
-fn Writer.name(edit self, id: NodeId) -> Text {
+fn Writer.name(edit self, id: PlacedId) -> Text {
   @shared_count += 1
   symbol = symbols.for_shared_term(@shared_count)
   @shared_symbols[id] = symbol

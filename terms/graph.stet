@@ -9,11 +9,16 @@ import ./sorts { Operator, Sort }
 
 pub type NodeId = index of Graph.nodes
 
+pub type Quantifier = forall | exists
+
 pub type Shape =
   | boolean(Bool)
   | integer(big.Integer)
   | variable(Text)
   | application(Operator, List<NodeId>)
+  | quantified(Quantifier, List<NodeId>, NodeId)  // The variables, and then the body.
+
+pub fn Shape.is_compound(self) -> Bool { self is :application(_, _) | :quantified(_, _, _) }
 
 // The fingerprint is a hash of the whole term. It tells this node from one that has the same id in
 // another graph.
@@ -51,6 +56,7 @@ fn Graph.fingerprint(self, shape: Shape, sort: Sort) -> u64 {
     :integer(value) => fnv.hash_64(value.decimal())
     :variable(name) => fnv.hash_64("{sort} {name}")
     :application(operator, operands) => @mix_in(fnv.hash_64(operator.symbol), operands)
+    :quantified(kind, variables, body) => @mix_in(fnv.hash_64(kind.name), variables + [body])
   }
 }
 
@@ -69,6 +75,13 @@ pub spec fn is_well_sorted(shape: Shape, sort: Sort, nodes: [Node], count: Int) 
     :application(operator, operands) => {
       (every id in operands { Int(id) < count <= nodes.size })
         and sorts.has_signature(operator, operands.map(id => nodes[Int(id)].sort), sort)
+    }
+    :quantified(_, variables, body) => {
+      Int(body) < count <= nodes.size
+        and nodes[Int(body)].sort is :bool
+        and sort is :bool
+        and variables.size > 0
+        and every id in variables { Int(id) < count and nodes[Int(id)].shape is :variable(_) }
     }
   }
 }

@@ -11,6 +11,9 @@ const int_array = Sort.array(:int, :int)
 // The plain text grows exponentially, so longer terms than this aren't built on.
 const longest_text = 1_500
 
+// The first samples are the variables.
+const variable_count = 5
+
 data Sample { term: Term, sort: Sort, text: Text }
 
 type Session {
@@ -79,6 +82,19 @@ fn Session.add_application(edit self) {
   }
 }
 
+// There are few variables, so each is often bound several times over, and free as well.
+fn Session.add_quantifier(edit self) {
+  variables = @rng.sample(@samples[..variable_count], 1 + @rng.below(2))
+  terms = variables.map(variable => variable.term)
+  body = @pick(:bool)
+  rest = "({variables.map(variable => variable.text).join(" ")}) {body.text}"
+  if @rng.chance(0.5) {
+    @keep(@smt.forall(terms, body.term), :bool, "(forall {rest})")
+  } else {
+    @keep(@smt.exists(terms, body.term), :bool, "(exists {rest})")
+  }
+}
+
 fn Session.step(edit self) {
   match @rng.below(20) {
     0 => {
@@ -99,6 +115,7 @@ fn Session.step(edit self) {
       @smt.assert(formula.term)
       @commands.push(formula.text)
     }
+    6..=9 => @add_quantifier()
     else => @add_application()
   }
 }

@@ -1,0 +1,14 @@
+test "a term depends on the quantified variables that it doesn't bind itself" {
+  var graph = Graph()
+  p = graph.intern(:variable("p"), :bool)
+  q = graph.intern(:variable("q"), :bool)
+  never_bound = graph.intern(:variable("r"), :bool)
+  body = graph.intern(:application(:conjunction, [p, q, never_bound]), :bool)
+  inner = graph.intern(:quantified(:exists, [q], body), :bool)
+  outer = graph.intern(:quantified(:forall, [p], inner), :bool)
+
+  free = Dependencies(graph).free
+  expect free[body].overlaps(free[p]) and free[body].overlaps(free[q])
+  expect free[inner].overlaps(free[p]) and not free[inner].overlaps(free[q])
+  expect free[outer] is :empty and free[never_bound] is :empty
+}

@@ -1,0 +1,103 @@
+// Decides which quantifier each term is written under.
+//
+// A term's *home* is the innermost quantifier around it that binds one of its variables. If there's
+// none, the term belongs at the top level, where any assertion can share it. A node gets one copy
+// for each home, since `x + 1` under one binder of x isn't the same value as under another.
+
+import ../terms/graph { Graph, NodeId }
+import ./dependencies { Dependencies }
+import ./number_set { NumberSet }
+
+pub type PlacedId = index of Layout.terms
+
+// A node in one of its homes.
+pub data Placed {
+  node: NodeId,
+  home: PlacedId?,
+  use_count: Size = 0,
+  operands: List<PlacedId> = [],
+  // A quantifier's variables, and the shared terms whose home it is, with the innermost `let`
+  // first.
+  binds: NumberSet = :empty,
+  lets: List<PlacedId> = [],
+}
+
+pub type Layout { pub readonly terms: List<Placed>, ids: Map<(NodeId, PlacedId?), PlacedId> }
+
+// Returns where one of the formulas that `place` was given went.
+pub fn Layout.root(self, formula: NodeId) -> PlacedId { @ids[(formula, none)] }
+
+type Placer {
+  graph: read Graph,
+  dependencies: Dependencies,
+  copies: SideTable<NodeId, List<PlacedId>>,
+  layout: Layout = Layout { terms: [], ids: Map() },
+}
+
+pub fn place(graph: Graph, formulas: [NodeId]) -> Layout {
+  copies = SideTable<NodeId, List<PlacedId>>.filled(graph.nodes, [])
+  var placer = Placer { graph, dependencies: Dependencies(graph), copies }
+  for formula in formulas { _ = placer.use_from(none, formula) }
+
+  // A node comes after its operands, so in this order all of a node's uses are known by its turn.
+  for node: NodeId, _ in reverse graph.nodes {
+    for id in replace(edit placer.copies[node], []) {
+      placer.bind_if_shared(id)
+      placer.place_operands(id)
+    }
+  }
+
+  placer.layout
+}
+
+// Counts a use of a node inside a scope, and returns the copy that the use refers to.
+fn Placer.use_from(edit self, scope: PlacedId?, node: NodeId) -> PlacedId {
+  home = @layout.home_of(@dependencies.free[node], scope)
+  id = @layout.ids.get((node, home)) else @add_copy(node, home)
+  @layout.terms[id].use_count += 1
+  id
+}
+
+// Searches outward from a scope for the first that binds one of these variables. It can skip the
+// quantifiers between a scope and its home, since they bind nothing that's free in that scope.
+fn Layout.home_of(self, variables: NumberSet, innermost: PlacedId?) -> PlacedId? {
+  if variables is :empty { return none }
+
+  var scope = try innermost
+  while not @terms[scope].binds.overlaps(variables) { scope = try @terms[scope].home }
+  scope
+}
+
+fn Placer.add_copy(edit self, node: NodeId, home: PlacedId?) -> PlacedId {
+  id = @layout.add(Placed { node, home })
+  @layout.ids[(node, home)] = id
+  @copies[node].push(id)
+  id
+}
+
+fn Layout.add(edit self, take placed: Placed) -> PlacedId {
+  @terms.push(placed)
+  PlacedId.at(@terms, @terms.size - 1)
+}
+
+// Whether a term at the top level is shared depends on the pops, so the schedule decides that.
+fn Placer.bind_if_shared(edit self, id: PlacedId) {
+  Placed { node, home, use_count, .. } = @layout.terms[id]
+  if home is some(scope) and use_count > 1 and @graph.nodes[node].shape.is_compound() {
+    @layout.terms[scope].lets.push(id)
+  }
+}
+
+fn Placer.place_operands(edit self, id: PlacedId) {
+  Placed { node, home, .. } = @layout.terms[id]
+  match @graph.nodes[node].shape {
+    :boolean(_) | :integer(_) | :variable(_) => {}
+    :application(_, operands) => {
+      @layout.terms[id].operands = operands.map(operand => @use_from(home, operand))
+    }
+    :quantified(_, variables, body) => {
+      @layout.terms[id].binds = @dependencies.free_in(variables)
+      @layout.terms[id].operands = [@use_from(id, body)]
+    }
+  }
+}
