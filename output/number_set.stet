@@ -66,6 +66,24 @@ pub fn NumberSet.overlaps(self, other: NumberSet) -> Bool {
   (a.bits & b.bits) != 0 or a.odd.overlaps(b.odd) or a.even.overlaps(b.even)
 }
 
+// Returns the numbers in increasing order.
+pub fn NumberSet.list(self) -> List<Int> {
+  var numbers = List<Int>()
+  @collect(0, 1, edit numbers)
+  numbers.sorted()
+}
+
+// The blocks under this branch are `block`, `block + stride`, and so on.
+fn NumberSet.collect(self, block: Int, stride: Int, edit numbers: List<Int>) {
+  :branch(root) = self else return
+  for bit in 0..64 {
+    if ((root.bits >> bit) & 1) == 1 { numbers.push(64 * block + bit) }
+  }
+
+  root.odd.collect(block + stride, 2 * stride, edit numbers)
+  root.even.collect(block + 2 * stride, 2 * stride, edit numbers)
+}
+
 // A set with no numbers is always `:empty`, so that a caller can match on that.
 fn join(bits: u64, take odd: NumberSet, take even: NumberSet) -> NumberSet {
   if bits == 0 and odd is :empty and even is :empty { return :empty }

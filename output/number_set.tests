@@ -13,5 +13,6 @@ test "a set agrees with a plain list" (added: List<Number>, removed: List<Number
   }
 
   expect set_of(added).overlaps(set_of(removed)) == added.any(number => removed.has(number))
+  expect set_of(added).list() == Set.of(added).map(number => Int(number)).sorted()
   expect left.without(set_of(added)) is :empty
 }

@@ -10,14 +10,20 @@ import ./number_set { NumberSet }
 
 pub type PlacedId = index of Layout.terms
 
+pub type Form =
+  | plain
+  | function(List<NodeId>)  // It has these parameters, and its one operand is its body.
+  | call                    // Its operands are the function and then the arguments.
+
 // A node in one of its homes.
 pub data Placed {
   node: NodeId,
   home: PlacedId?,
+  form: Form = :plain,
   use_count: Size = 0,
   operands: List<PlacedId> = [],
-  // A quantifier's variables, and the shared terms whose home it is, with the innermost `let`
-  // first.
+  // Quantifiers and functions are scopes. A scope binds some variables, and has a `let` for each
+  // shared term whose home it is, listed from the innermost to the outermost.
   binds: NumberSet = :empty,
   lets: List<PlacedId> = [],
 }
@@ -41,6 +47,7 @@ pub fn place(graph: Graph, formulas: [NodeId]) -> Layout {
 
   // A node comes after its operands, so in this order all of a node's uses are known by its turn.
   for node: NodeId, _ in reverse graph.nodes {
+    if placer.would_multiply(node) { placer.replace_copies_with_calls(node) }
     for id in replace(edit placer.copies[node], []) {
       placer.bind_if_shared(id)
       placer.place_operands(id)
@@ -78,6 +85,31 @@ fn Placer.add_copy(edit self, node: NodeId, home: PlacedId?) -> PlacedId {
 fn Layout.add(edit self, take placed: Placed) -> PlacedId {
   @terms.push(placed)
   PlacedId.at(@terms, @terms.size - 1)
+}
+
+// Each copy of a quantifier is a new home, which needs its own copies of the quantifiers inside it.
+// Left alone, their number could double at every level of nesting.
+fn Placer.would_multiply(self, node: NodeId) -> Bool {
+  @copies[node].size > 1
+    and @graph.nodes[node].shape is :quantified(_, _, body)
+    and @dependencies.has_quantifier[body]
+}
+
+// Leaves a node with just one copy, which is the body of a function of its free variables. Each
+// call passes those same variables, and so gets them from the binders around it.
+fn Placer.replace_copies_with_calls(edit self, node: NodeId) {
+  parameters = @dependencies.list_free(node)
+  binds = @dependencies.free[node]
+  function = @layout.add(Placed { node, home: none, form: :function(parameters), binds })
+
+  for id in replace(edit @copies[node], []) {
+    @bind_if_shared(id)
+    home = @layout.terms[id].home
+    @layout.terms[id].form = :call
+    @layout.terms[id].operands = [function] + parameters.map(variable => @use_from(home, variable))
+  }
+
+  @layout.terms[function].operands = [@use_from(function, node)]
 }
 
 // Whether a term at the top level is shared depends on the pops, so the schedule decides that.

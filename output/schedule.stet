@@ -66,10 +66,11 @@ fn Schedule.introduce_all(edit self, graph: Graph, layout: Layout, root: PlacedI
   }
 }
 
-// A literal needs no step, and nor does anything whose home is a quantifier.
+// A literal needs no step, and nor does anything whose home is a quantifier or a function.
 fn first_step(graph: Graph, layout: Layout, id: PlacedId) -> Step? {
   placed = layout.terms[id]
   if placed.home is not none { return none }
+  if placed.form is :function(_) { return :define(id) }
 
   match graph.nodes[placed.node].shape {
     :boolean(_) | :integer(_) => none

@@ -31,15 +31,18 @@ fn Writer.write_step(edit self, step: Step) {
       node = @layout.terms[id].node
       @text.add("(declare-fun {@variable_symbol(node)} () {@graph.nodes[node].sort})\n")
     }
-    :define(id) => {
-      node = @layout.terms[id].node
-      @text.add("(define-fun {@name(id)} () {@graph.nodes[node].sort} ")
-      @write_term(:in_full(id))
-      @text.add(")\n")
-    }
+    :define(id) => @write_definition(id)
     :leave_unnamed(id) => @shared_symbols.swap_remove(id)  // It may have had a name before a pop.
     :run(command) => @write_command(command)
   }
+}
+
+fn Writer.write_definition(edit self, id: PlacedId) {
+  placed = @layout.terms[id]
+  parameters = if placed.form is :function(variables) { @sorted_variables(variables) } else { "" }
+  @text.add("(define-fun {@name(id)} ({parameters}) {@graph.nodes[placed.node].sort}")
+  @write_term(:in_full(id))
+  @text.add(")\n")
 }
 
 fn Writer.write_command(edit self, command: Command) {
@@ -56,9 +59,9 @@ fn Writer.write_command(edit self, command: Command) {
   }
 }
 
-// A piece of a term that's still to be written.
+// A piece of a term that's still to be written. Each but `close` starts with a space.
 type Piece =
-  | operand(PlacedId)  // A space, and then the term's name, or the term itself if it has none.
+  | operand(PlacedId)  // The term's name, or the term in full if it has none.
   | in_full(PlacedId)
   | binding(PlacedId)  // A `let`, up to where its body starts.
   | close
@@ -68,16 +71,10 @@ fn Writer.write_term(edit self, first: Piece) {
   var pending: List<Piece> = [first]
   while pending.pop() is some(piece) {
     match piece {
-      :operand(id) => {
-        @text.push(' ')
-        match @shared_symbols.get(id) {
-          some(symbol) => @text.add(symbol)
-          none => pending.push(:in_full(id))
-        }
-      }
-      :in_full(id) => @begin_term(id, edit pending)
+      :operand(id) if @shared_symbols.get(id) is some(symbol) => @text.add(" {symbol}")
+      :operand(id) | :in_full(id) => @begin_term(@layout.terms[id], edit pending)
       :binding(id) => {
-        @text.add(" (let (({@name(id)} ")
+        @text.add(" (let (({@name(id)}")
         pending.extend([:close, :close, :in_full(id)])
       }
       :close => @text.push(')')
@@ -86,30 +83,43 @@ fn Writer.write_term(edit self, first: Piece) {
 }
 
 // Writes the start of a term, and pushes the rest.
-fn Writer.begin_term(edit self, id: PlacedId, edit pending: List<Piece>) {
-  placed = @layout.terms[id]
-  match @graph.nodes[placed.node].shape {
-    :boolean(value) => @text.add("{value}")
-    // SMT-LIB has no negative numerals.
-    :integer(value) if value.negative => @text.add("(- {value.magnitude})")
-    :integer(value) => @text.add("{value}")
-    :variable(_) => @text.add(@variable_symbol(placed.node))
-    :application(operator, _) => {
-      @text.add("({operator.symbol}")
-      push_rest(placed, edit pending)
-    }
-    :quantified(kind, variables, _) => {
-      @text.add("({kind.name} ({@sorted_variables(variables)})")
-      push_rest(placed, edit pending)
+fn Writer.begin_term(edit self, placed: Placed, edit pending: List<Piece>) {
+  match placed.form {
+    :plain => @begin_plain_term(placed, edit pending)
+    :function(_) => push_contents(placed.lets, placed.operands, edit pending)
+    :call => {
+      @open(@shared_symbols[placed.operands[0]], edit pending)
+      push_contents([], placed.operands[1..], edit pending)
     }
   }
 }
 
-// Pushes what follows the head of a compound term, with the last piece first.
-fn push_rest(placed: Placed, edit pending: List<Piece>) {
-  pending.grow_by(1 + placed.lets.size, :close)
-  for operand in reverse placed.operands { pending.push(:operand(operand)) }
-  for shared in placed.lets { pending.push(:binding(shared)) }
+fn Writer.begin_plain_term(edit self, placed: Placed, edit pending: List<Piece>) {
+  match @graph.nodes[placed.node].shape {
+    :boolean(value) => @text.add(" {value}")
+    // SMT-LIB has no negative numerals.
+    :integer(value) if value.negative => @text.add(" (- {value.magnitude})")
+    :integer(value) => @text.add(" {value}")
+    :variable(_) => @text.add(" {@variable_symbol(placed.node)}")
+    :application(operator, _) => @open(operator.symbol, edit pending)
+    :quantified(kind, variables, _) => {
+      @open("{kind.name} ({@sorted_variables(variables)})", edit pending)
+    }
+  }
+
+  push_contents(placed.lets, placed.operands, edit pending)
+}
+
+fn Writer.open(edit self, head: Str, edit pending: List<Piece>) {
+  @text.add(" ({head}")
+  pending.push(:close)
+}
+
+// Pushes some operands inside their `let`s, with the last piece first.
+fn push_contents(lets: [PlacedId], operands: [PlacedId], edit pending: List<Piece>) {
+  pending.grow_by(lets.size, :close)
+  for operand in reverse operands { pending.push(:operand(operand)) }
+  for shared in lets { pending.push(:binding(shared)) }
 }
 
 // Lists variables with their sorts, as in `(i_1 Int) (p_2 Bool)`.

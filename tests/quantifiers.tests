@@ -1,5 +1,7 @@
 import smtlib { Builder }
 
+import ./reader
+
 test "a shared term is bound just inside the innermost quantifier that it depends on" {
   var smt = Builder()
   (n, i, j) = (smt.variable("n", :int), smt.variable("i", :int), smt.variable("j", :int))
@@ -35,4 +37,46 @@ test "a quantifier takes variables and a Boolean body" {
   expect smt.exists([smt.abs(x)], zero) fails :not_a_variable
   expect smt.forall([], zero) == zero
   expect smt.exists([x, x], zero) == smt.exists([x], zero)
+}
+
+test "nested quantifiers that two binders share become a function of the bound variable" {
+  var smt = Builder()
+  (i, j, k) = (smt.variable("i", :int), smt.variable("j", :int), smt.variable("k", :int))
+  nested = smt.forall([j], smt.exists([k], smt.distinct([i, j, k])))
+  smt.assert(smt.forall([i], nested))
+  smt.assert(smt.exists([i], nested))
+  expect smt.script().text.lines() == [
+    "(set-logic ALL)",
+    "(define-fun $1 ((i_1 Int)) Bool "
+      + "(forall ((j_2 Int)) (exists ((k_3 Int)) (distinct i_1 j_2 k_3))))",
+    "(assert (forall ((i_1 Int)) ($1 i_1)))",
+    "(assert (exists ((i_1 Int)) ($1 i_1)))",
+  ]
+}
+
+// Each level quantifies the one below it twice, and the lowest uses every variable.
+fn doubling_tower(height: Size) -> smtlib.Script {
+  var smt = Builder()
+  variables = List.filled_by(height, level => smt.variable("x{level}", :int))
+  var formula = smt.distinct(variables)
+  for x in variables {
+    formula = smt.xor(smt.forall([x], formula), smt.exists([x], formula))
+  }
+
+  smt.assert(formula)
+  smt.script()
+}
+
+test "reuse under different binders doesn't grow exponentially" {
+  height = each(50, 200)
+  text = doubling_tower(height).text
+  expect text.count("(forall") == height + 1 and text.count("(distinct") == 4
+
+  // A level has two functions, which average height / 2 parameters. A parameter takes at most 33
+  // bytes, in the definition and the two calls.
+  expect text.size < 33 * height * height
+}
+
+test "a tower of shared quantifiers still expands to all of its copies" {
+  expect reader.read_back(doubling_tower(6))[0].count("(distinct x0 x1 x2 x3 x4 x5)") == 64
 }

@@ -120,17 +120,24 @@ fn Session.step(edit self) {
   }
 }
 
-fn expect_round_trip(seed: Int, step_count: Int) {
+// Returns the script's text.
+fn expect_round_trip(seed: Int, step_count: Int) -> Text {
   var session = Session(seed)
   for _ in 0..step_count { session.step() }
-  expect reader.read_back(session.smt.script()) == session.commands
+  script = session.smt.script()
+  expect reader.read_back(script) == session.commands
+  script.text
 }
 
 test "a script reads back as the formulas that were built" (seed: Int, step_count: u8) {
-  expect_round_trip(seed, step_count)
+  _ = expect_round_trip(seed, step_count)
 }
 
 test "300 long scripts read back as the formulas that were built" {
   set_time_limit(120s)
-  for seed in 0..300 { expect_round_trip(seed, 200) }
+  texts = List.filled_by(300, seed => expect_round_trip(seed, 200))
+
+  // The scripts have to reach the hard cases: a `let`, and a function with parameters.
+  expect texts.count(text => text.contains("(let ")) > 100
+  expect texts.count(text => text.contains(")) Bool (")) > 100
 }
