@@ -39,6 +39,7 @@ pub fn NumberSet.union(self, other: NumberSet) -> NumberSet {
 
   :branch(a) = self else return other
   :branch(b) = other else return self
+  if a == b { return self }  // Related sets have most branches in common, so keep sharing those.
   join(a.bits | b.bits, a.odd.union(b.odd), a.even.union(b.even))
 }
 

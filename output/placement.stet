@@ -33,10 +33,15 @@ pub type Layout { pub readonly terms: List<Placed>, ids: Map<(NodeId, PlacedId?)
 // Returns where one of the formulas that `place` was given went.
 pub fn Layout.root(self, formula: NodeId) -> PlacedId { @ids[(formula, none)] }
 
+// A shortcut from a scope, past itself and the homes around it, `length` scopes in all. The lengths
+// form a skew-binary skip list, so that a search takes logarithmic time however deep it starts.
+data Jump { length: Size, binds: NumberSet, target: PlacedId? }
+
 type Placer {
   graph: read Graph,
   dependencies: Dependencies,
   copies: SideTable<NodeId, List<PlacedId>>,
+  jumps: Map<PlacedId, Jump> = Map(),
   layout: Layout = Layout { terms: [], ids: Map() },
 }
 
@@ -59,7 +64,7 @@ pub fn place(graph: Graph, formulas: [NodeId]) -> Layout {
 
 // Counts a use of a node inside a scope, and returns the copy that the use refers to.
 fn Placer.use_from(edit self, scope: PlacedId?, node: NodeId) -> PlacedId {
-  home = @layout.home_of(@dependencies.free[node], scope)
+  home = @home_of(@dependencies.free[node], scope)
   id = @layout.ids.get((node, home)) else @add_copy(node, home)
   @layout.terms[id].use_count += 1
   id
@@ -67,12 +72,33 @@ fn Placer.use_from(edit self, scope: PlacedId?, node: NodeId) -> PlacedId {
 
 // Searches outward from a scope for the first that binds one of these variables. It can skip the
 // quantifiers between a scope and its home, since they bind nothing that's free in that scope.
-fn Layout.home_of(self, variables: NumberSet, innermost: PlacedId?) -> PlacedId? {
+fn Placer.home_of(self, variables: NumberSet, innermost: PlacedId?) -> PlacedId? {
   if variables is :empty { return none }
 
   var scope = try innermost
-  while not @terms[scope].binds.overlaps(variables) { scope = try @terms[scope].home }
+  while not @layout.terms[scope].binds.overlaps(variables) {
+    jump = @jumps[scope]
+    scope =
+      try (if jump.binds.overlaps(variables) { @layout.terms[scope].home } else { jump.target })
+  }
+
   scope
+}
+
+fn Placer.open_scope(edit self, id: PlacedId, binds: NumberSet) {
+  @layout.terms[id].binds = binds
+  var jump = Jump { length: 1, binds, target: @layout.terms[id].home }
+  if jump.target is some(first)
+      and @jumps[first].target is some(second)
+      and @jumps[first].length == @jumps[second].length {
+    jump = jump.then(@jumps[first]).then(@jumps[second])
+  }
+
+  @jumps[id] = jump
+}
+
+fn Jump.then(self, next: Jump) -> Jump {
+  Jump { length: @length + next.length, binds: @binds.union(next.binds), target: next.target }
 }
 
 fn Placer.add_copy(edit self, node: NodeId, home: PlacedId?) -> PlacedId {
@@ -99,8 +125,8 @@ fn Placer.would_multiply(self, node: NodeId) -> Bool {
 // call passes those same variables, and so gets them from the binders around it.
 fn Placer.replace_copies_with_calls(edit self, node: NodeId) {
   parameters = @dependencies.list_free(node)
-  binds = @dependencies.free[node]
-  function = @layout.add(Placed { node, home: none, form: :function(parameters), binds })
+  function = @layout.add(Placed { node, home: none, form: :function(parameters) })
+  @open_scope(function, @dependencies.free[node])
 
   for id in replace(edit @copies[node], []) {
     @bind_if_shared(id)
@@ -128,7 +154,7 @@ fn Placer.place_operands(edit self, id: PlacedId) {
       @layout.terms[id].operands = operands.map(operand => @use_from(home, operand))
     }
     :quantified(_, variables, body) => {
-      @layout.terms[id].binds = @dependencies.free_in(variables)
+      @open_scope(id, @dependencies.free_in(variables))
       @layout.terms[id].operands = [@use_from(id, body)]
     }
   }

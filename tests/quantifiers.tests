@@ -80,3 +80,16 @@ test "reuse under different binders doesn't grow exponentially" {
 test "a tower of shared quantifiers still expands to all of its copies" {
   expect reader.read_back(doubling_tower(6))[0].count("(distinct x0 x1 x2 x3 x4 x5)") == 64
 }
+
+test "each of 200 nested quantifiers gets the shared term that depends on it" {
+  var smt = Builder()
+  variables = List.filled_by(200, level => smt.variable("x{level + 1}", :int))
+  parts = variables.map(x => smt.abs(x))
+  var formula = smt.less(smt.add(parts), smt.multiply(parts))
+  for x in reverse variables { formula = smt.forall([x], formula) }
+  smt.assert(formula)
+  text = smt.script().text
+  for n in 1..=200 {
+    expect text.contains("(forall ((x{n}_{n} Int)) (let ((${n} (abs x{n}_{n})))")
+  }
+}
