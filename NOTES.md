@@ -10,3 +10,14 @@
 4. No term is lifted outside a quantifier that it depends on, and none is captured by a quantifier that it doesn't belong to.
 5. Every symbol is declared before it's used, never twice at once, and again if I need it after its checkpoint was popped.
 6. Whatever I call my variables, each gets a legal name of its own, and the map leads from that name back to it.
+
+## Other rules
+- A name stands for one variable in a Builder, whatever is pushed or popped. Asking for it with a second sort is refused.
+- A variable keeps one symbol for the whole script. One that no assertion mentions isn't declared and isn't in the map. One that's only ever bound is in the map, but isn't declared.
+- Terms are the same only if they're built the same way: `x + y` isn't `y + x`, and quantifiers over different variables differ.
+- Nothing is simplified, except for lists that SMT-LIB would reject. `and`, `or`, `add` and `multiply` give their identity for no terms and the term itself for one, `distinct` of fewer than two is true, a quantifier with no variables is its body, and a variable that's listed twice is bound once.
+- A literal is never named, even a negative one, since a solver's linear logics want to see a coefficient as a number.
+- Nothing is moved ahead of a push. A term that's first needed inside each of several checkpoints is written in each.
+- `get_model` is refused unless the command before it is `check_sat` or `get_model`. A script that has one starts by turning on `:produce-models`.
+- The logic is `ALL` unless the caller names one, and the formulas aren't checked against it.
+- A script may end with checkpoints still open, and has no `check-sat` or `exit` that wasn't asked for.
