@@ -14,4 +14,6 @@ test result_sort {
   :select, [:array(:int, :bool), :bool]             => none
   :store, [:array(:int, :bool), :int, :bool]        => :array(:int, :bool)
   :store, [:array(:int, :bool), :bool, :int]        => none
+  :store, [:int, :int, :int]                        => none
+  :ite, [:int, :int, :int]                          => none
 }

@@ -68,4 +68,7 @@ test message {
   :wrong_sorts("+", [:int, :bool]) => "`+` can't be applied to Int, Bool"
   :name_taken("x", :int)           => "the variable `x` already has the sort Int"
   :foreign_term                    => "the term was made by another builder"
+  :not_a_variable                  => "a quantifier can only bind variables"
+  :no_checkpoint                   => "there's no checkpoint to pop"
+  :model_without_check             => "a model can only be asked for straight after a check"
 }
