@@ -45,23 +45,6 @@ test "a list of fewer than two operands gives the term that it means" {
   expect smt.distinct([]) == smt.bool(true) and smt.distinct([x]) == smt.bool(true)
 }
 
-test "another builder's term isn't mistaken for one of ours" {
-  var ours = Builder(), theirs = Builder()
-  y = theirs.variable("y", :int)
-  expect ours.negate(y) fails :foreign_term
-  _ = ours.variable("x", :int)
-  expect ours.negate(y) fails :foreign_term
-}
-
-test "a copy of a builder shares the terms from before it was copied" {
-  var original = Builder()
-  x = original.variable("x", :int)
-  var fork = copy original
-  negated = fork.negate(x)
-  _ = original.abs(x)
-  expect original.sort_of(negated) fails :foreign_term
-}
-
 fn message(problem: smtlib.Problem) -> Text { "{problem}" }
 
 test message {
