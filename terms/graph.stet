@@ -61,7 +61,9 @@ fn Graph.fingerprint(self, shape: Shape, sort: Sort) -> u64 {
 }
 
 fn Graph.mix_in(self, seed: u64, parts: [NodeId]) -> u64 {
-  var hash = seed
+  // FNV hashes of short texts are evenly spaced, so left unmixed, those of `+` and `0` would add up
+  // to the same as those of `*` and `1`.
+  var hash = splitmix.mix(seed)
   for id in parts { hash = splitmix.mix(hash +% @nodes[id].fingerprint) }
   hash
 }

@@ -1,4 +1,4 @@
-import smtlib { Builder }
+import smtlib { Builder, Term }
 
 test "another builder's term isn't mistaken for one of ours" {
   var ours = Builder(), theirs = Builder()
@@ -40,4 +40,47 @@ test "another builder's variable isn't mistaken for ours of the same name and an
   _ = ours.variable("x", :array(:int, :int))
   x = theirs.variable("x", each(:int, :array(:bool, :int), :array(:int, :bool)))
   expect ours.sort_of(x) fails :foreign_term
+}
+
+// Builds a term in a copy of the builder, so that every such term gets the same id.
+fn in_fork(original: Builder, build: fn(edit Builder) -> Term fails smtlib.Problem) -> Term {
+  var fork = copy original
+  build(edit fork)
+}
+
+test "0 + x in one builder isn't mistaken for 1 * x in another" {
+  var ours = Builder()
+  (zero, one, x) = (ours.int(0), ours.int(1), ours.variable("x", :int))
+  sum = in_fork(ours, (edit fork) => fork.add([zero, x]))
+  _ = ours.multiply([one, x])
+  expect ours.sort_of(sum) fails :foreign_term
+}
+
+test "terms with one id have different handles if they differ in any part" {
+  var smt = Builder(), terms = List<Term>()
+  variables = List.filled_by(10, number => smt.variable("x{number}", :int))
+  operands = variables + List.filled_by(10, number => smt.int(number))
+  bodies = [smt.variable("p", :bool), smt.variable("q", :bool)]
+
+  for value in [false, true] { terms.push(in_fork(smt, (edit fork) => fork.bool(value))) }
+  for value in [-10, 10, 11] { terms.push(in_fork(smt, (edit fork) => fork.int(value))) }
+  for a in operands {
+    terms.push(in_fork(smt, (edit fork) => fork.negate(a)))
+    for b in operands {
+      terms.push(in_fork(smt, (edit fork) => fork.add([a, b])))
+      terms.push(in_fork(smt, (edit fork) => fork.multiply([a, b])))
+      terms.push(in_fork(smt, (edit fork) => fork.subtract(a, b)))
+      terms.push(in_fork(smt, (edit fork) => fork.less(a, b)))
+      terms.push(in_fork(smt, (edit fork) => fork.greater(a, b)))
+    }
+  }
+
+  for variable in variables {
+    for body in bodies {
+      terms.push(in_fork(smt, (edit fork) => fork.forall([variable], body)))
+      terms.push(in_fork(smt, (edit fork) => fork.exists([variable], body)))
+    }
+  }
+
+  expect Set.of(terms).size == terms.size
 }
