@@ -1,5 +1,5 @@
-// Reads a script back by SMT-LIB's rules of scope, and expands every name, so that a test can
-// compare what a solver would see with what was built. It calls none of the package's code.
+// Reads a script back by SMT-LIB's rules of scope and sorts, and expands every name, so that a test
+// can compare what a solver would see with what was built. It calls none of the package's code.
 //
 // It's stricter than a solver, since it also rejects a script that breaks the package's own rules.
 
@@ -8,6 +8,7 @@ import smtlib { Script, Variable }
 
 pub type Flaw =
   | malformed(Text)
+  | out_of_order(Text)
   | not_in_scope(Text)
   | already_in_scope(Text)
   | wrong_sort(Text)
@@ -50,14 +51,19 @@ data Entry { symbol: Text, meaning: Meaning, parameters: List<Text> = [], uses_o
 // A pop restores all of this.
 data Level { visible: Map<Text, Size> = Map(), written: Set<(Text, List<Size>)> = Set() }
 
+// A solver takes options before its logic is set, and has a model only straight after a check.
+type Mode = starting | asserting | checked
+
 type Reader {
   variables: Map<Text, Variable>,
   entries: List<Entry> = [],
   level: Level = Level {},
   outer_levels: List<Level> = [],
+  mode: Mode = :starting,
+  produces_models: Bool = false,
 }
 
-// Returns the script's assertions, pushes, pops and checks, in order.
+// Returns the script's assertions, pushes, pops, checks and requests for a model, in order.
 pub fn read_back(script: Script) -> List<Text> {
   var reader = Reader { variables: script.variables }, commands = List<Text>()
   var input = scan.new(script.text)
@@ -77,9 +83,16 @@ pub fn read_back(script: Script) -> List<Text> {
 }
 
 fn Reader.run(edit self, command: Expression) -> Text? {
+  :list([:atom(name), ..]) = command else fail Flaw.malformed("{command}")
+  @mode = @mode_after(name) else fail Flaw.out_of_order(name)
+
   match command {
-    :list([:atom("assert"), term]) => return @meaning_of(term).text
-    :list([:atom("check-sat")]) => return "check-sat"
+    :list([:atom("assert"), term]) => {
+      meaning = @meaning_of(term)
+      if meaning.sort != :atom("Bool") { fail Flaw.wrong_sort(name) }
+      return meaning.text
+    }
+    :list([:atom("check-sat" | "get-model")]) => return name
     :list([:atom("push"), :atom("1")]) => {
       @outer_levels.push(@level)
       return "push"
@@ -88,6 +101,7 @@ fn Reader.run(edit self, command: Expression) -> Text? {
       @level = @outer_levels.pop() else fail Flaw.malformed("{command}")
       return "pop"
     }
+    :list([:atom("set-option"), :atom(":produce-models"), :atom("true")]) => @produces_models = true
     :list([:atom("set-logic"), :atom(_)]) => {}
     :list([:atom("declare-fun"), :atom(symbol), :list([]), sort]) => {
       if @level.visible.has(symbol) { fail Flaw.already_in_scope(symbol) }
@@ -102,6 +116,17 @@ fn Reader.run(edit self, command: Expression) -> Text? {
   }
 
   none
+}
+
+fn Reader.mode_after(self, command: Str) -> Mode? {
+  match (command, @mode) {
+    ("set-option", :starting) => :starting
+    ("set-logic", :starting) => :asserting
+    ("get-model", :checked) if @produces_models => :checked
+    ("set-option" | "set-logic" | "get-model", _) | (_, :starting) => none
+    ("check-sat", _) => :checked
+    else => :asserting
+  }
 }
 
 fn Reader.add_variable(edit self, symbol: Str, sort: Expression, uses_owed: Int = 0) {
@@ -138,6 +163,8 @@ fn Reader.meaning_of(edit self, term: Expression) -> Meaning {
     }
     :list([:atom(head), :list(sorted_variables), body]) if head is "forall" | "exists" => {
       (bound, meaning) = @meaning_under(sorted_variables, body)
+      if bound.is_empty() { fail Flaw.malformed("{term}") }
+      if meaning.sort != :atom("Bool") { fail Flaw.wrong_sort(head) }
       names = bound.map(symbol => @variables[symbol].name).join(" ")
       @note_written(Meaning { ..meaning, text: "({head} ({names}) {meaning.text})" })
     }
@@ -187,19 +214,30 @@ fn Reader.application(edit self, head: Str, arguments: [Expression]) -> Meaning 
   if @level.visible.has(head) { return @look_up(head, arguments) }
 
   operands = arguments.map(argument => @meaning_of(argument))
-  sort: Expression = match head {
-    "not" | "and" | "or" | "xor" | "=>" => :atom("Bool")
-    "=" | "distinct" | "<" | "<=" | ">" | ">=" => :atom("Bool")
-    "+" | "-" | "*" | "div" | "mod" | "abs" => :atom("Int")
-    "ite" => operands[1].sort
-    "store" => operands[0].sort
-    "select" if operands[0].sort is :list([_, _, element]) => element
-    else => fail Flaw.not_in_scope(head)
-  }
-
+  sort = result_sort(head, operands.map(operand => operand.sort)) else fail Flaw.wrong_sort(head)
   var meaning = Meaning { text: "({head} {operands.map(each => each.text).join(" ")})", sort }
   for operand in operands { meaning.depend_on(operand) }
   meaning
+}
+
+// The signatures of the theories Core, Ints and ArraysEx.
+fn result_sort(head: Str, operands: [Expression]) -> Expression? {
+  (bool, int) = (Expression.atom("Bool"), Expression.atom("Int"))
+  first = operands[0]
+  are_several_alike = operands.size >= 2 and operands.all(sort => sort == first)
+  match head {
+    "not" if operands == [bool] => bool
+    "and" | "or" | "xor" | "=>" if are_several_alike and first == bool => bool
+    "=" | "distinct" if are_several_alike => bool
+    "<" | "<=" | ">" | ">=" if are_several_alike and first == int => bool
+    "-" | "abs" if operands == [int] => int
+    "+" | "-" | "*" | "div" if are_several_alike and first == int => int
+    "mod" if operands == [int, int] => int
+    "ite" if operands is [_, branch, _] and operands == [bool, branch, branch] => branch
+    "select" if first is :list([_, index, element]) and operands[1..] == [index] => element
+    "store" if first is :list([_, index, element]) and operands[1..] == [index, element] => first
+    else => none
+  }
 }
 
 fn Meaning.depend_on(edit self, part: Meaning) {
@@ -214,7 +252,7 @@ fn Reader.note_written(edit self, take meaning: Meaning) -> Meaning {
 }
 
 fn read_with_x(text: Str) -> List<Text> {
-  var smt = smtlib.Builder(), script = Script { text, variables: Map() }
+  var smt = smtlib.Builder(), script = Script { text: "(set-logic ALL) {text}", variables: Map() }
   script.variables["x"] = Variable {
     name: "user's",
     sort: :bool,
@@ -243,4 +281,33 @@ test "the reader rejects each kind of bad script" {
   lifted = "(let ((a (not x))) (forall ((x Bool)) (or a a)))"
   expect read_with_x("(assert {lifted})") fails :not_in_scope("x")
   expect read_with_x("{declare_x} (assert {lifted})") fails :captured("a")
+}
+
+test "the reader rejects operands of the wrong sort or number" {
+  formula = each(
+    "1",
+    "(not 1)",
+    "(and true)",
+    "(or true 1)",
+    "(= true 1)",
+    "(< true false)",
+    "(= (+ 1) 1)",
+    "(= (mod 1 2 3) 1)",
+    "(ite 1 true true)",
+    "(ite true true 1)",
+    "(select 1 1)",
+    "(forall ((x Bool)) 1)",
+  )
+  expect read_with_x("(assert {formula})") fails :wrong_sort(_)
+}
+
+fn read_commands(text: Str) -> List<Text> { read_back(Script { text, variables: Map() }) }
+
+test "the reader rejects commands that a solver isn't ready for" {
+  (models, logic) = ("(set-option :produce-models true)", "(set-logic ALL)")
+  expect read_commands("{models} {logic} (check-sat) (get-model)") == ["check-sat", "get-model"]
+  expect read_commands("(check-sat)") fails :out_of_order("check-sat")
+  expect read_commands("{logic} {models}") fails :out_of_order("set-option")
+  expect read_commands("{logic} (check-sat) (get-model)") fails :out_of_order("get-model")
+  expect read_commands("{models} {logic} (check-sat) (push 1) (get-model)") fails :out_of_order(_)
 }
