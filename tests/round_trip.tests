@@ -2,7 +2,7 @@
 // package's script to read back as that text.
 
 import random
-import smtlib { Builder, Sort, Term }
+import smtlib { Builder, Sort, Term, Variable }
 
 import ./reader
 
@@ -11,14 +11,16 @@ const int_array = Sort.array(:int, :int)
 // The plain text grows exponentially, so longer terms than this aren't built on.
 const longest_text = 1_500
 
-// The first samples are the variables.
-const variable_count = 5
+// Each session adds variables with some of these names to its fixed ones.
+const extra_names: List<Text> = ["", "é", "a.b", "2nd", "x) (exit"]
 
 data Sample { term: Term, sort: Sort, text: Text }
 
 type Session {
   rng: random.Rng,
   smt: Builder = Builder(),
+  sorts: List<Sort> = [:bool, :int, int_array],
+  variables: List<Sample> = [],
   samples: List<Sample> = [],
   commands: List<Text> = [],
 }
@@ -32,12 +34,32 @@ fn Session.new(seed: Int) -> Session {
     ("let", :bool),
     ("a|b", int_array),
   ]
-  for (name, sort) in variables { session.keep(session.smt.variable(name, sort), sort, name) }
+  for (name, sort) in variables { session.add_variable(name, sort) }
+  for name in extra_names {
+    if session.rng.chance(0.4) { session.add_variable(name, session.old_or_new_sort()) }
+  }
+
   session.keep(session.smt.int(7), :int, "7")
   session.keep(session.smt.int(-2), :int, "(- 2)")
   session.keep(session.smt.bool(false), :bool, "false")
   session
 }
+
+fn Session.add_variable(edit self, name: Str, sort: Sort) {
+  term = @smt.variable(name, sort)
+  @variables.push(Sample { term, sort, text: name })
+  @keep(term, sort, name)
+}
+
+// A new sort is an array of earlier ones, so arrays can hold arrays and be indexed by them.
+fn Session.old_or_new_sort(edit self) -> Sort {
+  if @rng.chance(0.3) { return @pick_sort() }
+  sort = Sort.array(@pick_sort(), @pick_sort())
+  @sorts.push_unique(sort)
+  sort
+}
+
+fn Session.pick_sort(edit self) -> Sort { @sorts[@rng.below(@sorts.size)] }
 
 fn Session.keep(edit self, term: Term, sort: Sort, text: Str) {
   expect @smt.sort_of(term) == sort
@@ -54,8 +76,9 @@ fn Session.pick(edit self, sort: Sort) -> Sample {
 fn Session.add_application(edit self) {
   (p, q) = (@pick(:bool), @pick(:bool))
   (m, n) = (@pick(:int), @pick(:int))
-  (a, b) = (@pick(int_array), @pick(int_array))
-  match @rng.below(23) {
+  sort = @pick_sort()
+  (a, b) = (@pick(sort), @pick(sort))
+  match @rng.below(24) {
     0 => @keep(@smt.not(p.term), :bool, "(not {p.text})")
     1 => @keep(@smt.and([p.term, q.term]), :bool, "(and {p.text} {q.text})")
     2 => @keep(@smt.or([p.term, q.term, p.term]), :bool, "(or {p.text} {q.text} {p.text})")
@@ -76,15 +99,26 @@ fn Session.add_application(edit self) {
     17 => @keep(@smt.negate(m.term), :int, "(- {m.text})")
     18 => @keep(@smt.abs(m.term), :int, "(abs {m.text})")
     19 => @keep(@smt.ite(p.term, m.term, n.term), :int, "(ite {p.text} {m.text} {n.text})")
-    20 => @keep(@smt.select(a.term, m.term), :int, "(select {a.text} {m.text})")
-    21 => @keep(@smt.ite(p.term, a.term, b.term), int_array, "(ite {p.text} {a.text} {b.text})")
-    else => @keep(@smt.store(a.term, m.term, n.term), a.sort, "(store {a.text} {m.text} {n.text})")
+    20 => @keep(@smt.distinct([a.term, b.term]), :bool, "(distinct {a.text} {b.text})")
+    21 => @keep(@smt.ite(p.term, a.term, b.term), sort, "(ite {p.text} {a.text} {b.text})")
+    else => @add_array_access()
+  }
+}
+
+fn Session.add_array_access(edit self) {
+  arrays = @sorts.filter(sort => sort is :array(_, _))
+  :array(index, element) = arrays[@rng.below(arrays.size)] else panic("these are all arrays")
+  (a, i, e) = (@pick(:array(index, element)), @pick(index), @pick(element))
+  if @rng.chance(0.5) {
+    @keep(@smt.select(a.term, i.term), element, "(select {a.text} {i.text})")
+  } else {
+    @keep(@smt.store(a.term, i.term, e.term), a.sort, "(store {a.text} {i.text} {e.text})")
   }
 }
 
 // There are few variables, so each is often bound several times over, and free as well.
 fn Session.add_quantifier(edit self) {
-  variables = @rng.sample(@samples[..variable_count], 1 + @rng.below(2))
+  variables = @rng.sample(@variables, 1 + @rng.below(3))
   terms = variables.map(variable => variable.term)
   body = @pick(:bool)
   rest = "({variables.map(variable => variable.text).join(" ")}) {body.text}"
@@ -95,8 +129,24 @@ fn Session.add_quantifier(edit self) {
   }
 }
 
+// Quantified variables are numbered in order, so this moves the later ones to other branches of a
+// NumberSet.
+fn Session.add_unused_quantifier(edit self) {
+  unused = List.filled_by(@rng.below(200), number => @smt.variable("unused {number}", :int))
+  _ = @smt.forall(unused, @smt.bool(true))
+}
+
+fn Session.ask_for_model(edit self) {
+  if @commands.last() is some("check-sat" | "get-model") {
+    @smt.get_model()
+    @commands.push("get-model")
+  } else {
+    expect @smt.get_model() fails :model_without_check
+  }
+}
+
 fn Session.step(edit self) {
-  match @rng.below(20) {
+  match @rng.below(22) {
     0 => {
       @smt.push()
       @commands.push("push")
@@ -116,6 +166,8 @@ fn Session.step(edit self) {
       @commands.push(formula.text)
     }
     6..=9 => @add_quantifier()
+    10 => @ask_for_model()
+    11 if @samples.size < 30 => @add_unused_quantifier()
     else => @add_application()
   }
 }
@@ -126,6 +178,11 @@ fn expect_round_trip(seed: Int, step_count: Int) -> Text {
   for _ in 0..step_count { session.step() }
   script = session.smt.script()
   expect reader.read_back(script) == session.commands
+  for _, variable in script.variables {
+    Variable { name, sort, term } = variable
+    expect session.variables.has(Sample { term, sort, text: name })
+  }
+
   script.text
 }
 
@@ -137,7 +194,11 @@ test "300 long scripts read back as the formulas that were built" {
   set_time_limit(120s)
   texts = List.filled_by(300, seed => expect_round_trip(seed, 200))
 
-  // The scripts have to reach the hard cases: a `let`, and a function with parameters.
+  // The scripts have to reach the hard cases: a `let`, a function with parameters, a model, and
+  // arrays inside arrays.
   expect texts.count(text => text.contains("(let ")) > 100
   expect texts.count(text => text.contains(")) Bool (")) > 100
+  expect texts.count(text => text.contains("(get-model)")) > 50
+  expect texts.count(text => text.contains("(Array (Array")) > 50
+  expect texts.count(text => text.contains("(Array Int (Array")) > 10
 }

@@ -80,4 +80,17 @@ test "a model needs a check just before it" {
   expect smt.get_model() fails :model_without_check
 }
 
+test "a push or a pop discards the model, and asking for it doesn't" {
+  var smt = Builder()
+  smt.check_sat()
+  smt.push()
+  expect smt.get_model() fails :model_without_check
+  smt.check_sat()
+  smt.get_model()
+  expect smt.get_model() succeeds
+  smt.pop()
+  expect smt.get_model() fails :model_without_check
+  expect smt.script().text.ends_with("(check-sat)\n(get-model)\n(get-model)\n(pop 1)\n")
+}
+
 test "a logic's name can't hold a command" { expect Logic.of(each("", "ALL) (exit", "1")) is none }
