@@ -61,14 +61,32 @@ pub data Variable { name: Text, sort: Sort, term: Term }
 pub type Builder { graph: Graph, commands: List<Command> = [], pub readonly depth: Size = 0 }
   claim @depth == schedule.depth_after(@commands)
   claim every end in 0..=@commands.size { schedule.depth_after(@commands[..end]) >= 0 }
+  claim every command in @commands {
+    if command is :assert(id) {
+      Int(id) < @graph.nodes.size and @graph.nodes[id].sort is :bool
+    }
+  }
   claim every pub method {
     if fails { identical(self, old self) }
+  }
+  // No call changes or removes an earlier term or command.
+  claim every pub method {
+    (old @graph.nodes).is_prefix_of(@graph.nodes) and (old @commands).is_prefix_of(@commands)
+  }
+  claim every pub method except [assert, push, pop, check_sat, get_model] {
+    @commands == old @commands
   }
 
 pub fn Builder.new() -> Builder { Builder { graph: Graph.new() } }
 
 // Returns the variable with this name, which may be any text, and makes it if it's new.
 pub fn Builder.variable(edit self, name: Str, sort: Sort) -> Term fails Problem {
+  claim fails
+    == any node in old @graph.nodes { node.shape == :variable(name) and node.sort != sort }
+  claim if succeeds {
+    @stands_for(result, :variable(name)) and @has_sort(result, sort)
+  }
+
   shape = Shape.variable(name)
   if @graph.find(shape) is some(id) and @graph.nodes[id].sort != sort {
     fail Problem.name_taken(name, @graph.nodes[id].sort)
@@ -77,9 +95,23 @@ pub fn Builder.variable(edit self, name: Str, sort: Sort) -> Term fails Problem 
   @intern(shape, sort)
 }
 
-pub fn Builder.bool(edit self, value: Bool) -> Term { @intern(:boolean(value), :bool) }
-pub fn Builder.int(edit self, value: Int) -> Term { @big_int(big.Integer.from_int(value)) }
-pub fn Builder.big_int(edit self, value: big.Integer) -> Term { @intern(:integer(value), :int) }
+pub fn Builder.bool(edit self, value: Bool) -> Term {
+  claim @stands_for(result, :boolean(value))
+
+  @intern(:boolean(value), :bool)
+}
+
+pub fn Builder.int(edit self, value: Int) -> Term {
+  claim @is_integer(result, value)
+
+  @big_int(big.Integer.from_int(value))
+}
+
+pub fn Builder.big_int(edit self, value: big.Integer) -> Term {
+  claim @stands_for(result, :integer(value))
+
+  @intern(:integer(value), :int)
+}
 
 pub fn Builder.sort_of(self, term: Term) -> Sort fails Problem { @graph.nodes[@id_of(term)].sort }
 
@@ -146,15 +178,24 @@ pub fn Builder.store(edit self, array: Term, index: Term, value: Term) -> Term f
 // A quantifier binds its variables inside its body only. The same variables may also be bound by
 // other quantifiers, even nested ones, and may be used outside any, where they're declared.
 pub fn Builder.forall(edit self, variables: [Term], body: Term) -> Term fails Problem {
+  claim succeeds == (old self).can_quantify(variables, body)
+  claim if succeeds { @is_quantifier(result, :forall, variables, body) }
+
   @quantify(:forall, variables, body)
 }
 
 pub fn Builder.exists(edit self, variables: [Term], body: Term) -> Term fails Problem {
+  claim succeeds == (old self).can_quantify(variables, body)
+  claim if succeeds { @is_quantifier(result, :exists, variables, body) }
+
   @quantify(:exists, variables, body)
 }
 
 // Tells the solver that a Boolean term holds.
 pub fn Builder.assert(edit self, formula: Term) fails Problem {
+  claim succeeds == (old self).has_sort(formula, :bool)
+  claim if succeeds { @commands == old @commands + [:assert(formula.id)] }
+
   sort = @sort_of(formula)
   if sort is not :bool { fail Problem.wrong_sorts("assert", [sort]) }
   @commands.push(:assert(formula.id))
@@ -163,6 +204,7 @@ pub fn Builder.assert(edit self, formula: Term) fails Problem {
 // Sets a checkpoint.
 pub fn Builder.push(edit self) {
   claim @depth == old @depth + 1
+  claim @commands == old @commands + [:push]
 
   @commands.push(:push)
   @depth += 1
@@ -172,6 +214,7 @@ pub fn Builder.push(edit self) {
 // used afterward.
 pub fn Builder.pop(edit self) fails Problem {
   claim if old @depth == 0 { fails } else { succeeds and @depth == old @depth - 1 }
+  claim if succeeds { @commands == old @commands + [:pop] }
 
   if @depth == 0 { fail Problem.no_checkpoint }
   @commands.push(:pop)
@@ -179,11 +222,18 @@ pub fn Builder.pop(edit self) fails Problem {
 }
 
 // Asks the solver whether the assertions that are in force can all hold.
-pub fn Builder.check_sat(edit self) { @commands.push(:check_sat) }
+pub fn Builder.check_sat(edit self) {
+  claim @commands == old @commands + [:check_sat]
+
+  @commands.push(:check_sat)
+}
 
 // Asks the solver for the values that it found. Any other command makes it discard them, so this
 // has to come straight after `check_sat`.
 pub fn Builder.get_model(edit self) fails Problem {
+  claim succeeds == ((old @commands).last() is some(:check_sat | :get_model))
+  claim if succeeds { @commands == old @commands + [:get_model] }
+
   if @commands.last() is not some(:check_sat | :get_model) { fail Problem.model_without_check }
   @commands.push(:get_model)
 }
@@ -211,6 +261,7 @@ fn Builder.apply(edit self, operator: Operator, operands: [Term]) -> Term {
   // A call is refused exactly when it's ill-typed, or uses a term that isn't in this builder.
   claim succeeds
     == (are_ours and sorts.result_sort(operator, before.sorts_of(operands)) is not none)
+  claim if succeeds { @is_application(result, operator, operands) }
 
   ids = operands.map(term => @id_of(term))
   given = @sorts_of(operands)
@@ -228,6 +279,9 @@ fn Builder.apply(edit self, operator: Operator, operands: [Term]) -> Term {
 }
 
 fn Builder.quantify(edit self, kind: Quantifier, variables: [Term], body: Term) -> Term {
+  claim succeeds == (old self).can_quantify(variables, body)
+  claim if succeeds { @is_quantifier(result, kind, variables, body) }
+
   sort = @sort_of(body)
   if sort is not :bool { fail Problem.wrong_sorts(kind.name, [sort]) }
 
@@ -261,4 +315,59 @@ fn Builder.sorts_of(self, terms: [Term]) -> List<Sort> {
 fn Builder.id_of(self, term: Term) -> NodeId {
   if not @has(term) { fail Problem.foreign_term }
   term.id
+}
+
+spec fn Builder.stands_for(self, term: Term, shape: Shape) -> Bool {
+  @has(term) and @graph.nodes[term.id].shape == shape
+}
+
+spec fn Builder.has_sort(self, term: Term, sort: Sort) -> Bool {
+  @has(term) and @graph.nodes[term.id].sort == sort
+}
+
+spec fn Builder.is_integer(self, term: Term, value: Int) -> Bool {
+  @has(term) and @graph.nodes[term.id].shape is :integer(stored) and stored.value() == value
+}
+
+// Whether a term applies this operator to these operands, or is what too short a list of them
+// means.
+spec fn Builder.is_application(self, term: Term, operator: Operator, operands: [Term]) -> Bool {
+  match operator {
+    :distinct if operands.size < 2 => @stands_for(term, :boolean(true))
+    :conjunction | :disjunction | :add | :multiply if operands.size == 1 => term == operands[0]
+    :conjunction if operands.size == 0 => @stands_for(term, :boolean(true))
+    :disjunction if operands.size == 0 => @stands_for(term, :boolean(false))
+    :add if operands.size == 0 => @is_integer(term, 0)
+    :multiply if operands.size == 0 => @is_integer(term, 1)
+    else => {
+      @has(term)
+        and @graph.nodes[term.id].shape is :application(applied, ids)
+        and applied == operator
+        and ids == operands.map(operand => operand.id)
+    }
+  }
+}
+
+spec fn Builder.can_quantify(self, variables: [Term], body: Term) -> Bool {
+  @has_sort(body, :bool)
+    and every term in variables { @has(term) and @graph.nodes[term.id].shape is :variable(_) }
+}
+
+// Whether a term binds just these variables in this body, each of them once.
+spec fn Builder.is_quantifier(
+  self,
+  term: Term,
+  kind: Quantifier,
+  variables: [Term],
+  body: Term,
+) -> Bool {
+  if variables.size == 0 { return term == body }
+
+  @has(term)
+    and @graph.nodes[term.id].shape is :quantified(stored_kind, bound, stored_body)
+    and stored_kind == kind
+    and stored_body == body.id
+    and bound.all_distinct(id => id)
+    and (every variable in variables { bound.has(variable.id) })
+    and every id in bound { variables.any(variable => variable.id == id) }
 }

@@ -28,6 +28,11 @@ pub type Graph { pub readonly nodes: List<Node>, ids: Map<Shape, NodeId> }
   // Every term is well sorted, and comes after the terms that it's made of.
   claim every at, node in @nodes { is_well_sorted(node.shape, node.sort, @nodes, at) }
   claim every shape, id in @ids { Int(id) < @nodes.size and @nodes[id].shape == shape }
+  claim every at, node in @nodes { @ids.get(node.shape) is some(id) and Int(id) == at }
+  // No term is stored twice.
+  claim every at, node in @nodes {
+    every earlier in 0..at { @nodes[earlier].shape != node.shape }
+  }
 
 pub fn Graph.new() -> Graph { Graph { nodes: [], ids: Map() } }
 
