@@ -8,22 +8,47 @@
 pub type NumberSet = empty | branch(Frozen<Branch>)
 pub type Branch { bits: u64, odd: NumberSet, even: NumberSet }
 
-// Whether the set has the number `64 * block + bit`.
-pub spec fn NumberSet.has(self, block: Int, bit: Int) -> Bool {
+// A number of any size. A set's type doesn't limit its depth, so a claim about every Int wouldn't
+// cover all that it could hold.
+pub spec data Number { value: Int }
+
+pub spec fn NumberSet.has(self, number: Number) -> Bool {
+  claim if result { number.value >= 0 }
+
   :branch(root) = self else return false
-  if block <= 0 { return 0 <= bit < 64 and ((root.bits >> bit) & 1) == 1 }
-  if block % 2 == 1 {
-    root.odd.has((block - 1) / 2, bit)
+  if number.value < 64 { return has_bit(root.bits, number.value) }
+  if number.value / 64 % 2 == 1 {
+    root.odd.has(below(number))
   } else {
-    root.even.has((block - 1) / 2, bit)
+    root.even.has(below(number))
   }
 }
 
-pub fn NumberSet.of(number: Size) -> NumberSet { with_block(number / 64, u64(1) << (number % 64)) }
+spec fn has_bit(bits: u64, bit: Int) -> Bool { 0 <= bit < 64 and ((bits >> bit) & 1) == 1 }
+
+// What a number of a branch is called in the side that holds it.
+spec fn below(number: Number) -> Number {
+  Number { value: (number.value / 64 - 1) / 2 * 64 + number.value % 64 }
+}
+
+// The opposite, where `side` is 1 for the odd side and 2 for the even one.
+spec fn above(number: Number, side: Int) -> Number {
+  Number { value: (number.value / 64 * 2 + side) * 64 + number.value % 64 }
+}
+
+pub fn NumberSet.of(number: Size) -> NumberSet {
+  claim every other: Number { result.has(other) == (other.value == number) }
+
+  with_block(number / 64, u64(1) << (number % 64))
+}
 
 // allow(deep-input): each call halves the block, so there are at most 57.
 fn with_block(block: Size, bits: u64) -> NumberSet {
   claim terminates
+  claim every number: Number {
+    result.has(number)
+      == (number.value >= 0 and number.value / 64 == block and has_bit(bits, number.value % 64))
+  }
 
   if block == 0 { return join(bits, :empty, :empty) }
   side = with_block((block - 1) / 2, bits)
@@ -31,11 +56,7 @@ fn with_block(block: Size, bits: u64) -> NumberSet {
 }
 
 pub fn NumberSet.union(self, other: NumberSet) -> NumberSet {
-  claim every block: Int {
-    every bit in 0..64 {
-      result.has(block, bit) == (@has(block, bit) or other.has(block, bit))
-    }
-  }
+  claim every number: Number { result.has(number) == (@has(number) or other.has(number)) }
 
   :branch(a) = self else return other
   :branch(b) = other else return self
@@ -44,10 +65,8 @@ pub fn NumberSet.union(self, other: NumberSet) -> NumberSet {
 }
 
 pub fn NumberSet.without(self, other: NumberSet) -> NumberSet {
-  claim every block: Int {
-    every bit in 0..64 {
-      result.has(block, bit) == (@has(block, bit) and not other.has(block, bit))
-    }
+  claim every number: Number {
+    result.has(number) == (@has(number) and not other.has(number))
   }
 
   :branch(a) = self else return :empty
@@ -55,20 +74,46 @@ pub fn NumberSet.without(self, other: NumberSet) -> NumberSet {
   join(a.bits & ~b.bits, a.odd.without(b.odd), a.even.without(b.even))
 }
 
+pub spec fn NumberSet.meets(self, other: NumberSet) -> Bool {
+  any number: Number { @has(number) and other.has(number) }
+}
+
 pub fn NumberSet.overlaps(self, other: NumberSet) -> Bool {
-  claim every block: Int {
-    every bit in 0..64 {
-      if @has(block, bit) and other.has(block, bit) { result }
-    }
-  }
+  claim result == @meets(other)
 
   :branch(a) = self else return false
   :branch(b) = other else return false
+  prove every bit in 0..64 {
+    if has_bit(a.bits & b.bits, bit) {
+      @has(Number { value: bit }) and other.has(Number { value: bit })
+    }
+  }
+
+  prove every number: Number {
+    if a.odd.has(number) and b.odd.has(number) {
+      @has(above(number, 1)) and other.has(above(number, 1))
+    }
+  }
+
+  prove every number: Number {
+    if a.even.has(number) and b.even.has(number) {
+      @has(above(number, 2)) and other.has(above(number, 2))
+    }
+  }
+
   (a.bits & b.bits) != 0 or a.odd.overlaps(b.odd) or a.even.overlaps(b.even)
 }
 
 // Returns the numbers in increasing order.
 pub fn NumberSet.list(self) -> List<Int> {
+  claim every number: Number {
+    if @has(number) {
+      any value in result { value == number.value }
+    }
+  }
+
+  claim every value in result { @has(Number { value }) }
+
   var numbers = List<Int>()
   @collect(0, 1, edit numbers)
   numbers.sorted()
@@ -76,13 +121,74 @@ pub fn NumberSet.list(self) -> List<Int> {
 
 // The blocks under this branch are `block`, `block + stride`, and so on.
 fn NumberSet.collect(self, block: Int, stride: Int, edit numbers: List<Int>) {
+  claim (old numbers).is_prefix_of(numbers)
+  claim every number: Number {
+    if @has(number) {
+      any value in numbers { value == spread(number, block, stride) }
+    }
+  }
+
+  claim every value in numbers {
+    (old numbers).has(value)
+      or any number: Number { @has(number) and value == spread(number, block, stride) }
+  }
+
   :branch(root) = self else return
   for bit in 0..64 {
+    invariant every done in 0..bit {
+      if has_bit(root.bits, done) {
+        any value in numbers { value == 64 * block + done }
+      }
+    }
+
+    invariant every value in numbers {
+      (old numbers).has(value) or has_bit(root.bits, value - 64 * block)
+    }
+
     if ((root.bits >> bit) & 1) == 1 { numbers.push(64 * block + bit) }
+  }
+
+  prove every bit in 0..64 {
+    if has_bit(root.bits, bit) {
+      @has(Number { value: bit })
+        and spread(Number { value: bit }, block, stride) == 64 * block + bit
+    }
+  }
+
+  prove every number: Number {
+    not @has(number)
+      or spread(number, block, stride)
+        == if number.value < 64 {
+          64 * block + number.value
+        } else if number.value / 64 % 2 == 1 {
+          spread(below(number), block + stride, 2 * stride)
+        } else {
+          spread(below(number), block + 2 * stride, 2 * stride)
+        }
+  }
+
+  prove every number: Number {
+    if root.odd.has(number) {
+      @has(above(number, 1))
+        and spread(above(number, 1), block, stride) == spread(number, block + stride, 2 * stride)
+    }
+  }
+
+  prove every number: Number {
+    if root.even.has(number) {
+      @has(above(number, 2))
+        and spread(above(number, 2), block, stride)
+          == spread(number, block + 2 * stride, 2 * stride)
+    }
   }
 
   root.odd.collect(block + stride, 2 * stride, edit numbers)
   root.even.collect(block + 2 * stride, 2 * stride, edit numbers)
+}
+
+// What a number of such a branch is called in the whole set.
+spec fn spread(number: Number, block: Int, stride: Int) -> Int {
+  64 * (block + stride * (number.value / 64)) + number.value % 64
 }
 
 // A set with no numbers is always `:empty`, so that a caller can match on that.

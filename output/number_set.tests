@@ -1,12 +1,12 @@
-type Number = Int where 0 <= it < 600
+type SmallNumber = Int where 0 <= it < 600
 
-fn set_of(numbers: [Number]) -> NumberSet {
+fn set_of(numbers: [SmallNumber]) -> NumberSet {
   var set = NumberSet.empty
   for number in numbers { set = set.union(NumberSet.of(number)) }
   set
 }
 
-test "a set agrees with a plain list" (added: List<Number>, removed: List<Number>) {
+test "a set agrees with a plain list" (added: List<SmallNumber>, removed: List<SmallNumber>) {
   left = set_of(added).without(set_of(removed))
   for number in 0..600 {
     expect left.overlaps(NumberSet.of(number)) == (added.has(number) and not removed.has(number))
