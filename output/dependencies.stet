@@ -1,7 +1,7 @@
 // Works out which variables each term depends on, and which terms have a quantifier in them.
 
 import ../terms/graph { Graph, NodeId }
-import ./number_set { NumberSet }
+import ./number_set { Number, NumberSet }
 
 // Only a variable that some quantifier binds can limit where a term goes, so the sets leave out the
 // rest. They hold positions in `quantified`.
@@ -11,13 +11,56 @@ pub type Dependencies {
   pub readonly has_quantifier: SideTable<NodeId, Bool>,
 }
 
+pub spec fn Dependencies.describes(self, graph: Graph) -> Bool {
+  (every variable: NodeId { @quantified.has(variable) == graph.is_quantified(variable) })
+    and @describes_first(graph, graph.nodes.size)
+}
+
+spec fn Dependencies.describes_first(self, graph: Graph, count: Int) -> Bool {
+  @free.items.size == count and @has_quantifier.items.size == count and every term: NodeId {
+    if Int(term) < count {
+      @has_quantifier[term] == graph.has_quantifier(term) and @is_free_set(graph, @free[term], term)
+    }
+  }
+}
+
+spec fn Dependencies.is_free_set(self, graph: Graph, set: NumberSet, term: NodeId) -> Bool {
+  every number: Number {
+    set.has(number)
+      == (0 <= number.value < @quantified.size
+        and graph.is_free(@quantified.key_at(number.value), term))
+  }
+}
+
+// Whether the terms whose sets overlap this one are just those that depend on these variables.
+pub spec fn Dependencies.stands_for(
+  self,
+  graph: Graph,
+  set: NumberSet,
+  variables: [NodeId],
+) -> Bool {
+  every term: NodeId {
+    if Int(term) < @free.items.size { set.meets(@free[term]) == graph.depends_on(term, variables) }
+  }
+}
+
 pub fn Dependencies.new(graph: Graph) -> Dependencies {
+  claim result.describes(graph)
+
   var found = Dependencies { quantified: Set(), free: SideTable(), has_quantifier: SideTable() }
-  for node in graph.nodes {
+  for at, node in graph.nodes {
+    invariant every variable: NodeId {
+      found.quantified.has(variable) == any done in 0..at {
+        graph.nodes[done].shape is :quantified(_, bound, _) and bound.has(variable)
+      }
+    }
+
     if node.shape is :quantified(_, variables, _) { found.quantified.extend(variables) }
   }
 
   for id: NodeId, node in graph.nodes {
+    invariant found.describes_first(graph, Int(id))
+
     found.free.push(match node.shape {
       :variable(_) if found.quantified.position(id) is some(number) => NumberSet.of(number)
       :boolean(_) | :integer(_) | :variable(_) => :empty
@@ -36,12 +79,66 @@ pub fn Dependencies.new(graph: Graph) -> Dependencies {
 }
 
 pub fn Dependencies.list_free(self, term: NodeId) -> List<NodeId> {
+  claim every graph: Graph {
+    if @describes(graph) {
+      every variable: NodeId {
+        result.has(variable) == (graph.is_quantified(variable) and graph.is_free(variable, term))
+      }
+    }
+  }
+
+  claim every graph: Graph {
+    if @describes(graph) { @stands_for(graph, @free[term], result) }
+  }
+
+  prove every graph: Graph {
+    if @describes(graph) and @free.get(term) is some(set) {
+      every value in 0..@quantified.size {
+        set.has(Number { value }) == graph.is_free(@quantified.key_at(value), term)
+      }
+    }
+  }
+
   @free[term].list().map(number => @quantified.key_at(number))
 }
 
 // Returns the variables that are free in any of these terms.
 pub fn Dependencies.free_in(self, terms: [NodeId]) -> NumberSet {
+  claim every number: Number {
+    result.has(number) == any term in terms { @free.get(term) is some(set) and set.has(number) }
+  }
+
+  claim every graph: Graph {
+    if @describes(graph) and every term in terms { graph.is_quantified(term) } {
+      @stands_for(graph, result, terms)
+    }
+  }
+
   var variables = NumberSet.empty
   for id in terms { variables = variables.union(@free[id]) }
+
+  prove every graph: Graph {
+    if @describes(graph) and every term in terms { graph.is_quantified(term) } {
+      @stands_for(graph, variables, terms)
+    }
+  } by {
+    union_stands_for(self, graph, variables, terms)
+  }
+
   variables
+}
+
+proof fn union_stands_for(found: Dependencies, graph: Graph, set: NumberSet, variables: [NodeId]) {
+  require found.describes(graph)
+  require every variable in variables { graph.is_quantified(variable) }
+  require every number: Number {
+    set.has(number)
+      == any variable in variables { found.free.get(variable) is some(own) and own.has(number) }
+  }
+
+  claim found.stands_for(graph, set, variables)
+
+  prove every variable in variables {
+    found.quantified.position(variable) is some(value) and set.has(Number { value })
+  }
 }

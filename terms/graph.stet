@@ -92,3 +92,41 @@ pub spec fn is_well_sorted(shape: Shape, sort: Sort, nodes: [Node], count: Int) 
     }
   }
 }
+
+// Whether a term mentions a variable outside any quantifier of its own that binds it.
+pub spec fn Graph.is_free(self, variable: NodeId, term: NodeId) -> Bool {
+  decreases Int(term)
+
+  claim if result {
+    variable <= term and Int(term) < @nodes.size and @nodes[variable].shape is :variable(_)
+  }
+
+  node = @nodes.get(Int(term)) else return false
+  match node.shape {
+    :boolean(_) | :integer(_) => false
+    :variable(_) => term == variable
+    :application(_, operands) => any operand in operands { @is_free(variable, operand) }
+    :quantified(_, bound, body) => not bound.has(variable) and @is_free(variable, body)
+  }
+}
+
+pub spec fn Graph.depends_on(self, term: NodeId, variables: [NodeId]) -> Bool {
+  any variable in variables { @is_free(variable, term) }
+}
+
+pub spec fn Graph.is_quantified(self, variable: NodeId) -> Bool {
+  any node in @nodes {
+    node.shape is :quantified(_, bound, _) and bound.has(variable)
+  }
+}
+
+pub spec fn Graph.has_quantifier(self, term: NodeId) -> Bool {
+  decreases Int(term)
+
+  node = @nodes.get(Int(term)) else return false
+  match node.shape {
+    :boolean(_) | :integer(_) | :variable(_) => false
+    :application(_, operands) => any operand in operands { @has_quantifier(operand) }
+    :quantified(_, _, _) => true
+  }
+}
