@@ -6,7 +6,7 @@
 
 import ../terms/graph { Graph, NodeId }
 import ./dependencies { Dependencies }
-import ./number_set { NumberSet }
+import ./scopes { Scopes }
 
 pub type PlacedId = index of Layout.terms
 
@@ -24,7 +24,6 @@ pub data Placed {
   operands: List<PlacedId> = [],
   // Quantifiers and functions are scopes. A scope binds some variables, and has a `let` for each
   // shared term whose home it is, listed from the innermost to the outermost.
-  binds: NumberSet = :empty,
   lets: List<PlacedId> = [],
 }
 
@@ -33,15 +32,11 @@ pub type Layout { pub readonly terms: List<Placed>, ids: Map<(NodeId, PlacedId?)
 // Returns where one of the formulas that `place` was given went.
 pub fn Layout.root(self, formula: NodeId) -> PlacedId { @ids[(formula, none)] }
 
-// A shortcut from a scope, past itself and the homes around it, `length` scopes in all. The lengths
-// form a skew-binary skip list, so that a search takes logarithmic time however deep it starts.
-data Jump { length: Size, binds: NumberSet, target: PlacedId? }
-
 type Placer {
   graph: read Graph,
   dependencies: Dependencies,
   copies: SideTable<NodeId, List<PlacedId>>,
-  jumps: Map<PlacedId, Jump> = Map(),
+  scopes: Scopes = Scopes(),
   layout: Layout = Layout { terms: [], ids: Map() },
 }
 
@@ -64,41 +59,10 @@ pub fn place(graph: Graph, formulas: [NodeId]) -> Layout {
 
 // Counts a use of a node inside a scope, and returns the copy that the use refers to.
 fn Placer.use_from(edit self, scope: PlacedId?, node: NodeId) -> PlacedId {
-  home = @home_of(@dependencies.free[node], scope)
+  home = @scopes.home_of(@dependencies.free[node], scope)
   id = @layout.ids.get((node, home)) else @add_copy(node, home)
   @layout.terms[id].use_count += 1
   id
-}
-
-// Searches outward from a scope for the first that binds one of these variables. It can skip the
-// quantifiers between a scope and its home, since they bind nothing that's free in that scope.
-fn Placer.home_of(self, variables: NumberSet, innermost: PlacedId?) -> PlacedId? {
-  if variables is :empty { return none }
-
-  var scope = try innermost
-  while not @layout.terms[scope].binds.overlaps(variables) {
-    jump = @jumps[scope]
-    scope =
-      try (if jump.binds.overlaps(variables) { @layout.terms[scope].home } else { jump.target })
-  }
-
-  scope
-}
-
-fn Placer.open_scope(edit self, id: PlacedId, binds: NumberSet) {
-  @layout.terms[id].binds = binds
-  var jump = Jump { length: 1, binds, target: @layout.terms[id].home }
-  if jump.target is some(first)
-      and @jumps[first].target is some(second)
-      and @jumps[first].length == @jumps[second].length {
-    jump = jump.then(@jumps[first]).then(@jumps[second])
-  }
-
-  @jumps[id] = jump
-}
-
-fn Jump.then(self, next: Jump) -> Jump {
-  Jump { length: @length + next.length, binds: @binds.union(next.binds), target: next.target }
 }
 
 fn Placer.add_copy(edit self, node: NodeId, home: PlacedId?) -> PlacedId {
@@ -126,7 +90,7 @@ fn Placer.would_multiply(self, node: NodeId) -> Bool {
 fn Placer.replace_copies_with_calls(edit self, node: NodeId) {
   parameters = @dependencies.list_free(node)
   function = @layout.add(Placed { node, home: none, form: :function(parameters) })
-  @open_scope(function, @dependencies.free[node])
+  @scopes.open(function, @dependencies.free[node], none)
 
   for id in replace(edit @copies[node], []) {
     @bind_if_shared(id)
@@ -154,7 +118,7 @@ fn Placer.place_operands(edit self, id: PlacedId) {
       @layout.terms[id].operands = operands.map(operand => @use_from(home, operand))
     }
     :quantified(_, variables, body) => {
-      @open_scope(id, @dependencies.free_in(variables))
+      @scopes.open(id, @dependencies.free_in(variables), home)
       @layout.terms[id].operands = [@use_from(id, body)]
     }
   }
