@@ -20,7 +20,6 @@ pub data Placed {
   node: NodeId,
   home: PlacedId?,
   form: Form = :plain,
-  use_count: Size = 0,
   operands: List<PlacedId> = [],
   // Quantifiers and functions are scopes. A scope binds some variables, and has a `let` for each
   // shared term whose home it is, listed from the innermost to the outermost.
@@ -47,22 +46,17 @@ pub fn place(graph: Graph, formulas: [NodeId]) -> Layout {
 
   // A node comes after its operands, so in this order all of a node's uses are known by its turn.
   for node: NodeId, _ in reverse graph.nodes {
-    if placer.would_multiply(node) { placer.replace_copies_with_calls(node) }
-    for id in replace(edit placer.copies[node], []) {
-      placer.bind_if_shared(id)
-      placer.place_operands(id)
-    }
+    if placer.would_multiply(node) { placer.make_function(node) } else { placer.place_copies(node) }
   }
 
+  placer.bind_shared_terms()
   placer.layout
 }
 
-// Counts a use of a node inside a scope, and returns the copy that the use refers to.
+// Returns the copy of a node that a use inside this scope refers to.
 fn Placer.use_from(edit self, scope: PlacedId?, node: NodeId) -> PlacedId {
   home = @scopes.home_of(@dependencies.free[node], scope)
-  id = @layout.ids.get((node, home)) else @add_copy(node, home)
-  @layout.terms[id].use_count += 1
-  id
+  @layout.ids.get((node, home)) else @add_copy(node, home)
 }
 
 fn Placer.add_copy(edit self, node: NodeId, home: PlacedId?) -> PlacedId {
@@ -85,29 +79,29 @@ fn Placer.would_multiply(self, node: NodeId) -> Bool {
     and @dependencies.has_quantifier[body]
 }
 
-// Leaves a node with just one copy, which is the body of a function of its free variables. Each
-// call passes those same variables, and so gets them from the binders around it.
-fn Placer.replace_copies_with_calls(edit self, node: NodeId) {
+// Turns a node's copies into calls of a function of its free variables, whose body is one more
+// copy.
+fn Placer.make_function(edit self, node: NodeId) {
   parameters = @dependencies.list_free(node)
   function = @layout.add(Placed { node, home: none, form: :function(parameters) })
   @scopes.open(function, @dependencies.free[node], none)
 
-  for id in replace(edit @copies[node], []) {
-    @bind_if_shared(id)
-    home = @layout.terms[id].home
-    @layout.terms[id].form = :call
-    @layout.terms[id].operands = [function] + parameters.map(variable => @use_from(home, variable))
-  }
+  for at in 0..@copies[node].size { @make_call(@copies[node][at], function, parameters) }
 
-  @layout.terms[function].operands = [@use_from(function, node)]
+  body = @use_from(function, node)
+  @layout.terms[function].operands = [body]
+  @place_operands(body)
 }
 
-// Whether a term at the top level is shared depends on the pops, so the schedule decides that.
-fn Placer.bind_if_shared(edit self, id: PlacedId) {
-  Placed { node, home, use_count, .. } = @layout.terms[id]
-  if home is some(scope) and use_count > 1 and @graph.nodes[node].shape.is_compound() {
-    @layout.terms[scope].lets.push(id)
-  }
+// A call passes the function's own parameters, and so gets them from the binders around it.
+fn Placer.make_call(edit self, id: PlacedId, function: PlacedId, parameters: [NodeId]) {
+  home = @layout.terms[id].home
+  @layout.terms[id].operands = [function] + parameters.map(variable => @use_from(home, variable))
+  @layout.terms[id].form = :call
+}
+
+fn Placer.place_copies(edit self, node: NodeId) {
+  for at in 0..@copies[node].size { @place_operands(@copies[node][at]) }
 }
 
 fn Placer.place_operands(edit self, id: PlacedId) {
@@ -122,4 +116,26 @@ fn Placer.place_operands(edit self, id: PlacedId) {
       @layout.terms[id].operands = [@use_from(id, body)]
     }
   }
+}
+
+// Whether a term at the top level is shared depends on the pops, so the schedule decides that.
+fn Placer.bind_shared_terms(edit self) {
+  use_counts = @layout.count_uses()
+  for node: NodeId, each in reverse @graph.nodes {
+    if not each.shape.is_compound() { continue }
+    for id in @copies[node] {
+      if use_counts[id] > 1 and @layout.terms[id].home is some(scope) {
+        @layout.terms[scope].lets.push(id)
+      }
+    }
+  }
+}
+
+fn Layout.count_uses(self) -> SideTable<PlacedId, Size> {
+  var counts = SideTable<PlacedId, Size>.filled(@terms, 0)
+  for placed in @terms {
+    for operand in placed.operands { counts[operand] += 1 }
+  }
+
+  counts
 }
