@@ -4,6 +4,8 @@
 // none, the term belongs at the top level, where any assertion can share it. A node gets one copy
 // for each home, since `x + 1` under one binder of x isn't the same value as under another.
 
+part placement/rules, placement/proofs
+
 import ../terms/graph { Graph, NodeId }
 import ./dependencies { Dependencies }
 import ./scopes { Scopes }
@@ -38,14 +40,31 @@ type Placer {
   scopes: Scopes = Scopes(),
   layout: Layout = Layout { terms: [], ids: Map() },
 }
+  claim @dependencies.describes(@graph) and @copies.items.size == @graph.nodes.size
+  claim scopes_agree(@graph, @dependencies, @scopes, @layout.terms)
+  claim @layout.ids_agree()
+  claim @layout.copies_agree(@copies)
+  claim every method { @extends(old self) }
 
 pub fn place(graph: Graph, formulas: [NodeId]) -> Layout {
+  claim every formula in formulas { result.has_root(formula) }
+  claim result.mirrors(graph)
+  claim result.has_one_copy_per_home()
+  claim result.never_multiplies(graph)
+
   copies = SideTable<NodeId, List<PlacedId>>.filled(graph.nodes, [])
   var placer = Placer { graph, dependencies: Dependencies(graph), copies }
-  for formula in formulas { _ = placer.use_from(none, formula) }
+  for at, formula in formulas {
+    invariant every done in formulas[..at] { placer.layout.has_root(done) }
+    invariant every id: PlacedId, _ in placer.layout.terms { placer.is_waiting(id) }
+
+    _ = placer.use_from(none, formula)
+  }
 
   // A node comes after its operands, so in this order all of a node's uses are known by its turn.
   for node: NodeId, _ in reverse graph.nodes {
+    invariant every formula in formulas { placer.layout.has_root(formula) }
+
     if placer.would_multiply(node) { placer.make_function(node) } else { placer.place_copies(node) }
   }
 
@@ -55,11 +74,45 @@ pub fn place(graph: Graph, formulas: [NodeId]) -> Layout {
 
 // Returns the copy of a node that a use inside this scope refers to.
 fn Placer.use_from(edit self, scope: PlacedId?, node: NodeId) -> PlacedId {
+  proved require if scope is some(id) { @scopes.opened.has(id) }
+
+  claim @layout.is_copy(result, node) and @is_placed_from(scope, result)
+  claim @only_adds_to(old self, Int(node) + 1)
+
   home = @scopes.home_of(@dependencies.free[node], scope)
   @layout.ids.get((node, home)) else @add_copy(node, home)
 }
 
+fn Placer.use_all_from(
+  edit self,
+  scope: PlacedId?,
+  nodes: [NodeId],
+  user: ProofOnly<NodeId>,
+) -> List<PlacedId> {
+  proved require if scope is some(id) { @scopes.opened.has(id) }
+  proved require every node in nodes { node < user }
+
+  claim @layout.are_copies(result, nodes) and every id in result { @is_placed_from(scope, id) }
+  claim @only_adds_to(old self, Int(user))
+
+  var ids = List<PlacedId>()
+  ids.reserve(nodes.size)
+  for node in nodes { ids.push(@use_from(scope, node)) }
+
+  ids
+}
+
 fn Placer.add_copy(edit self, node: NodeId, home: PlacedId?) -> PlacedId {
+  proved require not @layout.ids.has((node, home)) and Int(node) < @graph.nodes.size
+  proved require if home is some(scope) {
+    @scopes.opened.has(scope) and @dependencies.free[node].meets(@dependencies.free[node])
+  }
+
+  claim Int(result) == old @layout.terms.size
+    and @layout.terms == old @layout.terms + [Placed { node, home }]
+  claim @copies[node] == (old @copies)[node] + [result]
+  claim @only_adds_to(old self, Int(node) + 1)
+
   id = @layout.add(Placed { node, home })
   @layout.ids[(node, home)] = id
   @copies[node].push(id)
@@ -82,46 +135,131 @@ fn Placer.would_multiply(self, node: NodeId) -> Bool {
 // Turns a node's copies into calls of a function of its free variables, whose body is one more
 // copy.
 fn Placer.make_function(edit self, node: NodeId) {
+  proved require @is_about_to_place(node) and nests_quantifiers(@graph, node)
+  proved require @copies[node].size > 1
+
+  claim @has_placed(node)
+
+  // Two copies have different homes, so one is in a scope, and the node has a variable.
+  prove @layout.terms[@copies[node][0]].home != @layout.terms[@copies[node][1]].home
+  prove @dependencies.free[node].meets(@dependencies.free[node])
+
   parameters = @dependencies.list_free(node)
+  function = @add_function(node, parameters)
+  spec start = self
+  for at in 0..@copies[node].size {
+    invariant @has_finished_first(start, at, node)
+    invariant every id in @copies[node][..at] { @layout.terms[id].form is :call }
+
+    @make_call(@copies[node][at], function, parameters)
+  }
+
+  @add_body(function, node)
+}
+
+fn Placer.add_function(edit self, node: NodeId, parameters: [NodeId]) -> PlacedId {
+  proved require @is_about_to_place(node)
+  proved require @dependencies.stands_for(@graph, @dependencies.free[node], parameters)
+
+  claim Int(result) == old @layout.terms.size
+  claim @layout.terms
+    == old @layout.terms + [Placed { node, home: none, form: :function(parameters) }]
+  claim @scopes.opened.get(result) is some(scope) and scope.binds == @dependencies.free[node]
+  claim @is_turn_of(node) and every id in @copies[node] { @is_waiting(id) }
+
   function = @layout.add(Placed { node, home: none, form: :function(parameters) })
   @scopes.open(function, @dependencies.free[node], none)
-
-  for at in 0..@copies[node].size { @make_call(@copies[node][at], function, parameters) }
-
-  body = @use_from(function, node)
-  @layout.terms[function].operands = [body]
-  @place_operands(body)
+  proof keeps_turn(old self, self, node)
+  function
 }
 
 // A call passes the function's own parameters, and so gets them from the binders around it.
 fn Placer.make_call(edit self, id: PlacedId, function: PlacedId, parameters: [NodeId]) {
-  home = @layout.terms[id].home
-  @layout.terms[id].operands = [function] + parameters.map(variable => @use_from(home, variable))
+  proved require @is_waiting(id) and Int(function) < @layout.terms.size
+  proved require @is_turn_of(@layout.terms[id].node)
+    and nests_quantifiers(@graph, @layout.terms[id].node)
+  proved require @layout.terms[function].node == @layout.terms[id].node
+    and @layout.terms[function].form == :function(parameters)
+  proved require are_parameters(@graph, parameters, @layout.terms[id].node)
+
+  claim @has_finished(old self, id) and @layout.terms[id].form is :call
+
+  arguments = @use_all_from(@layout.terms[id].home, parameters, proof_only(@layout.terms[id].node))
+  @layout.terms[id].operands = [function] + arguments
   @layout.terms[id].form = :call
+  proof finishing_keeps_the_rest(old self, self, id, @layout.terms[id].node)
+}
+
+fn Placer.add_body(edit self, function: PlacedId, node: NodeId) {
+  proved require @is_turn_of(node) and nests_quantifiers(@graph, node)
+  proved require @layout.terms.get(Int(function)) is some(placed)
+    and placed.node == node
+    and placed.home is none
+    and placed.form is :function(parameters)
+    and are_parameters(@graph, parameters, node)
+  proved require @scopes.opened.get(function) is some(scope)
+    and scope.binds.meets(@dependencies.free[node])
+  proved require every id: PlacedId, placed in @layout.terms {
+    if placed.node == node and id != function {
+      id < function and @is_finished(id) and placed.form is :call
+    }
+  }
+
+  claim @has_placed(node)
+
+  body = @add_copy(node, function)
+  @layout.terms[function].operands = [body]
+  proof keeps_turn(old self, self, node)
+  prove @is_finished(function)
+  @place_operands(body)
 }
 
 fn Placer.place_copies(edit self, node: NodeId) {
-  for at in 0..@copies[node].size { @place_operands(@copies[node][at]) }
+  proved require @is_about_to_place(node)
+  proved require @copies[node].size <= 1 or not nests_quantifiers(@graph, node)
+
+  claim @has_placed(node)
+
+  for at in 0..@copies[node].size {
+    invariant @has_finished_first(old self, at, node)
+
+    @place_operands(@copies[node][at])
+  }
 }
 
 fn Placer.place_operands(edit self, id: PlacedId) {
+  proved require @is_waiting(id) and @is_turn_of(@layout.terms[id].node)
+  proved require if nests_quantifiers(@graph, @layout.terms[id].node) {
+    @copies[@layout.terms[id].node].last() == id
+  }
+
+  claim @has_finished(old self, id) and @layout.terms[id].form is :plain
+
   Placed { node, home, .. } = @layout.terms[id]
   match @graph.nodes[node].shape {
     :boolean(_) | :integer(_) | :variable(_) => {}
     :application(_, operands) => {
-      @layout.terms[id].operands = operands.map(operand => @use_from(home, operand))
+      @layout.terms[id].operands = @use_all_from(home, operands, proof_only(node))
     }
     :quantified(_, variables, body) => {
       @scopes.open(id, @dependencies.free_in(variables), home)
       @layout.terms[id].operands = [@use_from(id, body)]
     }
   }
+
+  proof finishing_keeps_the_rest(old self, self, id, node)
 }
 
 // Whether a term at the top level is shared depends on the pops, so the schedule decides that.
 fn Placer.bind_shared_terms(edit self) {
+  proved require @are_all_finished()
+
+  claim @are_all_finished()
+
   use_counts = @layout.count_uses()
   for node: NodeId, each in reverse @graph.nodes {
+    invariant @layout.only_lets_differ(old @layout)
+
     if not each.shape.is_compound() { continue }
     for id in @copies[node] {
       if use_counts[id] > 1 and @layout.terms[id].home is some(scope) {
@@ -129,6 +267,8 @@ fn Placer.bind_shared_terms(edit self) {
       }
     }
   }
+
+  proof lets_change_nothing_else(old self, self)
 }
 
 fn Layout.count_uses(self) -> SideTable<PlacedId, Size> {

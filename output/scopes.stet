@@ -57,8 +57,8 @@ pub fn Scopes.home_of(self, variables: NumberSet, innermost: PlacedId?) -> Place
 }
 
 pub fn Scopes.open(edit self, id: PlacedId, binds: NumberSet, home: PlacedId?) {
-  require not @opened.has(id)
-  require if home is some(outer) { outer < id and @opened.has(outer) }
+  proved require not @opened.has(id)
+  proved require if home is some(outer) { outer < id and @opened.has(outer) }
 
   claim @opened.get(id) is some(scope) and scope.binds == binds and scope.home == home
   claim every other: PlacedId {

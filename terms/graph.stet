@@ -20,6 +20,15 @@ pub type Shape =
 
 pub fn Shape.is_compound(self) -> Bool { self is :application(_, _) | :quantified(_, _, _) }
 
+// The terms that are written inside this one. A quantifier's variables are only listed.
+pub spec fn Shape.parts(self) -> [NodeId] {
+  match self {
+    :boolean(_) | :integer(_) | :variable(_) => []
+    :application(_, operands) => operands
+    :quantified(_, _, body) => [body]
+  }
+}
+
 // The fingerprint is a hash of the whole term. It tells this node from one that has the same id in
 // another graph.
 pub data Node { shape: Shape, sort: Sort, fingerprint: u64 }

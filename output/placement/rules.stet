@@ -1,0 +1,88 @@
+// Defines the terms that the claims of `place` use.
+
+part of placement
+
+// Whether each term is made of copies of its node's parts, in their order.
+pub spec fn Layout.mirrors(self, graph: Graph) -> Bool {
+  every id: PlacedId, _ in @terms { @mirrors_node(graph, @terms[id]) }
+}
+
+pub spec fn Layout.mirrors_node(self, graph: Graph, placed: Placed) -> Bool {
+  node = graph.nodes.get(Int(placed.node)) else return false
+  match placed.form {
+    :plain => @are_copies(placed.operands, node.shape.parts())
+    // A function takes every variable of its body that any quantifier could bind.
+    :function(parameters) => {
+      placed.home is none
+        and node.shape is :quantified(_, _, _)
+        and @are_copies(placed.operands, [placed.node])
+        and @terms[placed.operands[0]].form is :plain
+        and are_parameters(graph, parameters, placed.node)
+    }
+    :call => {
+      node.shape is :quantified(_, _, _)
+        and placed.operands.first() is some(first)
+        and @terms.get(Int(first)) is some(callee)
+        and callee.node == placed.node
+        and callee.form is :function(parameters)
+        and @are_copies(placed.operands[1..], parameters)
+    }
+  }
+}
+
+spec fn are_parameters(graph: Graph, parameters: [NodeId], body: NodeId) -> Bool {
+  every variable: NodeId {
+    parameters.has(variable) == (graph.is_quantified(variable) and graph.is_free(variable, body))
+  }
+}
+
+spec fn Layout.are_copies(self, ids: [PlacedId], nodes: [NodeId]) -> Bool {
+  ids.size == nodes.size and every at, id in ids { @is_copy(id, nodes[at]) }
+}
+
+pub spec fn Layout.is_copy(self, id: PlacedId, node: NodeId) -> Bool {
+  Int(id) < @terms.size and @terms[id].node == node and @terms[id].form is not :function(_)
+}
+
+// Whether `root` finds a copy of this formula that's outside every quantifier.
+pub spec fn Layout.has_root(self, formula: NodeId) -> Bool {
+  @ids.get((formula, none)) is some(id) and @is_copy(id, formula) and @terms[id].home is none
+}
+
+pub spec fn Layout.has_one_copy_per_home(self) -> Bool {
+  every a: PlacedId, placed in @terms {
+    every b: PlacedId {
+      if @is_copy(a, placed.node) and @is_copy(b, placed.node) and @terms[b].home == placed.home {
+        a == b
+      }
+    }
+  }
+}
+
+// Whether a quantifier that holds others is written out in one place at most, whatever its homes.
+pub spec fn Layout.never_multiplies(self, graph: Graph) -> Bool {
+  every a: PlacedId, first in @terms {
+    every b: PlacedId, second in @terms {
+      if first.node == second.node and first.form is :plain and second.form is :plain {
+        a == b or not nests_quantifiers(graph, first.node)
+      }
+    }
+  }
+}
+
+spec fn nests_quantifiers(graph: Graph, term: NodeId) -> Bool {
+  graph.nodes.get(Int(term)) is some(node)
+    and node.shape is :quantified(_, _, body)
+    and graph.has_quantifier(body)
+}
+
+// The variables that a term binds in its operands.
+spec fn Placed.binds(self, graph: Graph) -> [NodeId] {
+  match @form {
+    :function(parameters) => parameters
+    :plain
+      if graph.nodes.get(Int(@node)) is some(node) and node.shape is :quantified(_, bound, _) =>
+        bound
+    else => []
+  }
+}
