@@ -52,6 +52,10 @@ pub fn place(graph: Graph, formulas: [NodeId]) -> Layout {
   claim result.has_one_copy_per_home()
   claim result.never_multiplies(graph)
 
+  // However a term is reached, its home is the innermost scope on the way that it depends on. So
+  // it's never lifted out of one, and never shared with a use that's under a different one.
+  claim result.homes_are_right(graph)
+
   copies = SideTable<NodeId, List<PlacedId>>.filled(graph.nodes, [])
   var placer = Placer { graph, dependencies: Dependencies(graph), copies }
   for at, formula in formulas {
@@ -69,6 +73,7 @@ pub fn place(graph: Graph, formulas: [NodeId]) -> Layout {
   }
 
   placer.bind_shared_terms()
+  proof finished_homes_are_right(placer)
   placer.layout
 }
 

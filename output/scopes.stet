@@ -1,6 +1,6 @@
 // Finds the innermost scope that binds one of a term's variables.
 
-import ./number_set { NumberSet }
+import ./number_set { Number, NumberSet }
 import ./placement { PlacedId }
 
 // A quantifier or a function. Its home is the next scope out that it depends on.
@@ -130,5 +130,20 @@ proof fn search_ignores_later_scopes(
 
   if earlier.opened[start].home is some(home) {
     search_ignores_later_scopes(earlier, opened, variables, home)
+  }
+}
+
+// A search for some of the variables can start where the search for all of them ended.
+pub proof fn search_can_resume(all: Scopes, few: NumberSet, many: NumberSet, start: PlacedId?) {
+  require every number: Number {
+    if few.has(number) { many.has(number) }
+  }
+
+  decreases if start is some(id) { Int(id) + 1 } else { 0 }
+
+  claim search(all.opened, few, search(all.opened, many, start)) == search(all.opened, few, start)
+
+  if start is some(id) and all.opened.get(id) is some(scope) {
+    search_can_resume(all, few, many, scope.home)
   }
 }

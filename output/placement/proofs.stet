@@ -243,3 +243,87 @@ proof fn lets_change_nothing_else(earlier: Placer, now: Placer) {
 
   prove every id: PlacedId, _ in now.layout.terms { now.is_finished(id) }
 }
+
+proof fn finished_homes_are_right(placer: Placer) {
+  require placer.are_all_finished()
+
+  claim placer.layout.homes_are_right(placer.graph)
+
+  layout = placer.layout
+  prove every path: List<PlacedId> {
+    if layout.is_path(path) and path.last() is some(id) {
+      layout.terms[id].home
+        == layout.innermost_binder(placer.graph, path[..path.size - 1], layout.terms[id].node)
+    }
+  } by {
+    last = path[path.size - 1]
+    homes_follow_the_path(placer, path, layout.terms[last].node)
+    prove path.size == 1 or placer.is_placed_from(placer.scope_inside(path[path.size - 2]), last)
+  }
+}
+
+// A search goes from home to home, and so skips some of the scopes on a path. It finds the same one
+// anyway, as long as it only looks for variables of the term that it starts from.
+proof fn homes_follow_the_path(placer: Placer, path: [PlacedId], inner: NodeId) {
+  require placer.are_all_finished()
+    and placer.layout.is_path(path)
+    and Int(inner) < placer.graph.nodes.size
+  require has_variables_of(placer.graph, placer.layout.terms[path[path.size - 1]].node, inner)
+  decreases path.size
+
+  claim placer.search(placer.layout.terms[path[path.size - 1]].home, inner)
+    == placer.layout.innermost_binder(placer.graph, path[..path.size - 1], inner)
+
+  if path.size > 1 {
+    (user, id) = (path[path.size - 2], path[path.size - 1])
+    (layout, free) = (placer.layout, placer.dependencies.free)
+    prove placer.is_finished(user) and placer.is_placed_from(placer.scope_inside(user), id)
+    scopes.search_can_resume(
+      placer.scopes,
+      free[inner],
+      free[layout.terms[id].node],
+      placer.scope_inside(user),
+    )
+    if placer.graph.depends_on(inner, layout.terms[user].binds(placer.graph)) {
+      prove placer.scopes.opened.get(user) is some(scope) and scope.binds.meets(free[inner])
+      prove placer.search(placer.scope_inside(user), inner) == user
+      prove layout.innermost_binder(placer.graph, path[..path.size - 1], inner) == user
+    } else {
+      prove every variable: NodeId {
+        if placer.graph.is_free(variable, inner) {
+          placer.graph.is_free(variable, layout.terms[user].node)
+        }
+      } by {
+        stays_free(placer.graph, layout, layout.terms[user], id, variable)
+      }
+
+      homes_follow_the_path(placer, path[..path.size - 1], inner)
+    }
+  }
+}
+
+spec fn has_variables_of(graph: Graph, outer: NodeId, inner: NodeId) -> Bool {
+  every variable: NodeId {
+    if graph.is_free(variable, inner) { graph.is_free(variable, outer) }
+  }
+}
+
+proof fn stays_free(
+  graph: Graph,
+  layout: Layout,
+  user: Placed,
+  operand: PlacedId,
+  variable: NodeId,
+) {
+  require layout.mirrors(graph) and layout.mirrors_node(graph, user) and user.operands.has(operand)
+  require layout.terms.get(Int(operand)) is some(placed)
+    and placed.form is not :function(_)
+    and graph.is_free(variable, placed.node)
+  require not user.binds(graph).has(variable)
+
+  claim graph.is_free(variable, user.node)
+
+  if user.form is :call and layout.terms[user.operands[0]].form is :function(parameters) {
+    prove parameters.has(layout.terms[operand].node)
+  }
+}

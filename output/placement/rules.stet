@@ -76,6 +76,33 @@ spec fn nests_quantifiers(graph: Graph, term: NodeId) -> Bool {
     and graph.has_quantifier(body)
 }
 
+pub spec fn Layout.homes_are_right(self, graph: Graph) -> Bool {
+  every path: List<PlacedId> {
+    if @is_path(path) and path.last() is some(id) {
+      @terms[id].home == @innermost_binder(graph, path[..path.size - 1], @terms[id].node)
+    }
+  }
+}
+
+// Whether the first term is at the top level, and each of the others is written inside the one
+// before it. A function isn't written inside its calls, so it starts paths of its own.
+spec fn Layout.is_path(self, path: [PlacedId]) -> Bool {
+  (every id in path { Int(id) < @terms.size })
+    and path.size > 0
+    and @terms[path[0]].home is none
+    and every at in 1..path.size {
+      @terms[path[at - 1]].operands.has(path[at]) and @terms[path[at]].form is not :function(_)
+    }
+}
+
+// The last of these terms that binds a variable which is free in the node.
+spec fn Layout.innermost_binder(self, graph: Graph, around: [PlacedId], node: NodeId) -> PlacedId? {
+  id = try around.last()
+  placed = try @terms.get(Int(id))
+  if graph.depends_on(node, placed.binds(graph)) { return id }
+  @innermost_binder(graph, around[..around.size - 1], node)
+}
+
 // The variables that a term binds in its operands.
 spec fn Placed.binds(self, graph: Graph) -> [NodeId] {
   match @form {
