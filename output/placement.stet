@@ -45,11 +45,17 @@ type Placer {
   claim @layout.ids_agree()
   claim @layout.copies_agree(@copies)
   claim every method { @extends(old self) }
+  claim every method except [bind_shared_terms] {
+    if (old @layout).has_no_lets() { @layout.has_no_lets() }
+  }
 
 pub fn place(graph: Graph, formulas: [NodeId]) -> Layout {
   claim every formula in formulas { result.has_root(formula) }
   claim result.mirrors(graph)
+
+  // A term has one copy in each of its homes, and if that's shared, it has one `let` there.
   claim result.has_one_copy_per_home()
+  claim result.lets_are_right(graph)
   claim result.never_multiplies(graph)
 
   // However a term is reached, its home is the innermost scope on the way that it depends on. So
@@ -257,16 +263,19 @@ fn Placer.place_operands(edit self, id: PlacedId) {
 
 // Whether a term at the top level is shared depends on the pops, so the schedule decides that.
 fn Placer.bind_shared_terms(edit self) {
-  proved require @are_all_finished()
+  proved require @are_all_finished() and @layout.has_no_lets()
 
-  claim @are_all_finished()
+  claim @are_all_finished() and @layout.lets_are_right(@graph)
 
   use_counts = @layout.count_uses()
   for node: NodeId, each in reverse @graph.nodes {
-    invariant @layout.only_lets_differ(old @layout)
+    invariant @layout.has_lets_for(@graph, use_counts, node, [])
 
     if not each.shape.is_compound() { continue }
-    for id in @copies[node] {
+    for at, id in @copies[node] {
+      invariant @layout.only_lets_differ(old @layout)
+      invariant @layout.has_lets_for(@graph, use_counts, Int(node) + 1, @copies[node][..at])
+
       if use_counts[id] > 1 and @layout.terms[id].home is some(scope) {
         @layout.terms[scope].lets.push(id)
       }
@@ -274,12 +283,27 @@ fn Placer.bind_shared_terms(edit self) {
   }
 
   proof lets_change_nothing_else(old self, self)
+  prove every id: PlacedId { @layout.use_count(id) == (old @layout).use_count(id) }
 }
 
 fn Layout.count_uses(self) -> SideTable<PlacedId, Size> {
+  claim result.items.size == @terms.size
+  claim every id: PlacedId, _ in @terms { result[id] == @use_count(id) }
+
   var counts = SideTable<PlacedId, Size>.filled(@terms, 0)
-  for placed in @terms {
-    for operand in placed.operands { counts[operand] += 1 }
+  for at, placed in @terms {
+    invariant every id: PlacedId, _ in @terms {
+      counts[id] == @terms[..at].sum(user => user.operands.count_of(id))
+    }
+
+    spec before = counts
+    for done, operand in placed.operands {
+      invariant every id: PlacedId, _ in @terms {
+        counts[id] == before[id] + placed.operands[..done].count_of(id)
+      }
+
+      counts[operand] += 1
+    }
   }
 
   counts

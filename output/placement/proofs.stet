@@ -233,6 +233,29 @@ spec fn Layout.only_lets_differ(self, earlier: Layout) -> Bool {
     and every at, placed in @terms { placed == Placed { ..earlier.terms[at], lets: placed.lets } }
 }
 
+spec fn Layout.has_no_lets(self) -> Bool {
+  every placed in @terms { placed.lets.size == 0 }
+}
+
+// Whether `let`s have been chosen for the nodes from `first` on, and for some more terms.
+spec fn Layout.has_lets_for(
+  self,
+  graph: Graph,
+  use_counts: SideTable<PlacedId, Size>,
+  first: Int,
+  more: [PlacedId],
+) -> Bool {
+  every scope: PlacedId, binder in @terms {
+    @is_newest_node_first(binder.lets) and every id: PlacedId, placed in @terms {
+      binder.lets.has(id)
+        == ((Int(placed.node) >= first or more.has(id))
+          and placed.home == scope
+          and placed.is_compound(graph)
+          and (use_counts.get(id) else 0) > 1)
+    }
+  }
+}
+
 proof fn lets_change_nothing_else(earlier: Placer, now: Placer) {
   require earlier.are_all_finished() and now.layout.only_lets_differ(earlier.layout)
   require now.extends(earlier)

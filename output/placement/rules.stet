@@ -59,6 +59,32 @@ pub spec fn Layout.has_one_copy_per_home(self) -> Bool {
   }
 }
 
+// Whether each scope has a `let` for just the shared compound terms whose home it is. A term is
+// listed before its parts, so that it's bound inside them.
+pub spec fn Layout.lets_are_right(self, graph: Graph) -> Bool {
+  every scope: PlacedId, binder in @terms {
+    @is_newest_node_first(binder.lets) and every id: PlacedId, placed in @terms {
+      binder.lets.has(id)
+        == (placed.home == scope and placed.is_compound(graph) and @use_count(id) > 1)
+    }
+  }
+}
+
+spec fn Layout.is_newest_node_first(self, ids: [PlacedId]) -> Bool {
+  (every id in ids { Int(id) < @terms.size }) and every at, id in ids {
+    every earlier in 0..at { @terms[ids[earlier]].node > @terms[id].node }
+  }
+}
+
+spec fn Layout.use_count(self, id: PlacedId) -> Int {
+  @terms.sum(user => user.operands.count_of(id))
+}
+
+pub spec fn Placed.is_compound(self, graph: Graph) -> Bool {
+  graph.nodes.get(Int(@node)) is some(node)
+    and node.shape is :application(_, _) | :quantified(_, _, _)
+}
+
 // Whether a quantifier that holds others is written out in one place at most, whatever its homes.
 pub spec fn Layout.never_multiplies(self, graph: Graph) -> Bool {
   every a: PlacedId, first in @terms {
