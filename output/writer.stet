@@ -33,6 +33,7 @@ fn Writer.write_step(edit self, step: Step) {
     }
     :define(id) => @write_definition(id)
     :leave_unnamed(id) => @shared_symbols.swap_remove(id)  // It may have had a name before a pop.
+    :skip(_) => {}
     :run(command) => @write_command(command)
   }
 }
