@@ -51,7 +51,7 @@ type Placer {
 
 pub fn place(graph: Graph, formulas: [NodeId]) -> Layout {
   claim every formula in formulas { result.has_root(formula) }
-  claim result.mirrors(graph)
+  claim result.mirrors(graph) and result.is_acyclic()
 
   // A term has one copy in each of its homes, and if that's shared, it has one `let` there.
   claim result.has_one_copy_per_home()
@@ -79,6 +79,7 @@ pub fn place(graph: Graph, formulas: [NodeId]) -> Layout {
   }
 
   placer.bind_shared_terms()
+  proof mirror_is_acyclic(graph, placer.layout)
   proof finished_homes_are_right(placer)
   placer.layout
 }

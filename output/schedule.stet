@@ -1,5 +1,7 @@
 // Decides which declarations and definitions go before each of the user's commands.
 
+part schedule/rules, schedule/proofs
+
 import ../terms/graph { Graph, NodeId }
 import ./placement { Layout, PlacedId }
 
@@ -27,8 +29,24 @@ type Schedule {
   // The size of `introduced` at each open checkpoint.
   checkpoints: List<Size> = [],
 }
+  claim agrees(solver_after(@steps), @introduced, @checkpoints)
+  claim every id, at in @introduced { at < @steps.size and @steps[at].term() == id }
+  claim is_well_scoped(@layout, @steps)
+  claim every step in @steps { step.suits_its_term(@graph, @layout) }
+  claim every method {
+    identical(@graph, old @graph) and identical(@layout, old @layout)
+  }
+  claim every method except [run] { commands_in(@steps) == commands_in(old @steps) }
 
 pub fn steps(graph: Graph, layout: Layout, commands: [Command]) -> List<Step> {
+  proved require layout.is_acyclic()
+
+  claim commands_in(result) == commands
+
+  // A variable is declared before it's needed, again if it was popped, and never twice at once.
+  claim is_well_scoped(layout, result)
+  claim every step in result { step.suits_its_term(graph, layout) }
+
   var schedule = Schedule { graph, layout }
   for command in commands {
     if command is :assert(id) { schedule.introduce_all(layout.root(id)) }
@@ -39,6 +57,10 @@ pub fn steps(graph: Graph, layout: Layout, commands: [Command]) -> List<Step> {
 }
 
 fn Schedule.run(edit self, command: Command) {
+  proved require every id in Step.run(command).needs(@layout) { @introduced.has(id) }
+
+  claim @steps == old @steps + [:run(command)]
+
   match command {
     :push => @checkpoints.push(@introduced.size)
     :pop => {
@@ -54,6 +76,10 @@ fn Schedule.run(edit self, command: Command) {
 // A pop makes the solver forget declarations and definitions too, so they have to be introduced
 // again if they're needed later.
 fn forget_after(edit introduced: Map<PlacedId, Size>, kept: Size) {
+  proved require kept <= introduced.size
+
+  claim introduced.entry_list() == (old introduced).entry_list()[..kept]
+
   for at in reverse kept..introduced.size { introduced.swap_remove(introduced.key_at(at)) }
 }
 
@@ -62,17 +88,30 @@ type Visit = enter(PlacedId) | leave(PlacedId)
 // Introduces the parts of a term that the solver doesn't have yet, each before the terms that use
 // it. This keeps its own stack, since a term can be deeper than the call stack.
 fn Schedule.introduce_all(edit self, root: PlacedId) {
+  proved require @layout.is_acyclic()
+
+  claim @introduced.has(root)
+
   var visits: List<Visit> = [:enter(root)]
   while visits.pop() is some(visit) {
+    invariant identical(@graph, old @graph) and identical(@layout, old @layout)
+    invariant commands_in(@steps) == commands_in(old @steps)
+    invariant @can_finish(visits) and @will_have(root, visits, 0)
+
     match visit {
       :enter(id) if @introduced.has(id) => @use_again(id)
-      :enter(id) => {
-        visits.push(:leave(id))
-        for operand in reverse @layout.terms[id].operands { visits.push(:enter(operand)) }
-      }
+      :enter(id) => plan_visits(id, @layout.terms[id].operands, edit visits)
       :leave(id) => @introduce(id)
     }
   }
+}
+
+fn plan_visits(id: PlacedId, operands: [PlacedId], edit visits: List<Visit>) {
+  claim visits
+    == old visits + [:leave(id)] + operands.reversed().map(operand => Visit.enter(operand))
+
+  visits.push(:leave(id))
+  for operand in reverse operands { visits.push(:enter(operand)) }
 }
 
 fn first_step(graph: Graph, layout: Layout, id: PlacedId) -> Step {
@@ -88,12 +127,22 @@ fn first_step(graph: Graph, layout: Layout, id: PlacedId) -> Step {
 }
 
 fn Schedule.introduce(edit self, id: PlacedId) {
+  proved require not @introduced.has(id)
+  proved require every operand in @layout.operands_of(id) { @introduced.has(operand) }
+
+  claim every other: PlacedId {
+    @introduced.has(other) == (other == id or (old @introduced).has(other))
+  }
+
   @introduced[id] = @steps.size
   @steps.push(first_step(@graph, @layout, id))
 }
 
 // A second use shows that a term is shared, so this goes back and names it before its first.
 fn Schedule.use_again(edit self, id: PlacedId) {
+  claim identical(@introduced, old @introduced)
+
   at = @introduced[id]
   if @steps[at] is :leave_unnamed(_) { @steps[at] = :define(id) }
+  proof naming_changes_nothing_else(@layout, old @steps, @steps)
 }

@@ -350,3 +350,19 @@ proof fn stays_free(
     prove parameters.has(layout.terms[operand].node)
   }
 }
+
+proof fn mirror_is_acyclic(graph: Graph, layout: Layout) {
+  require layout.mirrors(graph)
+
+  claim layout.is_acyclic()
+
+  prove every id: PlacedId, user in layout.terms {
+    every at, operand in user.operands { layout.rank(operand) < layout.rank(id) }
+  } by {
+    if at > 0
+        and user.form is :call
+        and layout.terms[user.operands[0]].form is :function(parameters) {
+      prove user.operands[1..][at - 1] == operand
+    }
+  }
+}

@@ -44,9 +44,32 @@ pub spec fn Layout.is_copy(self, id: PlacedId, node: NodeId) -> Bool {
   Int(id) < @terms.size and @terms[id].node == node and @terms[id].form is not :function(_)
 }
 
+pub spec fn Layout.operands_of(self, id: PlacedId) -> [PlacedId] {
+  if Int(id) < @terms.size { @terms[id].operands } else { [] }
+}
+
+// Whether no term is inside itself.
+pub spec fn Layout.is_acyclic(self) -> Bool {
+  every id: PlacedId {
+    every operand in @operands_of(id) { @rank(operand) < @rank(id) }
+  }
+}
+
+// A call, its function and that function's body all have the same node.
+pub spec fn Layout.rank(self, id: PlacedId) -> Int {
+  placed = @terms.get(Int(id)) else return 0
+  3 * Int(placed.node) + match placed.form {
+    :plain => 0
+    :function(_) => 1
+    :call => 2
+  }
+}
+
+pub spec fn Layout.find_root(self, formula: NodeId) -> PlacedId? { try @ids.get((formula, none)) }
+
 // Whether `root` finds a copy of this formula that's outside every quantifier.
 pub spec fn Layout.has_root(self, formula: NodeId) -> Bool {
-  @ids.get((formula, none)) is some(id) and @is_copy(id, formula) and @terms[id].home is none
+  @find_root(formula) is some(id) and @is_copy(id, formula) and @terms[id].home is none
 }
 
 pub spec fn Layout.has_one_copy_per_home(self) -> Bool {

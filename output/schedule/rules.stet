@@ -1,0 +1,69 @@
+// Defines the terms that the claims of `steps` use.
+
+part of schedule
+
+// What a solver has been given, with the position of the step that gave it each term. A push saves
+// that, and a pop goes back to it.
+spec data Solver { known: SpecMap<PlacedId, Int>, saved: List<SpecMap<PlacedId, Int>> }
+
+spec fn solver_after(script: [Step]) -> Solver {
+  last = script.last() else return Solver { known: SpecMap(), saved: [] }
+  Solver { known, saved } = solver_after(script[..script.size - 1])
+  match last {
+    :run(:push) => Solver { known, saved: saved + [known] }
+    :run(:pop) if saved.last() is some(outer) => Solver {
+      known: outer,
+      saved: saved[..saved.size - 1],
+    }
+    :run(_) => Solver { known, saved }
+    :declare(id) | :define(id) | :leave_unnamed(id) | :skip(id) => {
+      Solver { known: known.with_entry(id, script.size - 1), saved }
+    }
+  }
+}
+
+// Whether the solver always has the terms that a step needs, and never the one that it introduces.
+pub spec fn is_well_scoped(layout: Layout, script: [Step]) -> Bool {
+  last = script.last() else return true
+  earlier = script[..script.size - 1]
+  known = solver_after(earlier).known
+  is_well_scoped(layout, earlier)
+    and (every id in last.needs(layout) { known.has(id) })
+    and if last.term() is some(id) { not known.has(id) }
+}
+
+spec fn Step.term(self) -> PlacedId? {
+  match self {
+    :declare(id) | :define(id) | :leave_unnamed(id) | :skip(id) => id
+    :run(_) => none
+  }
+}
+
+spec fn Step.needs(self, layout: Layout) -> [PlacedId] {
+  match self {
+    :declare(id) | :define(id) | :leave_unnamed(id) | :skip(id) => layout.operands_of(id)
+    :run(:assert(formula)) if layout.find_root(formula) is some(root) => [root]
+    :run(_) => []
+  }
+}
+
+// Whether a step introduces its term in the right way, as by declaring a variable that isn't bound.
+pub spec fn Step.suits_its_term(self, graph: Graph, layout: Layout) -> Bool {
+  id = @term() else return true
+  placed = layout.terms.get(Int(id)) else return false
+  if placed.home is not none { return self is :skip(_) }
+  if placed.form is :function(_) { return self is :define(_) }
+
+  node = graph.nodes.get(Int(placed.node)) else return false
+  match node.shape {
+    :boolean(_) | :integer(_) => self is :skip(_)
+    :variable(_) => self is :declare(_)
+    :application(_, _) | :quantified(_, _, _) => self is :define(_) | :leave_unnamed(_)
+  }
+}
+
+pub spec fn commands_in(script: [Step]) -> [Command] {
+  last = script.last() else return []
+  earlier = commands_in(script[..script.size - 1])
+  if last is :run(command) { earlier + [command] } else { earlier }
+}
