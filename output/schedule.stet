@@ -47,8 +47,15 @@ pub fn steps(graph: Graph, layout: Layout, commands: [Command]) -> List<Step> {
   claim is_well_scoped(layout, result)
   claim every step in result { step.suits_its_term(graph, layout) }
 
+  // With that, this says that no compound term at the top level is written twice in one scope.
+  claim names_shared_terms(layout, result)
+
   var schedule = Schedule { graph, layout }
-  for command in commands {
+  for at, command in commands {
+    invariant identical(schedule.graph, graph) and identical(schedule.layout, layout)
+    invariant commands_in(schedule.steps) == commands[..at]
+    invariant names_shared_terms(layout, schedule.steps)
+
     if command is :assert(id) { schedule.introduce_all(layout.root(id)) }
     schedule.run(command)
   }
@@ -88,30 +95,39 @@ type Visit = enter(PlacedId) | leave(PlacedId)
 // Introduces the parts of a term that the solver doesn't have yet, each before the terms that use
 // it. This keeps its own stack, since a term can be deeper than the call stack.
 fn Schedule.introduce_all(edit self, root: PlacedId) {
-  proved require @layout.is_acyclic()
+  proved require @layout.is_acyclic() and names_shared_terms(@layout, @steps)
 
-  claim @introduced.has(root)
+  claim @introduced.has(root) and @will_name_shared_terms([], root)
 
   var visits: List<Visit> = [:enter(root)]
   while visits.pop() is some(visit) {
     invariant identical(@graph, old @graph) and identical(@layout, old @layout)
     invariant commands_in(@steps) == commands_in(old @steps)
     invariant @can_finish(visits) and @will_have(root, visits, 0)
+    invariant @will_name_shared_terms(visits, root)
 
+    prove @will_name_shared_terms(visits + [visit], root)
     match visit {
       :enter(id) if @introduced.has(id) => @use_again(id)
-      :enter(id) => plan_visits(id, @layout.terms[id].operands, edit visits)
+      :enter(id) => plan_visits(@layout, id, edit visits)
       :leave(id) => @introduce(id)
     }
   }
 }
 
-fn plan_visits(id: PlacedId, operands: [PlacedId], edit visits: List<Visit>) {
-  claim visits
-    == old visits + [:leave(id)] + operands.reversed().map(operand => Visit.enter(operand))
+fn plan_visits(layout: Layout, id: PlacedId, edit visits: List<Visit>) {
+  spec entries = layout.operands_of(id).reversed().map(operand => Visit.enter(operand))
+
+  claim visits == old visits + [:leave(id)] + entries
+  claim every used: PlacedId {
+    visits.sum(visit => visit.coming_uses(layout, used))
+      == (old visits + [:enter(id)]).sum(visit => visit.coming_uses(layout, used))
+  } by {
+    entering_covers_each_use(layout, layout.operands_of(id), used)
+  }
 
   visits.push(:leave(id))
-  for operand in reverse operands { visits.push(:enter(operand)) }
+  for operand in reverse layout.terms[id].operands { visits.push(:enter(operand)) }
 }
 
 fn first_step(graph: Graph, layout: Layout, id: PlacedId) -> Step {
@@ -134,6 +150,9 @@ fn Schedule.introduce(edit self, id: PlacedId) {
     @introduced.has(other) == (other == id or (old @introduced).has(other))
   }
 
+  claim @has_made_visit(old self, :leave(id))
+
+  proof later_steps_are_unused(@layout, @steps, id, @steps.size)
   @introduced[id] = @steps.size
   @steps.push(first_step(@graph, @layout, id))
 }
@@ -141,6 +160,7 @@ fn Schedule.introduce(edit self, id: PlacedId) {
 // A second use shows that a term is shared, so this goes back and names it before its first.
 fn Schedule.use_again(edit self, id: PlacedId) {
   claim identical(@introduced, old @introduced)
+  claim @has_made_visit(old self, :enter(id))
 
   at = @introduced[id]
   if @steps[at] is :leave_unnamed(_) { @steps[at] = :define(id) }

@@ -50,6 +50,62 @@ spec fn Schedule.will_have(self, id: PlacedId, visits: [Visit], first: Int) -> B
   @introduced.has(id) or any at, visit in visits { at >= first and visit.term() == id }
 }
 
+// Whether each unnamed term will have one use at most, once the terms that are waiting to be left
+// are introduced and the root is asserted. A use that's yet to be entered doesn't count, since
+// entering it will name the term.
+spec fn Schedule.will_name_shared_terms(self, visits: [Visit], root: PlacedId) -> Bool {
+  (every id: PlacedId {
+    @introduced.has(id) or coming_uses(@layout, visits, root, id) <= 0
+  })
+    and every at, step in @steps {
+      if step is :leave_unnamed(id) {
+        coming = if @introduced.get(id) == at { coming_uses(@layout, visits, root, id) } else { 0 }
+        use_count(@layout, @steps, id, at) + coming <= 1
+      }
+    }
+}
+
+// Whether that's still so once this visit is off the top of the stack.
+spec fn Schedule.has_made_visit(self, earlier: Schedule, visit: Visit) -> Bool {
+  every visits: List<Visit> {
+    every root: PlacedId {
+      if earlier.will_name_shared_terms(visits + [visit], root) {
+        @will_name_shared_terms(visits, root)
+      }
+    }
+  }
+}
+
+// The uses of a term by the root's assertion and the waiting terms, less those that have a visit.
+spec fn coming_uses(layout: Layout, visits: [Visit], root: PlacedId, id: PlacedId) -> Int {
+  (if id == root { 1 } else { 0 }) + visits.sum(visit => visit.coming_uses(layout, id))
+}
+
+spec fn Visit.coming_uses(self, layout: Layout, id: PlacedId) -> Int {
+  as_operand = if self is :leave(user) { layout.operands_of(user).count_of(id) } else { 0 }
+  if @term() == id { as_operand - 1 } else { as_operand }
+}
+
+proof fn entering_covers_each_use(layout: Layout, operands: [PlacedId], id: PlacedId) {
+  claim operands.reversed()
+      .map(operand => Visit.enter(operand))
+      .sum(visit => visit.coming_uses(layout, id))
+    == -operands.count_of(id)
+}
+
+proof fn later_steps_are_unused(layout: Layout, script: [Step], id: PlacedId, at: Int) {
+  require at >= script.size
+  decreases script.size
+
+  claim use_count(layout, script, id, at) == 0
+  claim solver_after(script).known.get(id) != at
+  claim every known in solver_after(script).saved { known.get(id) != at }
+
+  if script.size > 0 {
+    later_steps_are_unused(layout, script[..script.size - 1], id, at)
+  }
+}
+
 proof fn naming_changes_nothing_else(layout: Layout, before: [Step], after: [Step]) {
   require before.size == after.size
   require every at, step in before {
@@ -61,6 +117,11 @@ proof fn naming_changes_nothing_else(layout: Layout, before: [Step], after: [Ste
   claim identical(solver_after(after), solver_after(before))
   claim is_well_scoped(layout, after) == is_well_scoped(layout, before)
   claim commands_in(after) == commands_in(before)
+  claim every id: PlacedId {
+    every at: Size {
+      use_count(layout, after, id, at) == use_count(layout, before, id, at)
+    }
+  }
 
   if before.size > 0 {
     naming_changes_nothing_else(layout, before[..before.size - 1], after[..after.size - 1])

@@ -32,6 +32,26 @@ pub spec fn is_well_scoped(layout: Layout, script: [Step]) -> Bool {
     and if last.term() is some(id) { not known.has(id) }
 }
 
+// Whether each term that has no name, and so is written where it's used, has one use at most.
+pub spec fn names_shared_terms(layout: Layout, script: [Step]) -> Bool {
+  every at, step in script {
+    if step is :leave_unnamed(id) { use_count(layout, script, id, at) <= 1 }
+  }
+}
+
+// How many times a term is needed while the solver has it from the step at this position.
+spec fn use_count(layout: Layout, script: [Step], id: PlacedId, at: Int) -> Int {
+  last = script.last() else return 0
+  earlier = script[..script.size - 1]
+  new_uses = if solver_after(earlier).known.get(id) == at {
+    last.needs(layout).count_of(id)
+  } else {
+    0
+  }
+
+  use_count(layout, earlier, id, at) + new_uses
+}
+
 spec fn Step.term(self) -> PlacedId? {
   match self {
     :declare(id) | :define(id) | :leave_unnamed(id) | :skip(id) => id
