@@ -4,8 +4,9 @@ pub module
 
 import big
 
-import ./output/placement
-import ./output/schedule { Command }
+import ./output/placement { Layout }
+import ./output/schedule { Command, Step }
+import ./output/symbols
 import ./output/writer
 import ./terms/graph { Graph, NodeId, Quantifier, Shape }
 import ./terms/sorts { Operator }
@@ -241,6 +242,27 @@ pub fn Builder.get_model(edit self) fails Problem {
 // Writes the commands so far as a whole script. It's left to the solver to check that the formulas
 // are within the logic.
 pub fn Builder.script(self, logic: Logic = "ALL") -> Script {
+  // The writer is given a plan of these commands that keeps the rules of sharing and scope. That
+  // its text follows the plan is only tested.
+  claim before writer.write(terms, layout, steps, _) {
+    identical(terms, @graph) and @is_good_plan(layout, steps)
+  }
+
+  // The map leads from each symbol that the writer gave a variable back to that variable.
+  claim any writer.write(_, _, _, _) returned output {
+    result.text == output.text
+      and result.variables.size == output.variable_symbols.size
+      and every id, symbol in output.variable_symbols {
+        result.variables.get(symbol) is some(variable) and variable.term.id == id
+      }
+  }
+
+  claim every symbol, variable in result.variables {
+    symbols.is_identifier(symbol)
+      and @stands_for(variable.term, :variable(variable.name))
+      and @has_sort(variable.term, variable.sort)
+  }
+
   formulas = @commands.filter_map(command => if command is :assert(id) { some(id) } else { none })
   layout = placement.place(@graph, formulas)
   output = writer.write(@graph, layout, schedule.steps(@graph, layout, @commands), logic)
@@ -315,6 +337,26 @@ fn Builder.sorts_of(self, terms: [Term]) -> List<Sort> {
 fn Builder.id_of(self, term: Term) -> NodeId {
   if not @has(term) { fail Problem.foreign_term }
   term.id
+}
+
+spec fn Builder.is_good_plan(self, layout: Layout, steps: [Step]) -> Bool {
+  has_the_commands = schedule.commands_in(steps) == @commands
+    and layout.mirrors(@graph)
+    and every command in @commands {
+      if command is :assert(id) { layout.has_root(id) }
+    }
+
+  writes_once_per_scope = layout.has_one_copy_per_home()
+    and layout.lets_are_right(@graph)
+    and layout.never_multiplies(@graph)
+    and schedule.names_shared_terms(layout, steps)
+  declares_what_it_needs = schedule.is_well_scoped(layout, steps)
+    and every step in steps { step.suits_its_term(@graph, layout) }
+
+  has_the_commands
+    and writes_once_per_scope
+    and layout.homes_are_right(@graph)
+    and declares_what_it_needs
 }
 
 spec fn Builder.stands_for(self, term: Term, shape: Shape) -> Bool {

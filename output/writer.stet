@@ -15,8 +15,27 @@ type Writer {
   shared_symbols: Map<PlacedId, Text> = Map(),
   shared_count: Size = 0,
 }
+  claim every at, entry in @variable_symbols.entry_list() {
+    symbols.is_identifier(entry.value) and entry.value.ends_with("_" + decimal(at + 1))
+  }
+  // A variable keeps its symbol.
+  claim every method {
+    (old @variable_symbols).entry_list().is_prefix_of(@variable_symbols.entry_list())
+  }
 
 pub fn write(graph: Graph, layout: Layout, steps: [Step], logic: Str) -> Output {
+  claim every id, symbol in result.variable_symbols {
+    symbols.is_identifier(symbol) and every other, other_symbol in result.variable_symbols {
+      other == id or other_symbol != symbol
+    }
+  }
+
+  claim every step in steps {
+    if step is :declare(id) {
+      Int(id) < layout.terms.size and result.variable_symbols.has(layout.terms[id].node)
+    }
+  }
+
   var writer = Writer { graph, layout }
   if steps.has(:run(:get_model)) { writer.text.add("(set-option :produce-models true)\n") }
   writer.text.add("(set-logic {logic})\n")
@@ -138,6 +157,8 @@ fn Writer.name(edit self, id: PlacedId) -> Text {
 
 // A variable gets its symbol when it's first written, and keeps it to the end of the script.
 fn Writer.variable_symbol(edit self, id: NodeId) -> Text {
+  claim @variable_symbols.get(id) == result
+
   :variable(name) = @graph.nodes[id].shape else panic("only a variable is declared or bound")
   number = @variable_symbols.size + 1
   @variable_symbols.get_or_insert_by(id, () => symbols.for_variable(name, number))
