@@ -36,6 +36,7 @@ pub proof fn variables_never_collide(name: Str, number: Size, other_name: Str, o
 // Returns the symbol for a shared term, such as `$1`, which no variable can have.
 pub fn for_shared_term(number: Size) -> Text {
   claim not is_identifier(result)
+  claim result == "$" + decimal(number)
 
   "${number}"
 }

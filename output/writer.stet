@@ -18,6 +18,13 @@ type Writer {
   claim every at, entry in @variable_symbols.entry_list() {
     symbols.is_identifier(entry.value) and entry.value.ends_with("_" + decimal(at + 1))
   }
+  claim every _, symbol in @shared_symbols {
+    any number in 1..=@shared_count { symbol == "$" + decimal(number) }
+  }
+  // No two shared terms have the same name.
+  claim every id, symbol in @shared_symbols {
+    every other, other_symbol in @shared_symbols { other == id or other_symbol != symbol }
+  }
   // A variable keeps its symbol.
   claim every method {
     (old @variable_symbols).entry_list().is_prefix_of(@variable_symbols.entry_list())
