@@ -1,4 +1,5 @@
-// Times large formulas of several shapes, and fails if a script isn't linear in its formula's size.
+// Times large formulas of several shapes, and fails if a script isn't linear in its formula's size,
+// or doesn't write each round's terms exactly once.
 
 import smtlib { Builder, Term }
 
@@ -51,9 +52,10 @@ fn build(workload: Workload) -> Builder {
 fn main() -> u8 {
   for workload in Workload.all {
     start = Clock.monotonic()
-    size = build(workload).script().text.size
-    Console.print("{workload.name}: {size.with_commas()} bytes in {Clock.monotonic() - start}")
-    if size > most_bytes_per_round * rounds { return 1 }
+    text = build(workload).script().text
+    Console.print("{workload.name}: {text.size.with_commas()} bytes in {Clock.monotonic() - start}")
+    if text.size > most_bytes_per_round * rounds { return 1 }
+    if ["(store ", "(select ", "(+ "].any(head => text.count(head) != rounds) { return 1 }
   }
 
   0

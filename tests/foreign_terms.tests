@@ -79,6 +79,7 @@ test "terms with one id have different handles if they differ in any part" {
     for body in bodies {
       terms.push(in_fork(smt, (edit fork) => fork.forall([variable], body)))
       terms.push(in_fork(smt, (edit fork) => fork.exists([variable], body)))
+      terms.push(in_fork(smt, (edit fork) => fork.exists([bodies[0], variable], body)))
     }
   }
 

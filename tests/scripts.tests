@@ -93,4 +93,10 @@ test "a push or a pop discards the model, and asking for it doesn't" {
   expect smt.script().text.ends_with("(check-sat)\n(get-model)\n(get-model)\n(pop 1)\n")
 }
 
+test "a logic's name has only letters, digits and underscores" {
+  allowed = "ABCDEFGHIJKLMNOPQRSTUVWXYZabcdefghijklmnopqrstuvwxyz0123456789_"
+  byte = u8(each(0..128))
+  expect (Logic.of("QF{Char(byte)}") is not none) == allowed.bytes.has(byte)
+}
+
 test "a logic's name can't hold a command" { expect Logic.of(each("", "ALL) (exit", "1")) is none }
