@@ -13,6 +13,7 @@
 
 ## Other rules
 - A name stands for one variable in a Builder, whatever is pushed or popped. Asking for it with a second sort is refused.
+- A term from another Builder is refused, unless this one has the same term at the same position, as a copy of a Builder does.
 - A variable keeps one symbol for the whole script. One that no assertion mentions isn't declared and isn't in the map. One that's only ever bound is in the map, but isn't declared.
 - Terms are the same only if they're built the same way: `x + y` isn't `y + x`, and quantifiers over different variables differ.
 - Nothing is simplified, except for lists that SMT-LIB would reject. `and`, `or`, `add` and `multiply` give their identity for no terms and the term itself for one, `distinct` of fewer than two is true, a quantifier with no variables is its body, and a variable that's listed twice is bound once.

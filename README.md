@@ -64,16 +64,30 @@ A call fails with a `Problem` if, for instance, its operands have the wrong sort
 A formula of 400,000 terms, nested 300,000 deep, is built and written in under a second, and ten times that takes 5 to 11 seconds and up to 4 GB.
 
 ## What's proved, and what's tested
-Proved:
-- The type checker accepts exactly the operands that SMT-LIB's signatures allow, for the operators and operand counts above. Every term in a Builder is well typed.
-- A call that's refused leaves the Builder as it was.
-- A pop is refused exactly when no checkpoint is open.
-- The symbol that's made from any name and number is a letter followed by letters, digits and underscores, and different numbers give different symbols. A shared term's symbol is never one of those. That each variable gets its own number is only tested.
+`script()` first makes a *plan*, which says where each term goes and what's declared or defined before each command, and then writes that plan as text. The spec's three promises are proved of the plan. **That the text follows the plan is only tested.**
+
+Proved of a Builder's calls:
+- The type checker accepts exactly the operands that SMT-LIB's signatures allow, for the operators and operand counts above. Every term in a Builder is well typed, none is stored twice, and every assertion is Boolean.
+- A call that's refused leaves the Builder as it was, and no call changes an earlier term or command.
+- A call is refused exactly when it has the wrong sorts or a term that fails the check below, gives a name a second sort, binds something other than a variable, pops with no checkpoint open, or asks for a model other than straight after a check or another model.
+- Otherwise it returns the term, or adds the one command, that you asked for. That each one-line call, such as `less`, passes on the right operator and operands is only tested, and so is the order of a quantifier's variables.
+
+Proved of the plan that `script()` writes from (output/placement/rules.stet and output/schedule/rules.stet have the exact words):
+- It has your commands in order, and each term has the operands that you gave it.
+- **Once per scope.** A term has one copy in each scope that it belongs to, and a compound term that's used twice there gets a name. A quantifier that holds others has just one copy that isn't a call, however many binders share it. No bound on a script's size is proved.
+- **Never lifted.** Wherever a term is used, it belongs to the innermost quantifier around that use which binds one of its variables, or to the top level if there's none. A function's parameters count as such a quantifier. It takes every variable of its body that a quantifier could bind, and each call passes them from the binders around that call.
+- **Declared again.** Each unbound variable and each top-level name that a command needs is introduced before it and hasn't been popped since. None is introduced while the solver still has it.
+
+Proved of the symbols and the map:
+- A variable's symbol is a letter followed by letters, digits and underscores. It never changes, and no other variable or shared term has it. No two shared terms have the same name at once.
+- The map has just the symbols that variables were given, including each one that's declared, and leads from each to that variable's name, sort and term.
+
+The proofs are about calls that return. That `script()` always ends, and never panics, is only tested.
 
 Only tested:
-- The text means the formulas that were built, writes each compound term once per scope, keeps every variable under its own binder, declares each symbol where it's needed, and agrees with the map. A separate, strict reader (tests/reader.tests) checks all of that on hundreds of random scripts.
+- The text is well sorted, means the formulas that were built, keeps the three promises and agrees with the map. A separate, strict reader (tests/reader.tests) checks all of that on hundreds of random scripts, with nested arrays, quantifiers, checkpoints and models.
 - Scripts stay small under heavy reuse, and deep terms don't overflow the stack.
 
 The tests don't run a real solver.
 
-Checked on every call: that a term belongs to the Builder that it's given to, by a 64-bit hash of the term.
+Checked on every call: that the Builder has the term that it's given, by the term's position and a 64-bit hash of it. That different terms get different hashes is only tested, and someone who set out to could make two collide.
