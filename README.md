@@ -87,6 +87,7 @@ The proofs are about calls that return. That `script()` always ends, and never p
 Only tested:
 - The text is well sorted, means the formulas that were built, keeps the three promises and agrees with the map. A separate, strict reader (tests/reader.tests) checks all of that on hundreds of random scripts, with nested arrays, quantifiers, checkpoints and models.
 - Scripts stay small under heavy reuse, and deep terms don't overflow the stack.
+- The example above prints what's shown, and passes `stet prove`, in a project of its own.
 
 The tests don't run a real solver.
 

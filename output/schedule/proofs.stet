@@ -13,13 +13,13 @@ spec fn agrees(solver: Solver, introduced: Map<PlacedId, Size>, checkpoints: [Si
 }
 
 spec fn knows_first(
-  known: SpecMap<PlacedId, Int>,
+  known: SpecMap<PlacedId, Position>,
   introduced: Map<PlacedId, Size>,
   count: Int,
 ) -> Bool {
   every id: PlacedId {
     if introduced.position(id) is some(position) and position < count {
-      known.get(id) is some(at) and at == introduced[id]
+      known.get(id) == Position { at: introduced[id] }
     } else {
       not known.has(id)
     }
@@ -98,8 +98,8 @@ proof fn later_steps_are_unused(layout: Layout, script: [Step], id: PlacedId, at
   decreases script.size
 
   claim use_count(layout, script, id, at) == 0
-  claim solver_after(script).known.get(id) != at
-  claim every known in solver_after(script).saved { known.get(id) != at }
+  claim solver_after(script).known.get(id) != Position { at }
+  claim every known in solver_after(script).saved { known.get(id) != Position { at } }
 
   if script.size > 0 {
     later_steps_are_unused(layout, script[..script.size - 1], id, at)

@@ -2,9 +2,12 @@
 
 part of schedule
 
+// A proof's list may be too long for its positions to fit in a SpecMap's Ints.
+spec data Position { at: Int }
+
 // What a solver has been given, with the position of the step that gave it each term. A push saves
 // that, and a pop goes back to it.
-spec data Solver { known: SpecMap<PlacedId, Int>, saved: List<SpecMap<PlacedId, Int>> }
+spec data Solver { known: SpecMap<PlacedId, Position>, saved: List<SpecMap<PlacedId, Position>> }
 
 spec fn solver_after(script: [Step]) -> Solver {
   last = script.last() else return Solver { known: SpecMap(), saved: [] }
@@ -17,7 +20,7 @@ spec fn solver_after(script: [Step]) -> Solver {
     }
     :run(_) => Solver { known, saved }
     :declare(id) | :define(id) | :leave_unnamed(id) | :skip(id) => {
-      Solver { known: known.with_entry(id, script.size - 1), saved }
+      Solver { known: known.with_entry(id, Position { at: script.size - 1 }), saved }
     }
   }
 }
@@ -43,7 +46,7 @@ pub spec fn names_shared_terms(layout: Layout, script: [Step]) -> Bool {
 spec fn use_count(layout: Layout, script: [Step], id: PlacedId, at: Int) -> Int {
   last = script.last() else return 0
   earlier = script[..script.size - 1]
-  new_uses = if solver_after(earlier).known.get(id) == at {
+  new_uses = if solver_after(earlier).known.get(id) is some(position) and position.at == at {
     last.needs(layout).count_of(id)
   } else {
     0
