@@ -56,6 +56,16 @@ test "0 + x in one builder isn't mistaken for 1 * x in another" {
   expect ours.sort_of(sum) fails :foreign_term
 }
 
+test "a + b + c * d in one builder isn't mistaken for c * d * (a + b) in another" {
+  var ours = Builder()
+  (a, b) = (ours.variable("a", :int), ours.variable("b", :int))
+  (c, d) = (ours.variable("c", :int), ours.variable("d", :int))
+  (sum, product) = (ours.add([a, b]), ours.multiply([c, d]))
+  theirs = in_fork(ours, (edit fork) => fork.add([a, b, product]))
+  _ = ours.multiply([c, d, sum])
+  expect ours.sort_of(theirs) fails :foreign_term
+}
+
 test "terms with one id have different handles if they differ in any part" {
   var smt = Builder(), terms = List<Term>()
   variables = List.filled_by(10, number => smt.variable("x{number}", :int))
