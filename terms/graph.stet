@@ -2,8 +2,7 @@
 // found, whether the user kept a term and reused it or built it a second time.
 
 import big
-import fnv
-import splitmix
+import siphash
 
 import ./sorts { Operator, Sort }
 
@@ -66,20 +65,23 @@ pub fn Graph.intern(edit self, take shape: Shape, take sort: Sort) -> NodeId {
 
 fn Graph.fingerprint(self, shape: Shape, sort: Sort) -> u64 {
   match shape {
-    :boolean(value) => fnv.hash_64("{value}")
-    :integer(value) => fnv.hash_64(value.decimal())
-    :variable(name) => fnv.hash_64("{sort} {name}")
-    :application(operator, operands) => @mix_in(fnv.hash_64(operator.symbol), operands)
-    :quantified(kind, variables, body) => @mix_in(fnv.hash_64(kind.name), variables + [body])
+    :boolean(value) => @hash("{value}", [])
+    :integer(value) => @hash(value.decimal(), [])
+    :variable(name) => @hash("{sort} {name}", [])
+    :application(operator, operands) => @hash(operator.symbol, operands)
+    :quantified(kind, variables, body) => @hash(kind.name, variables + [body])
   }
 }
 
-fn Graph.mix_in(self, seed: u64, parts: [NodeId]) -> u64 {
-  // FNV hashes of short texts are evenly spaced, so left unmixed, those of `+` and `0` would add up
-  // to the same as those of `*` and `1`.
-  var hash = splitmix.mix(seed)
-  for id in parts { hash = splitmix.mix(hash +% @nodes[id].fingerprint) }
-  hash
+// A fingerprint only has to catch mistakes, so its key needn't be secret.
+const hash_key: [u8; 16] = [0; 16]
+
+// This hashes one message that spells the term out. Hashes that are combined by arithmetic collide
+// on terms that arrange the same parts differently.
+fn Graph.hash(self, label: Str, parts: [NodeId]) -> u64 {
+  var message = copy label.bytes
+  for id in parts { message.put_le64(@nodes[id].fingerprint) }
+  siphash.siphash13(hash_key, u64(label.size), message)
 }
 
 // Whether a shape has this sort, and is made only of the first `count` nodes.
