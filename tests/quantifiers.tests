@@ -54,6 +54,29 @@ test "nested quantifiers that two binders share become a function of the bound v
   ]
 }
 
+test "a function shares a term whose variable is only bound by some other quantifier" {
+  var smt = Builder()
+  (i, j, k) = (smt.variable("i", :int), smt.variable("j", :int), smt.variable("k", :int))
+  n = smt.variable("n", :int)
+  limit = smt.abs(n)
+  nested = smt.forall([j], smt.exists([k], smt.distinct([i, j, k, limit])))
+  smt.assert(smt.exists([n], smt.less(n, smt.int(0))))
+  smt.assert(smt.greater(limit, smt.int(0)))
+  smt.assert(smt.forall([i], nested))
+  smt.assert(smt.exists([i], nested))
+  expect smt.script().text.lines() == [
+    "(set-logic ALL)",
+    "(assert (exists ((n_1 Int)) (< n_1 0)))",
+    "(declare-fun n_1 () Int)",
+    "(define-fun $1 () Int (abs n_1))",
+    "(assert (> $1 0))",
+    "(define-fun $2 ((i_2 Int)) Bool "
+      + "(forall ((j_3 Int)) (exists ((k_4 Int)) (distinct i_2 j_3 k_4 $1))))",
+    "(assert (forall ((i_2 Int)) ($2 i_2)))",
+    "(assert (exists ((i_2 Int)) ($2 i_2)))",
+  ]
+}
+
 // Each level quantifies the one below it twice, and the lowest uses every variable.
 fn doubling_tower(height: Size) -> smtlib.Script {
   var smt = Builder()
