@@ -349,6 +349,7 @@ spec fn Builder.is_good_plan(self, layout: Layout, steps: [Step]) -> Bool {
   writes_once_per_scope = layout.has_one_copy_per_home()
     and layout.lets_are_right(@graph)
     and layout.never_multiplies(@graph)
+    and layout.needs_every_parameter()
     and schedule.names_shared_terms(layout, steps)
   declares_what_it_needs = schedule.is_well_scoped(layout, steps)
     and every step in steps { step.suits_its_term(@graph, layout) }

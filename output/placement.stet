@@ -56,7 +56,7 @@ pub fn place(graph: Graph, formulas: [NodeId]) -> Layout {
   // A term has one copy in each of its homes, and if that's shared, it has one `let` there.
   claim result.has_one_copy_per_home()
   claim result.lets_are_right(graph)
-  claim result.never_multiplies(graph)
+  claim result.never_multiplies(graph) and result.needs_every_parameter()
 
   // However a term is reached, its home is the innermost scope on the way that it depends on. So
   // it's never lifted out of one, and never shared with a use that's under a different one.

@@ -61,6 +61,10 @@ type Reader {
   outer_levels: List<Level> = [],
   mode: Mode = :starting,
   produces_models: Bool = false,
+  declarations: Set<Size> = Set(),  // The entries that `declare-fun` made.
+  // For each function's text and parameter, whether any call has passed it a bound variable. This
+  // outlasts a pop, after which the same function may have another name.
+  is_parameter_needed: Map<(Text, Text), Bool> = Map(),
 }
 
 // Returns the script's assertions, pushes, pops, checks and requests for a model, in order.
@@ -73,6 +77,11 @@ pub fn read_back(script: Script) -> List<Text> {
 
   for entry in reader.entries {
     if entry.uses_owed > 0 { fail Flaw.not_needed(entry.symbol) }
+  }
+
+  // A needless parameter stops a function from sharing the terms that mention it.
+  for (_, parameter), is_needed in reader.is_parameter_needed {
+    if not is_needed { fail Flaw.not_needed(parameter) }
   }
 
   for symbol, _ in script.variables {
@@ -105,6 +114,7 @@ fn Reader.run(edit self, command: Expression) -> Text? {
     :list([:atom("set-logic"), :atom(_)]) => {}
     :list([:atom("declare-fun"), :atom(symbol), :list([]), sort]) => {
       if @level.visible.has(symbol) { fail Flaw.already_in_scope(symbol) }
+      @declarations.add(@entries.size)
       @add_variable(symbol, sort, uses_owed: 1)
     }
     :list([:atom("define-fun"), :atom(symbol), :list(sorted_variables), sort, body]) => {
@@ -207,6 +217,11 @@ fn Reader.look_up(edit self, symbol: Str, arguments: [Expression]) -> Meaning {
   if arguments.map(argument => argument.text()) != entry.parameters { fail Flaw.malformed(symbol) }
   var meaning = entry.meaning
   for argument in arguments { meaning.depend_on(@meaning_of(argument)) }
+  for parameter in entry.parameters {
+    edit is_needed = @is_parameter_needed.get_or_insert((meaning.text, parameter), false)
+    if not @declarations.has(@level.visible[parameter]) { is_needed = true }
+  }
+
   meaning
 }
 
@@ -281,6 +296,12 @@ test "the reader rejects each kind of bad script" {
   lifted = "(let ((a (not x))) (forall ((x Bool)) (or a a)))"
   expect read_with_x("(assert {lifted})") fails :not_in_scope("x")
   expect read_with_x("{declare_x} (assert {lifted})") fails :captured("a")
+}
+
+test "the reader rejects a parameter that's only ever given a declared variable" {
+  start = "{declare_x} (define-fun f ((x Bool)) Bool (not x)) (assert (f x))"
+  expect read_with_x(start) fails :not_needed("x")
+  expect read_with_x("{start} (assert (forall ((x Bool)) (f x)))") succeeds
 }
 
 test "the reader rejects operands of the wrong sort or number" {

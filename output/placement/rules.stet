@@ -133,6 +133,24 @@ pub spec fn Layout.homes_are_right(self, graph: Graph) -> Bool {
   }
 }
 
+// Whether each parameter gets a bound variable from some call. One that didn't would give a
+// function its own copies of terms that it could share with the top level.
+pub spec fn Layout.needs_every_parameter(self) -> Bool {
+  every placed in @terms {
+    if placed.form is :function(parameters) {
+      every parameter in parameters { @is_passed_from_a_binder(placed.node, parameter) }
+    }
+  }
+}
+
+spec fn Layout.is_passed_from_a_binder(self, node: NodeId, variable: NodeId) -> Bool {
+  any call in @terms {
+    call.node == node and call.form is :call and any argument in call.operands {
+      @is_copy(argument, variable) and @terms[argument].home is not none
+    }
+  }
+}
+
 // Whether the first term is at the top level, and each of the others is written inside the one
 // before it. A function isn't written inside its calls, so it starts paths of its own.
 spec fn Layout.is_path(self, path: [PlacedId]) -> Bool {
