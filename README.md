@@ -75,7 +75,7 @@ Proved of a Builder's calls:
 Proved of the plan that `script()` writes from (output/placement/rules.stet and output/schedule/rules.stet have the exact words):
 - It has your commands in order, and each term has the operands that you gave it.
 - **Once per scope.** A term has one copy in each scope that it belongs to, and a compound term that's used twice there gets a name. A quantifier that holds others has just one copy that isn't a call, however many binders share it. No bound on a script's size is proved.
-- **Never lifted.** Wherever a term is used, it belongs to the innermost quantifier around that use which binds one of its variables, or to the top level if there's none. A function's parameters count as such a quantifier. It takes every variable of its body that a quantifier could bind, and each call passes them from the binders around that call.
+- **Never lifted.** Wherever a term is used, it belongs to the innermost quantifier around that use which binds one of its variables, or to the top level if there's none. A function's parameters count as such a quantifier. They're just those variables of its body that are bound around at least one of its calls, and each call passes them from the binders around that call.
 - **Declared again.** Each unbound variable and each top-level name that a command needs is introduced before it and hasn't been popped since. None is introduced while the solver still has it.
 
 Proved of the symbols and the map:

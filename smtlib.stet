@@ -351,13 +351,11 @@ spec fn Builder.is_good_plan(self, layout: Layout, steps: [Step]) -> Bool {
     and layout.never_multiplies(@graph)
     and layout.needs_every_parameter()
     and schedule.names_shared_terms(layout, steps)
+  never_lifts = layout.homes_are_right(@graph) and layout.passes_bound_variables(@graph)
   declares_what_it_needs = schedule.is_well_scoped(layout, steps)
     and every step in steps { step.suits_its_term(@graph, layout) }
 
-  has_the_commands
-    and writes_once_per_scope
-    and layout.homes_are_right(@graph)
-    and declares_what_it_needs
+  has_the_commands and writes_once_per_scope and never_lifts and declares_what_it_needs
 }
 
 spec fn Builder.stands_for(self, term: Term, shape: Shape) -> Bool {

@@ -87,10 +87,6 @@ pub fn Dependencies.list_free(self, term: NodeId) -> List<NodeId> {
     }
   }
 
-  claim every graph: Graph {
-    if @describes(graph) { @stands_for(graph, @free[term], result) }
-  }
-
   prove every graph: Graph {
     if @describes(graph) and @free.get(term) is some(set) {
       every value in 0..@quantified.size {

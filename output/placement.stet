@@ -60,7 +60,7 @@ pub fn place(graph: Graph, formulas: [NodeId]) -> Layout {
 
   // However a term is reached, its home is the innermost scope on the way that it depends on. So
   // it's never lifted out of one, and never shared with a use that's under a different one.
-  claim result.homes_are_right(graph)
+  claim result.homes_are_right(graph) and result.passes_bound_variables(graph)
 
   copies = SideTable<NodeId, List<PlacedId>>.filled(graph.nodes, [])
   var placer = Placer { graph, dependencies: Dependencies(graph), copies }
@@ -81,6 +81,8 @@ pub fn place(graph: Graph, formulas: [NodeId]) -> Layout {
   placer.bind_shared_terms()
   proof mirror_is_acyclic(graph, placer.layout)
   proof finished_homes_are_right(placer)
+  proof finished_calls_pass_bound_variables(placer)
+  proof finished_functions_need_their_parameters(placer)
   placer.layout
 }
 
@@ -117,7 +119,7 @@ fn Placer.use_all_from(
 fn Placer.add_copy(edit self, node: NodeId, home: PlacedId?) -> PlacedId {
   proved require not @layout.ids.has((node, home)) and Int(node) < @graph.nodes.size
   proved require if home is some(scope) {
-    @scopes.opened.has(scope) and @dependencies.free[node].meets(@dependencies.free[node])
+    @scopes.opened.get(scope) is some(binder) and binder.binds.meets(@dependencies.free[node])
   }
 
   claim Int(result) == old @layout.terms.size
@@ -144,23 +146,30 @@ fn Placer.would_multiply(self, node: NodeId) -> Bool {
     and @dependencies.has_quantifier[body]
 }
 
-// Turns a node's copies into calls of a function of its free variables, whose body is one more
-// copy.
+// Turns a node's copies into calls of a function, whose body is one more copy.
 fn Placer.make_function(edit self, node: NodeId) {
   proved require @is_about_to_place(node) and nests_quantifiers(@graph, node)
   proved require @copies[node].size > 1
 
   claim @has_placed(node)
 
-  // Two copies have different homes, so one is in a scope, and the node has a variable.
-  prove @layout.terms[@copies[node][0]].home != @layout.terms[@copies[node][1]].home
-  prove @dependencies.free[node].meets(@dependencies.free[node])
+  parameters = @bound_variables(node)
 
-  parameters = @dependencies.list_free(node)
+  // Two copies have different homes, so one is in a scope, which binds a variable of the node.
+  prove @layout.terms[@copies[node][0]].home != @layout.terms[@copies[node][1]].home
+  proof home_binds_a_variable(self, @copies[node][0])
+  proof home_binds_a_variable(self, @copies[node][1])
+  prove parameters.size > 0
+
   function = @add_function(node, parameters)
   spec start = self
+  prove every id in @copies[node] { @has_bound_variables_in(id, parameters) }
+  prove every parameter in parameters {
+    any id in @copies[node] { @is_bound_at(id, parameter) }
+  }
+
   for at in 0..@copies[node].size {
-    invariant @has_finished_first(start, at, node)
+    invariant @has_finished_first(start, at, node) and identical(@scopes, start.scopes)
     invariant every id in @copies[node][..at] { @layout.terms[id].form is :call }
 
     @make_call(@copies[node][at], function, parameters)
@@ -169,18 +178,34 @@ fn Placer.make_function(edit self, node: NodeId) {
   @add_body(function, node)
 }
 
+// Returns the variables of a node that are bound around any of its copies. The rest are the same
+// declared variable in every copy, so a function can share the terms that depend only on those.
+fn Placer.bound_variables(self, node: NodeId) -> List<NodeId> {
+  proved require Int(node) < @graph.nodes.size
+
+  claim are_parameters(@graph, result, node)
+  claim every variable: NodeId {
+    result.has(variable)
+      == (@graph.is_free(variable, node) and any id in @copies[node] { @is_bound_at(id, variable) })
+  }
+
+  @dependencies.list_free(node).filter(variable => @copies[node].any(id => {
+    @scopes.home_of(@dependencies.free[variable], @layout.terms[id].home) is not none
+  }))
+}
+
 fn Placer.add_function(edit self, node: NodeId, parameters: [NodeId]) -> PlacedId {
   proved require @is_about_to_place(node)
-  proved require @dependencies.stands_for(@graph, @dependencies.free[node], parameters)
+  proved require are_parameters(@graph, parameters, node)
 
   claim Int(result) == old @layout.terms.size
   claim @layout.terms
     == old @layout.terms + [Placed { node, home: none, form: :function(parameters) }]
-  claim @scopes.opened.get(result) is some(scope) and scope.binds == @dependencies.free[node]
+  claim @scopes.opened.has(result) and @scopes.answers_as(old @scopes)
   claim @is_turn_of(node) and every id in @copies[node] { @is_waiting(id) }
 
   function = @layout.add(Placed { node, home: none, form: :function(parameters) })
-  @scopes.open(function, @dependencies.free[node], none)
+  @scopes.open(function, @dependencies.free_in(parameters), none)
   proof keeps_turn(old self, self, node)
   function
 }
@@ -193,8 +218,10 @@ fn Placer.make_call(edit self, id: PlacedId, function: PlacedId, parameters: [No
   proved require @layout.terms[function].node == @layout.terms[id].node
     and @layout.terms[function].form == :function(parameters)
   proved require are_parameters(@graph, parameters, @layout.terms[id].node)
+  proved require @has_bound_variables_in(id, parameters)
 
   claim @has_finished(old self, id) and @layout.terms[id].form is :call
+  claim identical(@scopes, old @scopes)
 
   arguments = @use_all_from(@layout.terms[id].home, parameters, proof_only(@layout.terms[id].node))
   @layout.terms[id].operands = [function] + arguments
@@ -209,6 +236,7 @@ fn Placer.add_body(edit self, function: PlacedId, node: NodeId) {
     and placed.home is none
     and placed.form is :function(parameters)
     and are_parameters(@graph, parameters, node)
+    and @are_bound_at_calls(node, parameters)
   proved require @scopes.opened.get(function) is some(scope)
     and scope.binds.meets(@dependencies.free[node])
   proved require every id: PlacedId, placed in @layout.terms {

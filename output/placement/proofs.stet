@@ -8,8 +8,8 @@ spec fn scopes_agree(graph: Graph, found: Dependencies, all: Scopes, terms: [Pla
     Int(placed.node) < found.free.items.size
       and if placed.home is some(home) {
         Int(home) < at
-          and all.opened.has(home)
-          and found.free[placed.node].meets(found.free[placed.node])
+          and all.opened.get(home) is some(binder)
+          and binder.binds.meets(found.free[placed.node])
       }
   })
     and every id, scope in all.opened {
@@ -65,9 +65,32 @@ spec fn Placer.is_finished(self, id: PlacedId) -> Bool {
   @layout.mirrors_node(@graph, placed)
     and (@scopes.opened.has(id) or placed.binds(@graph).size == 0)
     and (every operand in placed.operands { @is_placed_from(@scope_inside(id), operand) })
-    and if placed.form is :plain and nests_quantifiers(@graph, placed.node) {
-      @copies[placed.node].last() == id
+    and match placed.form {
+      :plain => not nests_quantifiers(@graph, placed.node) or @copies[placed.node].last() == id
+      :function(parameters) => @are_bound_at_calls(placed.node, parameters)
+      :call => @has_bound_variables_in(id, @layout.parameters_for(id))
     }
+}
+
+spec fn Placer.is_bound_at(self, id: PlacedId, variable: NodeId) -> Bool {
+  @layout.terms.get(Int(id)) is some(placed) and @search(placed.home, variable) is not none
+}
+
+spec fn Placer.has_bound_variables_in(self, id: PlacedId, parameters: [NodeId]) -> Bool {
+  placed = @layout.terms.get(Int(id)) else return false
+  every variable: NodeId {
+    if @graph.is_free(variable, placed.node) and @is_bound_at(id, variable) {
+      parameters.has(variable)
+    }
+  }
+}
+
+spec fn Placer.are_bound_at_calls(self, node: NodeId, parameters: [NodeId]) -> Bool {
+  every parameter in parameters {
+    any id: PlacedId {
+      @layout.is_copy(id, node) and @layout.terms[id].form is :call and @is_bound_at(id, parameter)
+    }
+  }
 }
 
 // Where the search for the homes of a term's operands starts.
@@ -282,6 +305,90 @@ proof fn finished_homes_are_right(placer: Placer) {
     last = path[path.size - 1]
     homes_follow_the_path(placer, path, layout.terms[last].node)
     prove path.size == 1 or placer.is_placed_from(placer.scope_inside(path[path.size - 2]), last)
+  }
+}
+
+proof fn finished_calls_pass_bound_variables(placer: Placer) {
+  require placer.are_all_finished()
+
+  claim placer.layout.passes_bound_variables(placer.graph)
+
+  layout = placer.layout
+  prove every path: List<PlacedId> {
+    every variable: NodeId {
+      if layout.is_path(path)
+          and path.last() is some(id)
+          and placer.graph.is_free(variable, layout.terms[id].node) {
+        placer.search(layout.terms[id].home, variable)
+          == layout.innermost_binder(placer.graph, path[..path.size - 1], variable)
+      }
+    }
+  } by {
+    homes_follow_the_path(placer, path, variable)
+  }
+}
+
+proof fn finished_functions_need_their_parameters(placer: Placer) {
+  require placer.are_all_finished()
+
+  claim placer.layout.needs_every_parameter()
+
+  layout = placer.layout
+  prove every function: PlacedId, placed in layout.terms {
+    every parameter: NodeId {
+      if placed.form is :function(parameters) and parameters.has(parameter) {
+        layout.is_passed_from_a_binder(placed.node, parameter)
+      }
+    }
+  } by {
+    prove placer.is_finished(function) and placer.graph.is_free(parameter, placed.node)
+    prove every id: PlacedId {
+      if layout.is_copy(id, placed.node)
+          and layout.terms[id].form is :call
+          and placer.is_bound_at(id, parameter) {
+        layout.is_passed_from_a_binder(placed.node, parameter)
+      }
+    } by {
+      call_passes_variable(placer, id, parameter)
+    }
+  }
+}
+
+proof fn call_passes_variable(placer: Placer, id: PlacedId, variable: NodeId) {
+  require placer.is_finished(id) and placer.layout.terms[id].form is :call
+  require placer.graph.is_free(variable, placer.layout.terms[id].node)
+    and placer.is_bound_at(id, variable)
+
+  claim placer.layout.is_passed_from_a_binder(placer.layout.terms[id].node, variable)
+
+  (layout, call) = (placer.layout, placer.layout.terms[id])
+  prove layout.parameters_for(id).has(variable)
+  if layout.parameters_for(id).find(variable) is some(at) {
+    argument = call.operands[at + 1]
+    prove call.operands[1..][at] == argument
+    prove layout.is_copy(argument, variable) and layout.terms[argument].home is not none
+  }
+}
+
+proof fn home_binds_a_variable(placer: Placer, id: PlacedId) {
+  require Int(id) < placer.layout.terms.size
+
+  claim placer.layout.terms[id].home is none or any variable: NodeId {
+    placer.graph.is_free(variable, placer.layout.terms[id].node)
+      and placer.is_bound_at(id, variable)
+  }
+
+  if placer.layout.terms[id].home is some(home) {
+    bound = placer.layout.terms[home].binds(placer.graph)
+    prove placer.graph.depends_on(placer.layout.terms[id].node, bound)
+    prove every variable in bound {
+      if placer.graph.is_free(variable, placer.layout.terms[id].node) {
+        placer.is_bound_at(id, variable)
+      }
+    } by {
+      prove placer.graph.is_free(variable, variable)
+      prove placer.graph.depends_on(variable, bound)
+    }
   }
 }
 

@@ -11,7 +11,6 @@ pub spec fn Layout.mirrors_node(self, graph: Graph, placed: Placed) -> Bool {
   node = graph.nodes.get(Int(placed.node)) else return false
   match placed.form {
     :plain => @are_copies(placed.operands, node.shape.parts())
-    // A function takes every variable of its body that any quantifier could bind.
     :function(parameters) => {
       placed.home is none
         and node.shape is :quantified(_, _, _)
@@ -31,8 +30,8 @@ pub spec fn Layout.mirrors_node(self, graph: Graph, placed: Placed) -> Bool {
 }
 
 spec fn are_parameters(graph: Graph, parameters: [NodeId], body: NodeId) -> Bool {
-  every variable: NodeId {
-    parameters.has(variable) == (graph.is_quantified(variable) and graph.is_free(variable, body))
+  every variable in parameters {
+    graph.is_quantified(variable) and graph.is_free(variable, body)
   }
 }
 
@@ -133,12 +132,34 @@ pub spec fn Layout.homes_are_right(self, graph: Graph) -> Bool {
   }
 }
 
+// Whether a function takes every variable of its body that's bound around any of its calls.
+pub spec fn Layout.passes_bound_variables(self, graph: Graph) -> Bool {
+  every path: List<PlacedId> {
+    if @is_path(path) and path.last() is some(id) and @terms[id].form is :call {
+      every variable: NodeId {
+        if graph.is_free(variable, @terms[id].node) and not @parameters_for(id).has(variable) {
+          @innermost_binder(graph, path[..path.size - 1], variable) is none
+        }
+      }
+    }
+  }
+}
+
+// The parameters of the function that a call is to.
+spec fn Layout.parameters_for(self, call: PlacedId) -> [NodeId] {
+  function = @operands_of(call).first() else return []
+  placed = @terms.get(Int(function)) else return []
+  if placed.form is :function(parameters) { parameters } else { [] }
+}
+
 // Whether each parameter gets a bound variable from some call. One that didn't would give a
 // function its own copies of terms that it could share with the top level.
 pub spec fn Layout.needs_every_parameter(self) -> Bool {
-  every placed in @terms {
-    if placed.form is :function(parameters) {
-      every parameter in parameters { @is_passed_from_a_binder(placed.node, parameter) }
+  every _: PlacedId, placed in @terms {
+    every parameter: NodeId {
+      if placed.form is :function(parameters) and parameters.has(parameter) {
+        @is_passed_from_a_binder(placed.node, parameter)
+      }
     }
   }
 }
