@@ -1,7 +1,8 @@
-// Times large formulas of several shapes, and fails if a script isn't linear in its formula's size,
-// or doesn't write each round's terms exactly once.
+// Times large formulas of several shapes, and fails if a script or the memory that it takes isn't
+// linear in its formula's size, or if it doesn't write each round's terms exactly once.
 
 import smtlib { Builder, Term }
+import tasks
 
 type Workload =
   | deep_sharing
@@ -9,20 +10,36 @@ type Workload =
   | many_quantifiers
   | wide_quantifier
   | nested_quantifiers
+  | two_histories
 
 const rounds = 100_000
 const most_bytes_per_round = 250
+const limits = tasks.Limits { memory: 8_000 * rounds }
 
-// A claim about a program that increments one cell after another. Each state of its memory uses the
-// one before it twice.
+// The new state of the memory uses the old one twice.
+fn increment(edit smt: Builder, memory: Term, address: Term) -> Term {
+  smt.store(memory, address, smt.add([smt.select(memory, address), smt.int(1)]))
+}
+
+// A claim about a program that increments one cell after another.
 fn about_increments(edit smt: Builder, addresses: [Term]) -> Term {
   first = smt.variable("memory", :array(:int, :int))
   var memory = first
-  for address in addresses {
-    memory = smt.store(memory, address, smt.add([smt.select(memory, address), smt.int(1)]))
+  for address in addresses { memory = increment(edit smt, memory, address) }
+  smt.equal(first, memory)
+}
+
+// A claim that two such programs, which take the addresses in turn, agree after every step. Each
+// comparison joins two large sets of variables, neither of which was made from the other.
+fn about_two_histories(edit smt: Builder, addresses: [Term]) -> Term {
+  first = smt.variable("memory", :array(:int, :int))
+  var memories = [first, first], comparisons = List<Term>()
+  for at, address in addresses {
+    memories[at % 2] = increment(edit smt, memories[at % 2], address)
+    comparisons.push(smt.equal(memories[0], memories[1]))
   }
 
-  smt.equal(first, memory)
+  smt.and(comparisons)
 }
 
 fn build(workload: Workload) -> Builder {
@@ -44,6 +61,7 @@ fn build(workload: Workload) -> Builder {
       for x in reverse xs { formula = smt.exists([x], formula) }
       smt.assert(formula)
     }
+    :two_histories => smt.assert(smt.forall(xs, about_two_histories(edit smt, xs)))
   }
 
   smt
@@ -52,7 +70,7 @@ fn build(workload: Workload) -> Builder {
 fn main() -> u8 {
   for workload in Workload.all {
     start = Clock.monotonic()
-    text = build(workload).script().text
+    text = tasks.isolated(limits: limits, () => build(workload).script().text)
     Console.print("{workload.name}: {text.size.with_commas()} bytes in {Clock.monotonic() - start}")
     if text.size > most_bytes_per_round * rounds { return 1 }
     if ["(store ", "(select ", "(+ "].any(head => text.count(head) != rounds) { return 1 }
