@@ -1,6 +1,7 @@
 // Times large formulas of several shapes, and fails if a script or the memory that it takes isn't
 // linear in its formula's size, or if it doesn't write each round's terms exactly once.
 
+import random
 import smtlib { Builder, Term }
 import tasks
 
@@ -10,7 +11,11 @@ type Workload =
   | many_quantifiers
   | wide_quantifier
   | nested_quantifiers
-  | two_histories
+  | histories(Size, Order, Binders)
+
+// The order in which the histories use the variables, compared with the order that binds them.
+type Order = in_turn | a_range_each | shuffled
+type Binders = one_for_all | one_for_each
 
 const rounds = 100_000
 const most_bytes_per_round = 250
@@ -29,17 +34,42 @@ fn about_increments(edit smt: Builder, addresses: [Term]) -> Term {
   smt.equal(first, memory)
 }
 
-// A claim that two such programs, which take the addresses in turn, agree after every step. Each
-// comparison joins two large sets of variables, neither of which was made from the other.
-fn about_two_histories(edit smt: Builder, addresses: [Term]) -> Term {
+// A claim that several such programs, which take the addresses in turn, differ after every step.
+// Each comparison joins large sets of variables, none of which was made from another.
+fn about_histories(edit smt: Builder, count: Size, addresses: [Term]) -> Term {
   first = smt.variable("memory", :array(:int, :int))
-  var memories = [first, first], comparisons = List<Term>()
+  var memories = List.filled(count, first), comparisons = List<Term>()
   for at, address in addresses {
-    memories[at % 2] = increment(edit smt, memories[at % 2], address)
-    comparisons.push(smt.equal(memories[0], memories[1]))
+    memories[at % count] = increment(edit smt, memories[at % count], address)
+    comparisons.push(smt.distinct(memories))
   }
 
   smt.and(comparisons)
+}
+
+fn reorder(variables: [Term], order: Order, history_count: Size) -> List<Term> {
+  range_size = variables.size / history_count
+  match order {
+    :in_turn => copy variables
+    :a_range_each => List.filled_by(variables.size, at => {
+      variables[at % history_count * range_size + at / history_count]
+    })
+    :shuffled => {
+      var rng = random.new(1)
+      rng.sample(variables, variables.size)
+    }
+  }
+}
+
+fn bind(edit smt: Builder, binders: Binders, variables: [Term], body: Term) -> Term {
+  match binders {
+    :one_for_all => smt.forall(variables, body)
+    :one_for_each => {
+      var formula = body
+      for variable in reverse variables { formula = smt.exists([variable], formula) }
+      formula
+    }
+  }
 }
 
 fn build(workload: Workload) -> Builder {
@@ -57,21 +87,39 @@ fn build(workload: Workload) -> Builder {
     }
     :wide_quantifier => smt.assert(smt.forall(xs, about_increments(edit smt, xs)))
     :nested_quantifiers => {
-      var formula = about_increments(edit smt, xs)
-      for x in reverse xs { formula = smt.exists([x], formula) }
-      smt.assert(formula)
+      body = about_increments(edit smt, xs)
+      smt.assert(bind(edit smt, :one_for_each, xs, body))
     }
-    :two_histories => smt.assert(smt.forall(xs, about_two_histories(edit smt, xs)))
+    :histories(count, order, binders) => {
+      body = about_histories(edit smt, count, reorder(xs, order, count))
+      smt.assert(bind(edit smt, binders, xs, body))
+    }
   }
 
   smt
 }
 
+fn workloads() -> List<Workload> {
+  var all: List<Workload> = [
+    :deep_sharing,
+    :many_checkpoints,
+    :many_quantifiers,
+    :wide_quantifier,
+    :nested_quantifiers,
+    :histories(2, :in_turn, :one_for_all),
+  ]
+  for order in Order.all {
+    for binders in Binders.all { all.push(:histories(4, order, binders)) }
+  }
+
+  all
+}
+
 fn main() -> u8 {
-  for workload in Workload.all {
+  for workload in workloads() {
     start = Clock.monotonic()
     text = tasks.isolated(limits: limits, () => build(workload).script().text)
-    Console.print("{workload.name}: {text.size.with_commas()} bytes in {Clock.monotonic() - start}")
+    Console.print("{workload}: {text.size.with_commas()} bytes in {Clock.monotonic() - start}")
     if text.size > most_bytes_per_round * rounds { return 1 }
     if ["(store ", "(select ", "(+ "].any(head => text.count(head) != rounds) { return 1 }
   }
