@@ -1,7 +1,7 @@
 // Works out which variables each term depends on, and which terms have a quantifier in them.
 
 import ../terms/graph { Graph, NodeId }
-import ./number_set { Number, NumberSet }
+import ./number_set { Number, NumberSet, Unions }
 
 // Only a variable that some quantifier binds can limit where a term goes, so the sets leave out the
 // rest. They hold positions in `quantified`.
@@ -58,15 +58,21 @@ pub fn Dependencies.new(graph: Graph) -> Dependencies {
     if node.shape is :quantified(_, variables, _) { found.quantified.extend(variables) }
   }
 
+  var unions = Unions()
   for id: NodeId, node in graph.nodes {
     invariant found.describes_first(graph, Int(id))
 
-    found.free.push(match node.shape {
+    free = match node.shape {
       :variable(_) if found.quantified.position(id) is some(number) => NumberSet.of(number)
       :boolean(_) | :integer(_) | :variable(_) => :empty
-      :application(_, operands) => found.free_in(operands)
-      :quantified(_, variables, body) => found.free[body].without(found.free_in(variables))
-    })
+      :application(_, operands) => found.free_in(operands, edit unions)
+      :quantified(_, variables, body) => found.free[body].without(found.set_of(variables))
+    }
+
+    prove if node.shape is :application(_, _) { found.is_free_set(graph, free, id) }
+    prove if node.shape is :quantified(_, _, _) { found.is_free_set(graph, free, id) }
+    prove found.is_free_set(graph, free, id)
+    found.free.push(free)
 
     found.has_quantifier.push(match node.shape {
       :boolean(_) | :integer(_) | :variable(_) => false
@@ -99,29 +105,40 @@ pub fn Dependencies.list_free(self, term: NodeId) -> List<NodeId> {
 }
 
 // Returns the variables that are free in any of these terms.
-pub fn Dependencies.free_in(self, terms: [NodeId]) -> NumberSet {
+fn Dependencies.free_in(self, terms: [NodeId], edit unions: Unions) -> NumberSet {
   claim every number: Number {
     result.has(number) == any term in terms { @free.get(term) is some(set) and set.has(number) }
   }
 
+  var variables = NumberSet.empty
+  for id in terms { variables = unions.of(variables, @free[id]) }
+  variables
+}
+
+pub fn Dependencies.set_of(self, variables: [NodeId]) -> NumberSet {
+  claim every number: Number {
+    result.has(number)
+      == any variable in variables { @free.get(variable) is some(own) and own.has(number) }
+  }
+
   claim every graph: Graph {
-    if @describes(graph) and every term in terms { graph.is_quantified(term) } {
-      @stands_for(graph, result, terms)
+    if @describes(graph) and every variable in variables { graph.is_quantified(variable) } {
+      @stands_for(graph, result, variables)
     }
   }
 
-  var variables = NumberSet.empty
-  for id in terms { variables = variables.union(@free[id]) }
+  var unions = Unions()
+  set = @free_in(variables, edit unions)
 
   prove every graph: Graph {
-    if @describes(graph) and every term in terms { graph.is_quantified(term) } {
-      @stands_for(graph, variables, terms)
+    if @describes(graph) and every variable in variables { graph.is_quantified(variable) } {
+      @stands_for(graph, set, variables)
     }
   } by {
-    union_stands_for(self, graph, variables, terms)
+    union_stands_for(self, graph, set, variables)
   }
 
-  variables
+  set
 }
 
 proof fn union_stands_for(found: Dependencies, graph: Graph, set: NumberSet, variables: [NodeId]) {

@@ -3,10 +3,12 @@
 // Every term has a set of variables, and it's often an operand's set with a few more. With flat
 // sets, a long chain of terms would take quadratic memory.
 
+import splitmix
+
 // A binary tree with 64 numbers in each branch. The root has block 0, which is 0 to 63, and the
 // later blocks go to its two sides in turn.
 pub type NumberSet = empty | branch(Frozen<Branch>)
-pub type Branch { bits: u64, odd: NumberSet, even: NumberSet }
+pub type Branch { hash: u64, bits: u64, odd: NumberSet, even: NumberSet }
 
 // A number of any size. A set's type doesn't limit its depth, so a claim about every Int wouldn't
 // cover all that it could hold.
@@ -58,11 +60,56 @@ fn with_block(block: Size, bits: u64) -> NumberSet {
 pub fn NumberSet.union(self, other: NumberSet) -> NumberSet {
   claim every number: Number { result.has(number) == (@has(number) or other.has(number)) }
 
-  :branch(a) = self else return other
-  :branch(b) = other else return self
-  if a == b { return self }  // Related sets have most branches in common, so keep sharing those.
-  join(a.bits | b.bits, a.odd.union(b.odd), a.even.union(b.even))
+  var unions = Unions()
+  unions.of(self, other)
 }
+
+// Remembers the unions of large branches, by their hashes. When two sets each gain a few numbers,
+// their new union then shares most of its memory with the old one.
+pub type Unions { known: Map<(u64, u64), Union>, results: Map<u64, NumberSet> }
+  claim every _, entry in @known { is_union(entry.both, entry.left, entry.right) }
+
+data Union { left: NumberSet, right: NumberSet, both: NumberSet }
+
+spec fn is_union(both: NumberSet, left: NumberSet, right: NumberSet) -> Bool {
+  every number: Number { both.has(number) == (left.has(number) or right.has(number)) }
+}
+
+pub fn Unions.new() -> Unions { Unions { known: Map(), results: Map() } }
+
+pub fn Unions.of(edit self, left: NumberSet, right: NumberSet) -> NumberSet {
+  claim every number: Number {
+    result.has(number) == (left.has(number) or right.has(number))
+  }
+
+  :branch(a) = left else return right
+  :branch(b) = right else return left
+  if a == b { return left }  // Related sets have most branches in common, so keep sharing those.
+
+  // Work that only goes down one side is cheaper to repeat than to remember.
+  is_large = a.has_both_sides() and b.has_both_sides()
+  key = (a.hash, b.hash)
+  if is_large and @known.get(key) is some(entry) and entry.left == left and entry.right == right {
+    return entry.both
+  }
+
+  both = @share(join(a.bits | b.bits, @of(a.odd, b.odd), @of(a.even, b.even)))
+  if is_large { @known[key] = Union { left, right, both } }
+  both
+}
+
+// Returns the first copy that was made of a large set. `==` is instant on a branch and itself, but
+// has to read all of two copies.
+fn Unions.share(edit self, take set: NumberSet) -> NumberSet {
+  claim result == old set
+
+  :branch(root) = set else return set
+  if not root.has_both_sides() { return set }
+  first = @results.get_or_insert(root.hash, set)
+  if first == set { first } else { set }
+}
+
+fn Branch.has_both_sides(self) -> Bool { @odd is not :empty and @even is not :empty }
 
 pub fn NumberSet.without(self, other: NumberSet) -> NumberSet {
   claim every number: Number {
@@ -194,5 +241,11 @@ spec fn spread(number: Number, block: Int, stride: Int) -> Int {
 // A set with no numbers is always `:empty`, so that a caller can match on that.
 fn join(bits: u64, take odd: NumberSet, take even: NumberSet) -> NumberSet {
   if bits == 0 and odd is :empty and even is :empty { return :empty }
-  :branch(Frozen.of(Branch { bits, odd, even }))
+  hash = splitmix.mix(splitmix.mix(splitmix.mix(bits) +% odd.hash()) +% even.hash())
+  :branch(Frozen.of(Branch { hash, bits, odd, even }))
+}
+
+// Only speed depends on this, since sets with the same hash are still compared.
+fn NumberSet.hash(self) -> u64 {
+  if self is :branch(root) { root.hash } else { 1 }
 }

@@ -16,3 +16,17 @@ test "a set agrees with a plain list" (added: List<SmallNumber>, removed: List<S
   expect set_of(added).list() == Set.of(added).map(number => Int(number)).sorted()
   expect left.without(set_of(added)) is :empty
 }
+
+// The sets are dense enough to be remembered, and each round meets most of the last one's branches.
+test "remembered unions agree with a plain set" (rounds: List<(SmallNumber, SmallNumber)>) {
+  var unions = Unions(), expected = Set<Int>()
+  var left = set_of([1, 65, 129, 193, 257, 321, 385])
+  var right = set_of([2, 66, 130, 194, 258, 322, 386])
+  expected.extend(left.list() + right.list())
+  for (for_left, for_right) in rounds {
+    left = unions.of(left, NumberSet.of(for_left))
+    right = unions.of(right, NumberSet.of(for_right))
+    expected.extend([Int(for_left), Int(for_right)])
+    expect unions.of(left, right).list() == expected.keys().sorted()
+  }
+}

@@ -205,7 +205,7 @@ fn Placer.add_function(edit self, node: NodeId, parameters: [NodeId]) -> PlacedI
   claim @is_turn_of(node) and every id in @copies[node] { @is_waiting(id) }
 
   function = @layout.add(Placed { node, home: none, form: :function(parameters) })
-  @scopes.open(function, @dependencies.free_in(parameters), none)
+  @scopes.open(function, @dependencies.set_of(parameters), none)
   proof keeps_turn(old self, self, node)
   function
 }
@@ -282,7 +282,7 @@ fn Placer.place_operands(edit self, id: PlacedId) {
       @layout.terms[id].operands = @use_all_from(home, operands, proof_only(node))
     }
     :quantified(_, variables, body) => {
-      @scopes.open(id, @dependencies.free_in(variables), home)
+      @scopes.open(id, @dependencies.set_of(variables), home)
       @layout.terms[id].operands = [@use_from(id, body)]
     }
   }

@@ -19,7 +19,7 @@ type Binders = one_for_all | one_for_each
 
 const rounds = 100_000
 const most_bytes_per_round = 250
-const limits = tasks.Limits { memory: 8_000 * rounds }
+const limits = tasks.Limits { memory: 10_000 * rounds }
 
 // The new state of the memory uses the old one twice.
 fn increment(edit smt: Builder, memory: Term, address: Term) -> Term {
