@@ -69,9 +69,7 @@ pub fn Dependencies.new(graph: Graph) -> Dependencies {
       :quantified(_, variables, body) => found.free[body].without(found.set_of(variables))
     }
 
-    prove if node.shape is :application(_, _) { found.is_free_set(graph, free, id) }
     prove if node.shape is :quantified(_, _, _) { found.is_free_set(graph, free, id) }
-    prove found.is_free_set(graph, free, id)
     found.free.push(free)
 
     found.has_quantifier.push(match node.shape {

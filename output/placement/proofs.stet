@@ -304,7 +304,6 @@ proof fn finished_homes_are_right(placer: Placer) {
   } by {
     last = path[path.size - 1]
     homes_follow_the_path(placer, path, layout.terms[last].node)
-    prove path.size == 1 or placer.is_placed_from(placer.scope_inside(path[path.size - 2]), last)
   }
 }
 
@@ -362,10 +361,8 @@ proof fn call_passes_variable(placer: Placer, id: PlacedId, variable: NodeId) {
   claim placer.layout.is_passed_from_a_binder(placer.layout.terms[id].node, variable)
 
   (layout, call) = (placer.layout, placer.layout.terms[id])
-  prove layout.parameters_for(id).has(variable)
   if layout.parameters_for(id).find(variable) is some(at) {
     argument = call.operands[at + 1]
-    prove call.operands[1..][at] == argument
     prove layout.is_copy(argument, variable) and layout.terms[argument].home is not none
   }
 }
@@ -387,7 +384,6 @@ proof fn home_binds_a_variable(placer: Placer, id: PlacedId) {
       }
     } by {
       prove placer.graph.is_free(variable, variable)
-      prove placer.graph.depends_on(variable, bound)
     }
   }
 }
@@ -452,24 +448,10 @@ proof fn stays_free(
   require not user.binds(graph).has(variable)
 
   claim graph.is_free(variable, user.node)
-
-  if user.form is :call and layout.terms[user.operands[0]].form is :function(parameters) {
-    prove parameters.has(layout.terms[operand].node)
-  }
 }
 
 proof fn mirror_is_acyclic(graph: Graph, layout: Layout) {
   require layout.mirrors(graph)
 
   claim layout.is_acyclic()
-
-  prove every id: PlacedId, user in layout.terms {
-    every at, operand in user.operands { layout.rank(operand) < layout.rank(id) }
-  } by {
-    if at > 0
-        and user.form is :call
-        and layout.terms[user.operands[0]].form is :function(parameters) {
-      prove user.operands[1..][at - 1] == operand
-    }
-  }
 }
