@@ -53,6 +53,16 @@ fn with_block(block: Size, bits: u64) -> NumberSet {
   }
 
   if block == 0 { return join(bits, :empty, :empty) }
+
+  // An importer proves this function again, and its search needs this step.
+  prove every number: Number {
+    if number.value >= 64 {
+      below(number).value >= 0
+        and below(number).value / 64 == (number.value / 64 - 1) / 2
+        and below(number).value % 64 == number.value % 64
+    }
+  }
+
   side = with_block((block - 1) / 2, bits)
   if block % 2 == 1 { join(0, side, :empty) } else { join(0, :empty, side) }
 }
@@ -240,6 +250,18 @@ spec fn spread(number: Number, block: Int, stride: Int) -> Int {
 
 // A set with no numbers is always `:empty`, so that a caller can match on that.
 fn join(bits: u64, take odd: NumberSet, take even: NumberSet) -> NumberSet {
+  // With this, a proof about a caller needn't look into the hash.
+  claim every number: Number {
+    result.has(number)
+      == if number.value < 64 {
+        has_bit(bits, number.value)
+      } else if number.value / 64 % 2 == 1 {
+        (old odd).has(below(number))
+      } else {
+        (old even).has(below(number))
+      }
+  }
+
   if bits == 0 and odd is :empty and even is :empty { return :empty }
   hash = splitmix.mix(splitmix.mix(splitmix.mix(bits) +% odd.hash()) +% even.hash())
   :branch(Frozen.of(Branch { hash, bits, odd, even }))
