@@ -2,6 +2,10 @@
 
 ## Open questions
 - **What gives way when two of the spec's promises conflict?** Take `t1 = (forall x1. t0) and (exists x1. t0)`, then `t2 = (forall x2. t1) and (exists x2. t1)`, and so on, where `t0` mentions every x. If each term's text stays inside the quantifiers that it depends on, the script doubles at every level. So in this one case, a quantifier that holds other quantifiers and is needed under different binders of its variables, the text is written once as a function of those variables, and its *calls* stay inside the binders. We read "not lifted outside a quantifier" as allowing that, since no variable is parted from its binder. The other choice would be to refuse such formulas.
+- **Is it enough that a script doesn't grow exponentially?** We take each binder and each function as a scope of its own, so these three cases keep the spec's words, and are still large.
+  - A quantifier that holds no others is copied under each binder of its variables, so growth can be cubic. The README's example with a body of 200 terms is 61 MB, from about 1,200 terms. Making such a quantifier a function too would leave it quadratic, but would use the reading above far more often.
+  - Each function has its own copy of a term that depends on a parameter, even if one binder is around all of their calls. 2,000 functions that share a term of 2,000 parts take 34 MB. Passing that term as an argument would take under 1 MB.
+  - A literal is written in full at each use, so one of 10,000 digits that's used 10,000 times takes 100 MB. Long ones could be named, except as coefficients.
 
 ## Rules that must always hold
 1. The solver reads the formulas that I built, in the order that I gave them.

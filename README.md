@@ -59,9 +59,11 @@ A call fails with a `Problem` if, for instance, its operands have the wrong sort
 ## Where a shared term goes
 - If it depends on no quantifier around it, it becomes a `define-fun` before the first assertion that needs it. Later assertions use that name until it's popped.
 - Otherwise it becomes a `let` just inside the innermost quantifier that it depends on.
-- Nested quantifiers that are needed under several binders of their variables become one function of those variables, which is called under each binder. Copies of them could grow exponentially.
+- Nested quantifiers that are needed under several binders of their variables become one function of those variables, which is called under each binder. Copies of them could grow exponentially. A function has its own copy of each term that depends on its parameters.
 
-A formula of 400,000 terms, nested 300,000 deep, is built and written in under a second, and ten times that takes 5 to 11 seconds and up to 4 GB.
+So a term is written again under each binder of its variables, and reuse under many binders can still make a large script. If 200 assertions each bind `x` around the same 200 quantifiers over `y`, and those share one body that uses both, that body is written 40,000 times.
+
+Otherwise time and memory grow about in step with a formula's size. One of 400,000 terms, nested 300,000 deep, is built and written in under a second, or in a few seconds and up to 1 GB if it also binds 100,000 variables. Ten times that takes from 5 seconds to over half a minute, and 4 GB or more.
 
 ## What's proved, and what's tested
 `script()` first makes a *plan*, which says where each term goes and what's declared or defined before each command, and then writes that plan as text. The spec's three promises are proved of the plan. **That the text follows the plan is only tested.**
@@ -86,7 +88,7 @@ The proofs are about calls that return. That `script()` always ends, and never p
 
 Only tested:
 - The text is well sorted, means the formulas that were built, keeps the three promises and agrees with the map. A separate, strict reader (tests/reader.tests) checks all of that on hundreds of random scripts, with nested arrays, quantifiers, checkpoints and models.
-- Scripts stay small under heavy reuse, and deep terms don't overflow the stack.
+- Reuse doesn't make a script grow exponentially, deep terms don't overflow the stack, and large formulas of several shapes stay within a limit on memory.
 - The example above prints what's shown, and passes `stet prove`, in a project of its own.
 
 The tests don't run a real solver.
