@@ -19,7 +19,6 @@ type Binders = one_for_all | one_for_each
 
 const rounds = 100_000
 const most_bytes_per_round = 250
-const limits = tasks.Limits { memory: 10_000 * rounds }
 
 // The new state of the memory uses the old one twice.
 fn increment(edit smt: Builder, memory: Term, address: Term) -> Term {
@@ -115,9 +114,15 @@ fn workloads() -> List<Workload> {
   all
 }
 
+// Shuffled variables change a different path of each set at every step, so less of it is shared.
+fn most_memory_per_round(workload: Workload) -> Int {
+  if workload is :histories(_, :shuffled, _) { 15_000 } else { 10_000 }
+}
+
 fn main() -> u8 {
   for workload in workloads() {
     start = Clock.monotonic()
+    limits = tasks.Limits { memory: most_memory_per_round(workload) * rounds }
     text = tasks.isolated(limits: limits, () => build(workload).script().text)
     Console.print("{workload}: {text.size.with_commas()} bytes in {Clock.monotonic() - start}")
     if text.size > most_bytes_per_round * rounds { return 1 }
