@@ -2,6 +2,7 @@
 // package's script to read back as that text.
 
 import random
+import siphash
 import smtlib { Builder, Sort, Term, Variable }
 
 import ./reader
@@ -201,4 +202,7 @@ test "300 long scripts read back as the formulas that were built" {
   expect texts.count(text => text.contains("(get-model)")) > 50
   expect texts.count(text => text.contains("(Array (Array")) > 50
   expect texts.count(text => text.contains("(Array Int (Array")) > 10
+
+  // A program that declares no sort or function, and gives no pattern, keeps its exact script.
+  expect siphash.siphash13([0; 16], 0, texts.join("")) == 11_634_759_472_285_470_742
 }
