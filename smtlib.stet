@@ -4,6 +4,7 @@ pub module
 
 import big
 
+import ./output/declarations
 import ./output/placement { Layout }
 import ./output/schedule { Command, Step }
 import ./output/symbols
@@ -11,7 +12,8 @@ import ./output/writer
 import ./terms/graph { Graph, NodeId, Quantifier, Shape }
 import ./terms/sorts { Operator }
 
-// A term's type: `:bool`, `:int`, or `:array(index, element)`.
+// A term's type: `:bool`, `:int`, `:array(index, element)`, or `:declared(name)` for a sort of your
+// own, whose name may be any text.
 pub type Sort = sorts.Sort
 
 // A small handle for a term in a Builder. Equal terms have equal handles, and a handle stays valid
@@ -53,8 +55,9 @@ pub fn is_logic_name(name: Str) -> Bool {
     and name.bytes.all(c => c.is_letter() or c.is_digit() or c == '_')
 }
 
-// `variables` has an entry for each variable that the text mentions, under its symbol there.
-pub data Script { text: Text, variables: Map<Text, Variable> }
+// The maps have an entry for each variable and declared sort that the text mentions, under its
+// symbol there. A sort's entry is its name.
+pub data Script { text: Text, variables: Map<Text, Variable>, sorts: Map<Text, Text> = Map() }
 pub data Variable { name: Text, sort: Sort, term: Term }
 
 // Holds the terms that have been built, and the commands of a script. `depth` counts the
@@ -244,17 +247,15 @@ pub fn Builder.get_model(edit self) fails Problem {
 pub fn Builder.script(self, logic: Logic = "ALL") -> Script {
   // The writer is given a plan of these commands that keeps the rules of sharing and scope. That
   // its text follows the plan is only tested.
-  claim before writer.write(terms, layout, steps, _) {
-    identical(terms, @graph) and @is_good_plan(layout, steps)
+  claim before writer.write(terms, layout, plan, _) {
+    identical(terms, @graph) and @is_good_plan(layout, declarations.steps_in(plan))
   }
 
-  // The map leads from each symbol that the writer gave a variable back to that variable.
+  // The maps lead from each symbol that the writer gave out back to what it was given to.
   claim any writer.write(_, _, _, _) returned output {
     result.text == output.text
-      and result.variables.size == output.variable_symbols.size
-      and every id, symbol in output.variable_symbols {
-        result.variables.get(symbol) is some(variable) and variable.term.id == id
-      }
+      and result.variables.size + result.sorts.size == output.user_symbols.size
+      and every named, symbol in output.user_symbols { result.leads_to(symbol, named) }
   }
 
   claim every symbol, variable in result.variables {
@@ -265,9 +266,17 @@ pub fn Builder.script(self, logic: Logic = "ALL") -> Script {
 
   formulas = @commands.filter_map(command => if command is :assert(id) { some(id) } else { none })
   layout = placement.place(@graph, formulas)
-  output = writer.write(@graph, layout, schedule.steps(@graph, layout, @commands), logic)
-  variables = Map.of_pairs(output.variable_symbols.map((id, symbol) => (symbol, @variable_at(id))))
-  Script { text: output.text, variables }
+  plan = declarations.plan(@graph, layout, schedule.steps(@graph, layout, @commands))
+  output = writer.write(@graph, layout, plan, logic)
+  var script = Script { text: output.text, variables: Map() }
+  for named, symbol in output.user_symbols {
+    match named {
+      :variable(id) => script.variables[symbol] = @variable_at(id)
+      :sort(name) => script.sorts[symbol] = name
+    }
+  }
+
+  script
 }
 
 fn Builder.variable_at(self, id: NodeId) -> Variable {
@@ -356,6 +365,13 @@ spec fn Builder.is_good_plan(self, layout: Layout, steps: [Step]) -> Bool {
     and every step in steps { step.suits_its_term(@graph, layout) }
 
   has_the_commands and writes_once_per_scope and never_lifts and declares_what_it_needs
+}
+
+spec fn Script.leads_to(self, symbol: Text, named: writer.Named) -> Bool {
+  match named {
+    :variable(id) => @variables.get(symbol) is some(variable) and variable.term.id == id
+    :sort(name) => @sorts.get(symbol) == name
+  }
 }
 
 spec fn Builder.stands_for(self, term: Term, shape: Shape) -> Bool {

@@ -1,9 +1,10 @@
 // Chooses the symbols that a script uses.
 
-// Returns the symbol for a variable, such as `x_1`. It keeps the ASCII letters and digits of the
-// user's name, so that a script can be read. The number sets it apart from other variables, and
-// from the words that SMT-LIB and each solver reserve, which no list here could keep up with.
-pub fn for_variable(name: Str, number: Size) -> Text {
+// Returns the symbol for a variable, a sort or a function, such as `x_1`. It keeps the ASCII
+// letters and digits of the user's name, so that a script can be read. The number sets it apart
+// from the others, and from the words that SMT-LIB and each solver reserve, which no list here
+// could keep up with.
+pub fn for_name(name: Str, number: Size) -> Text {
   claim is_identifier(result)
   claim result.ends_with("_" + decimal(number))
 
@@ -27,10 +28,10 @@ pub spec fn is_identifier(symbol: [u8]) -> Bool {
     and every byte in symbol { byte is 'a'..='z' | 'A'..='Z' | '0'..='9' | '_' }
 }
 
-pub proof fn variables_never_collide(name: Str, number: Size, other_name: Str, other_number: Size) {
+pub proof fn names_never_collide(name: Str, number: Size, other_name: Str, other_number: Size) {
   require number != other_number
 
-  claim for_variable(name, number) != for_variable(other_name, other_number)
+  claim for_name(name, number) != for_name(other_name, other_number)
 }
 
 // Returns the symbol for a shared term, such as `$1`, which no variable can have.

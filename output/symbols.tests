@@ -1,4 +1,4 @@
-test for_variable {
+test for_name {
   "x", 1             => "x_1"
   "x_1", 2           => "x_1_2"
   "let", 3           => "let_3"

@@ -1,21 +1,26 @@
-// Writes a schedule as SMT-LIB 2.6 text.
+// Writes a script's plan as SMT-LIB 2.6 text.
 
 import ../terms/graph { Graph, NodeId }
+import ../terms/sorts { Sort }
+import ./declarations { Declaration, Entry }
 import ./placement { Layout, Placed, PlacedId }
 import ./schedule { Command, Step }
 import ./symbols
 
-pub data Output { text: Text, variable_symbols: Map<NodeId, Text> }
+// Something that the user named.
+pub type Named = variable(NodeId) | sort(Text)
+
+pub data Output { text: Text, user_symbols: Map<Named, Text> }
 
 type Writer {
   graph: read Graph,
   layout: read Layout,
   text: Text = "",
-  variable_symbols: Map<NodeId, Text> = Map(),
+  user_symbols: Map<Named, Text> = Map(),
   shared_symbols: Map<PlacedId, Text> = Map(),
   shared_count: Size = 0,
 }
-  claim every at, entry in @variable_symbols.entry_list() {
+  claim every at, entry in @user_symbols.entry_list() {
     symbols.is_identifier(entry.value) and entry.value.ends_with("_" + decimal(at + 1))
   }
   claim every _, symbol in @shared_symbols {
@@ -25,37 +30,47 @@ type Writer {
   claim every id, symbol in @shared_symbols {
     every other, other_symbol in @shared_symbols { other == id or other_symbol != symbol }
   }
-  // A variable keeps its symbol.
+  // A variable, a sort or a function keeps its symbol.
   claim every method {
-    (old @variable_symbols).entry_list().is_prefix_of(@variable_symbols.entry_list())
+    (old @user_symbols).entry_list().is_prefix_of(@user_symbols.entry_list())
   }
 
-pub fn write(graph: Graph, layout: Layout, steps: [Step], logic: Str) -> Output {
-  claim every id, symbol in result.variable_symbols {
-    symbols.is_identifier(symbol) and every other, other_symbol in result.variable_symbols {
-      other == id or other_symbol != symbol
-    }
+pub fn write(graph: Graph, layout: Layout, plan: [Entry], logic: Str) -> Output {
+  claim every id, symbol in result.user_symbols {
+    symbols.is_identifier(symbol)
+      and every other, other_symbol in result.user_symbols { other == id or other_symbol != symbol }
   }
 
-  claim every step in steps {
-    if step is :declare(id) {
-      Int(id) < layout.terms.size and result.variable_symbols.has(layout.terms[id].node)
+  claim every entry in plan {
+    if entry is :step(:declare(id)) {
+      Int(id) < layout.terms.size and result.user_symbols.has(:variable(layout.terms[id].node))
     }
   }
 
   var writer = Writer { graph, layout }
-  if steps.has(:run(:get_model)) { writer.text.add("(set-option :produce-models true)\n") }
+  if plan.has(:step(:run(:get_model))) { writer.text.add("(set-option :produce-models true)\n") }
   writer.text.add("(set-logic {logic})\n")
-  for step in steps { writer.write_step(step) }
+  for entry in plan {
+    match entry {
+      :declare(declaration) => writer.write_declaration(declaration)
+      :step(step) => writer.write_step(step)
+    }
+  }
 
-  Output { text: writer.text, variable_symbols: writer.variable_symbols }
+  Output { text: writer.text, user_symbols: writer.user_symbols }
+}
+
+fn Writer.write_declaration(edit self, declaration: Declaration) {
+  match declaration {
+    :sort(name) => @text.add("(declare-sort {@symbol(:sort(name), name)} 0)\n")
+  }
 }
 
 fn Writer.write_step(edit self, step: Step) {
   match step {
     :declare(id) => {
       node = @layout.terms[id].node
-      @text.add("(declare-fun {@variable_symbol(node)} () {@graph.nodes[node].sort})\n")
+      @text.add("(declare-fun {@variable_symbol(node)} () {@sort_of(node)})\n")
     }
     :define(id) => @write_definition(id)
     :leave_unnamed(id) => @shared_symbols.swap_remove(id)  // It may have had a name before a pop.
@@ -67,7 +82,7 @@ fn Writer.write_step(edit self, step: Step) {
 fn Writer.write_definition(edit self, id: PlacedId) {
   placed = @layout.terms[id]
   parameters = if placed.form is :function(variables) { @sorted_variables(variables) } else { "" }
-  @text.add("(define-fun {@name(id)} ({parameters}) {@graph.nodes[placed.node].sort}")
+  @text.add("(define-fun {@name(id)} ({parameters}) {@sort_of(placed.node)}")
   @write_term(:in_full(id))
   @text.add(")\n")
 }
@@ -151,7 +166,17 @@ fn push_contents(lets: [PlacedId], operands: [PlacedId], edit pending: List<Piec
 
 // Lists variables with their sorts, as in `(i_1 Int) (p_2 Bool)`.
 fn Writer.sorted_variables(edit self, variables: [NodeId]) -> Text {
-  variables.map(id => "({@variable_symbol(id)} {@graph.nodes[id].sort})").join(" ")
+  variables.map(id => "({@variable_symbol(id)} {@sort_of(id)})").join(" ")
+}
+
+fn Writer.sort_of(edit self, id: NodeId) -> Text { @sort_text(@graph.nodes[id].sort) }
+
+fn Writer.sort_text(edit self, sort: Sort) -> Text {
+  match sort {
+    :bool | :int => sort.text()
+    :array(index, element) => "(Array {@sort_text(index)} {@sort_text(element)})"
+    :declared(name) => @symbol(:sort(name), name)
+  }
 }
 
 // Gives a shared term a new name, and returns it.
@@ -162,11 +187,15 @@ fn Writer.name(edit self, id: PlacedId) -> Text {
   symbol
 }
 
-// A variable gets its symbol when it's first written, and keeps it to the end of the script.
 fn Writer.variable_symbol(edit self, id: NodeId) -> Text {
-  claim @variable_symbols.get(id) == result
-
   :variable(name) = @graph.nodes[id].shape else panic("only a variable is declared or bound")
-  number = @variable_symbols.size + 1
-  @variable_symbols.get_or_insert_by(id, () => symbols.for_variable(name, number))
+  @symbol(:variable(id), name)
+}
+
+// Each gets its symbol when it's first written, and keeps it to the end of the script.
+fn Writer.symbol(edit self, named: Named, name: Str) -> Text {
+  claim @user_symbols.get(named) == result
+
+  number = @user_symbols.size + 1
+  @user_symbols.get_or_insert_by(named, () => symbols.for_name(name, number))
 }

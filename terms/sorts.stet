@@ -1,14 +1,17 @@
 // The types of terms, which SMT-LIB calls sorts, and the rules for combining them.
 
-// An array has the sort of its indexes, and then the sort of its elements.
-pub type Sort = bool | int | array(Sort, Sort)
+// An array has the sort of its indexes, and then the sort of its elements. A declared sort has
+// the user's name for it.
+pub type Sort = bool | int | array(Sort, Sort) | declared(Text)
 
+// No two sorts have the same text, whatever their names. Fingerprints rely on that.
 pub Sort is Shown {
   fn text(self) -> Text {
     match self {
       :bool => "Bool"
       :int => "Int"
       :array(index, element) => "(Array {index.text()} {element.text()})"
+      :declared(name) => `"` + name.replace(`"`, `""`) + `"`
     }
   }
 }

@@ -17,3 +17,9 @@ test result_sort {
   :store, [:int, :int, :int]                        => none
   :ite, [:int, :int, :int]                          => none
 }
+
+test "a name can't make one sort's text look like another's" {
+  (a, c) = (Sort.declared("a"), Sort.declared("c"))
+  expect Sort.declared("Int").text() == `"Int"`
+  expect Sort.array(:declared(`a" "b`), c).text() != Sort.array(a, :declared(`b" "c`)).text()
+}

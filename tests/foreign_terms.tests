@@ -38,7 +38,10 @@ test "another builder's term is refused wherever a call takes a term" {
 test "another builder's variable isn't mistaken for ours of the same name and another sort" {
   var ours = Builder(), theirs = Builder()
   _ = ours.variable("x", :array(:int, :int))
-  x = theirs.variable("x", each(:int, :array(:bool, :int), :array(:int, :bool)))
+  x = theirs.variable(
+    "x",
+    each(:int, :array(:bool, :int), :array(:int, :bool), :array(:int, :declared("Int"))),
+  )
   expect ours.sort_of(x) fails :foreign_term
 }
 

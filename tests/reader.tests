@@ -4,7 +4,7 @@
 // It's stricter than a solver, since it also rejects a script that breaks the package's own rules.
 
 import scan
-import smtlib { Script, Variable }
+import smtlib { Script, Sort, Variable }
 
 pub type Flaw =
   | malformed(Text)
@@ -55,13 +55,13 @@ data Level { visible: Map<Text, Size> = Map(), written: Set<(Text, List<Size>)> 
 type Mode = starting | asserting | checked
 
 type Reader {
-  variables: Map<Text, Variable>,
+  script: Script,
   entries: List<Entry> = [],
   level: Level = Level {},
   outer_levels: List<Level> = [],
   mode: Mode = :starting,
   produces_models: Bool = false,
-  declarations: Set<Size> = Set(),  // The entries that `declare-fun` made.
+  declarations: Set<Size> = Set(),  // The entries that `declare-fun` and `declare-sort` made.
   // For each function's text and parameter, whether any call has passed it a bound variable. This
   // outlasts a pop, after which the same function may have another name.
   is_parameter_needed: Map<(Text, Text), Bool> = Map(),
@@ -69,7 +69,7 @@ type Reader {
 
 // Returns the script's assertions, pushes, pops, checks and requests for a model, in order.
 pub fn read_back(script: Script) -> List<Text> {
-  var reader = Reader { variables: script.variables }, commands = List<Text>()
+  var reader = Reader { script }, commands = List<Text>()
   var input = scan.new(script.text)
   while input.skip_to_token() is not none {
     if reader.run(parse(edit input)) is some(command) { commands.push(command) }
@@ -84,8 +84,12 @@ pub fn read_back(script: Script) -> List<Text> {
     if not is_needed { fail Flaw.not_needed(parameter) }
   }
 
-  for symbol, _ in script.variables {
-    if not reader.entries.any(entry => entry.symbol == symbol) { fail Flaw.wrong_in_map(symbol) }
+  mapped = script.variables.keys() + script.sorts.keys()
+  for symbol in mapped {
+    is_in_text = reader.entries.any(entry => entry.symbol == symbol)
+    if not is_in_text or mapped.count(other => other == symbol) > 1 {
+      fail Flaw.wrong_in_map(symbol)
+    }
   }
 
   commands
@@ -99,6 +103,7 @@ fn Reader.run(edit self, command: Expression) -> Text? {
     :list([:atom("assert"), term]) => {
       meaning = @meaning_of(term)
       if meaning.sort != :atom("Bool") { fail Flaw.wrong_sort(name) }
+      @check_declarations_were_needed()
       return meaning.text
     }
     :list([:atom("check-sat" | "get-model")]) => return name
@@ -112,12 +117,17 @@ fn Reader.run(edit self, command: Expression) -> Text? {
     }
     :list([:atom("set-option"), :atom(":produce-models"), :atom("true")]) => @produces_models = true
     :list([:atom("set-logic"), :atom(_)]) => {}
+    :list([:atom("declare-sort"), :atom(symbol), :atom("0")]) => {
+      @begin_declaration(symbol)
+      text = @script.sorts.get(symbol) else fail Flaw.wrong_in_map(symbol)
+      @add(Entry { symbol, meaning: Meaning { text, sort: :atom("a sort") }, uses_owed: 1 })
+    }
     :list([:atom("declare-fun"), :atom(symbol), :list([]), sort]) => {
-      if @level.visible.has(symbol) { fail Flaw.already_in_scope(symbol) }
-      @declarations.add(@entries.size)
+      @begin_declaration(symbol)
       @add_variable(symbol, sort, uses_owed: 1)
     }
     :list([:atom("define-fun"), :atom(symbol), :list(sorted_variables), sort, body]) => {
+      _ = @read_sort(sort)
       (parameters, meaning) = @meaning_under(sorted_variables, body)
       if meaning.sort != sort { fail Flaw.wrong_sort(symbol) }
       @add_name(symbol, parameters, meaning)
@@ -139,9 +149,37 @@ fn Reader.mode_after(self, command: Str) -> Mode? {
   }
 }
 
+fn Reader.begin_declaration(edit self, symbol: Str) {
+  if @level.visible.has(symbol) { fail Flaw.already_in_scope(symbol) }
+  @declarations.add(@entries.size)
+}
+
+// A declaration comes with the first assertion that needs it, and no sooner.
+fn Reader.check_declarations_were_needed(self) {
+  for at in @declarations {
+    if @entries[at].uses_owed > 0 { fail Flaw.not_needed(@entries[at].symbol) }
+  }
+}
+
+fn Reader.use(edit self, symbol: Str) -> Entry {
+  at = @level.visible.get(symbol) else fail Flaw.not_in_scope(symbol)
+  @entries[at].uses_owed -= 1
+  @entries[at]
+}
+
+fn Reader.read_sort(edit self, sort: Expression) -> Sort {
+  match sort {
+    :atom("Bool") => :bool
+    :atom("Int") => :int
+    :atom(symbol) if @script.sorts.has(symbol) => :declared(@use(symbol).meaning.text)
+    :list([:atom("Array"), index, element]) => :array(@read_sort(index), @read_sort(element))
+    else => fail Flaw.malformed("{sort}")
+  }
+}
+
 fn Reader.add_variable(edit self, symbol: Str, sort: Expression, uses_owed: Int = 0) {
-  variable = @variables.get(symbol) else fail Flaw.wrong_in_map(symbol)
-  if "{variable.sort}" != "{sort}" { fail Flaw.wrong_sort(symbol) }
+  variable = @script.variables.get(symbol) else fail Flaw.wrong_in_map(symbol)
+  if variable.sort != @read_sort(sort) { fail Flaw.wrong_sort(symbol) }
   var meaning = Meaning { text: variable.name, sort }
   meaning.binders[symbol] = @entries.size
   @add(Entry { symbol, meaning, uses_owed })
@@ -175,7 +213,7 @@ fn Reader.meaning_of(edit self, term: Expression) -> Meaning {
       (bound, meaning) = @meaning_under(sorted_variables, body)
       if bound.is_empty() { fail Flaw.malformed("{term}") }
       if meaning.sort != :atom("Bool") { fail Flaw.wrong_sort(head) }
-      names = bound.map(symbol => @variables[symbol].name).join(" ")
+      names = bound.map(symbol => @script.variables[symbol].name).join(" ")
       @note_written(Meaning { ..meaning, text: "({head} ({names}) {meaning.text})" })
     }
     :list(items) if items is [:atom(head), _, ..] => @note_written(@application(head, items[1..]))
@@ -207,9 +245,7 @@ fn Reader.meaning_under(
 // A name can be replaced by its text as long as its variables mean here what they meant where it
 // was defined, and its arguments are its own parameters.
 fn Reader.look_up(edit self, symbol: Str, arguments: [Expression]) -> Meaning {
-  at = @level.visible.get(symbol) else fail Flaw.not_in_scope(symbol)
-  @entries[at].uses_owed -= 1
-  entry = copy @entries[at]
+  entry = @use(symbol)
   if entry.meaning.binders.any((variable, binder) => @level.visible.get(variable) != binder) {
     fail Flaw.captured(symbol)
   }
@@ -331,4 +367,21 @@ test "the reader rejects commands that a solver isn't ready for" {
   expect read_commands("{logic} {models}") fails :out_of_order("set-option")
   expect read_commands("{logic} (check-sat) (get-model)") fails :out_of_order("get-model")
   expect read_commands("{models} {logic} (check-sat) (push 1) (get-model)") fails :out_of_order(_)
+}
+
+fn read_with_sort(text: Str) -> List<Text> {
+  var smt = smtlib.Builder(), script = Script { text: "(set-logic ALL) {text}", variables: Map() }
+  sort = Sort.declared("Ref")
+  script.sorts["S"] = "Ref"
+  script.variables["x"] = Variable { name: "r", sort, term: smt.variable("r", sort) }
+  read_back(script)
+}
+
+test "the reader wants a sort declared just when it's needed" {
+  (declare, use) = ("(declare-sort S 0)", "(assert (forall ((x S)) true))")
+  expect read_with_sort("{declare} {use}") == ["(forall (r) true)"]
+  expect read_with_sort("(push 1) {declare} (pop 1) {use}") fails :not_in_scope("S")
+  expect read_with_sort("{declare} {declare} {use}") fails :already_in_scope("S")
+  expect read_with_sort("{declare} (assert true) {use}") fails :not_needed("S")
+  expect read_with_sort("(assert (forall ((x Int)) true))") fails :wrong_sort("x")
 }

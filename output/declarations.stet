@@ -1,0 +1,78 @@
+// Decides where the user's sorts and functions are declared, among the steps of a schedule.
+
+import ../terms/graph { Graph, NodeId }
+import ../terms/sorts { Sort }
+import ./placement { Layout, Placed }
+import ./schedule { Step }
+
+pub type Declaration = sort(Text)
+
+// One entry of a script's plan.
+pub type Entry = declare(Declaration) | step(Step)
+
+type Planner {
+  graph: read Graph,
+  layout: read Layout,
+  entries: List<Entry> = [],
+  // What the solver has at this point. The newest come last.
+  declared: Set<Declaration> = Set(),
+  // The size of `declared` at each open checkpoint.
+  checkpoints: List<Size> = [],
+}
+
+pub fn plan(graph: Graph, layout: Layout, steps: [Step]) -> List<Entry> {
+  var planner = Planner { graph, layout }
+  planner.entries.reserve(steps.size)
+  for step in steps {
+    if step is :declare(id) | :define(id) | :leave_unnamed(id) | :skip(id) {
+      planner.declare_for(layout.terms[id])
+    }
+
+    planner.add_step(step)
+  }
+
+  planner.entries
+}
+
+fn Planner.add_step(edit self, step: Step) {
+  if step is :run(:push) { @checkpoints.push(@declared.size) }
+  if step is :run(:pop) {
+    kept = @checkpoints.pop() else panic("a Builder refuses a pop that has no push")
+    for at in reverse kept..@declared.size { @declared.swap_remove(@declared.key_at(at)) }
+  }
+
+  @entries.push(:step(step))
+}
+
+// A binder lists the sort of each variable, even one that nothing inside it uses.
+fn Planner.declare_for(edit self, placed: Placed) {
+  node = @graph.nodes[placed.node]
+  @declare_sort(node.sort)
+  if node.shape is :quantified(_, variables, _) { @declare_sorts_of(variables) }
+  if placed.form is :function(parameters) { @declare_sorts_of(parameters) }
+}
+
+fn Planner.declare_sorts_of(edit self, variables: [NodeId]) {
+  for id in variables { @declare_sort(@graph.nodes[id].sort) }
+}
+
+fn Planner.declare_sort(edit self, sort: Sort) {
+  match sort {
+    :bool | :int => {}
+    :array(index, element) => {
+      @declare_sort(index)
+      @declare_sort(element)
+    }
+    :declared(name) => @declare(:sort(name))
+  }
+}
+
+fn Planner.declare(edit self, declaration: Declaration) {
+  if @declared.add(declaration) { @entries.push(:declare(declaration)) }
+}
+
+pub spec fn steps_in(entries: [Entry]) -> [Step] {
+  last = entries.last() else return []
+  earlier = steps_in(entries[..entries.size - 1])
+  if last is :step(step) { earlier + [step] } else { earlier }
+}
