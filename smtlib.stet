@@ -9,7 +9,7 @@ import ./output/placement { Layout }
 import ./output/schedule { Command, Step }
 import ./output/symbols
 import ./output/writer
-import ./terms/graph { Graph, NodeId, Quantifier, Shape }
+import ./terms/graph { FunctionId, Graph, NodeId, Quantifier, Shape }
 import ./terms/sorts { Operator }
 
 // A term's type: `:bool`, `:int`, `:array(index, element)`, or `:declared(name)` for a sort of your
@@ -22,11 +22,19 @@ pub type Term { id: NodeId, fingerprint: u64 }
 
 pub Term is Equal
 
+// A handle of the same kind for a declared function.
+pub type Function { id: FunctionId, fingerprint: u64 }
+
+pub Function is Equal
+
 // Why a call was refused. A refused call leaves the Builder as it was.
 pub type Problem =
-  | wrong_sorts(Text, List<Sort>)  // An operator, and the sorts that it was given.
-  | name_taken(Text, Sort)         // A variable's name, and the sort that it already has.
+  | wrong_sorts(Text, List<Sort>)  // An operator or a function, and the sorts that it was given.
+  | name_taken(Text, Sort)  // A variable's name, and the sort that it already has.
+  | signature_taken(Text, List<Sort>, Sort)  // A function's name, and the signature that it has.
+  | no_arguments(Text)
   | foreign_term
+  | foreign_function
   | not_a_variable
   | no_checkpoint
   | model_without_check
@@ -34,16 +42,23 @@ pub type Problem =
 Problem is Shown {
   fn text(self) -> Text {
     match self {
-      :wrong_sorts(operator, given) => {
-        "`{operator}` can't be applied to {given.map(sort => sort.text()).join(", ")}"
-      }
+      :wrong_sorts(name, given) => "`{name}` can't be applied to {list_sorts(given)}"
       :name_taken(name, sort) => "the variable `{name}` already has the sort {sort}"
+      :signature_taken(name, arguments, sort) => {
+        "the function `{name}` already takes {list_sorts(arguments)} to {sort}"
+      }
+      :no_arguments(name) => "the function `{name}` needs at least one argument"
       :foreign_term => "the term was made by another builder"
+      :foreign_function => "the function was made by another builder"
       :not_a_variable => "a quantifier can only bind variables"
       :no_checkpoint => "there's no checkpoint to pop"
       :model_without_check => "a model can only be asked for straight after a check"
     }
   }
+}
+
+fn list_sorts(given: [Sort]) -> Text {
+  if given.is_empty() { "nothing" } else { given.map(sort => sort.text()).join(", ") }
 }
 
 // The name of an SMT-LIB logic, such as "QF_LIA".
@@ -55,10 +70,17 @@ pub fn is_logic_name(name: Str) -> Bool {
     and name.bytes.all(c => c.is_letter() or c.is_digit() or c == '_')
 }
 
-// The maps have an entry for each variable and declared sort that the text mentions, under its
-// symbol there. A sort's entry is its name.
-pub data Script { text: Text, variables: Map<Text, Variable>, sorts: Map<Text, Text> = Map() }
+// The maps have an entry for each variable, sort and function of yours that the text mentions,
+// under its symbol there. A sort's entry is its name.
+pub data Script {
+  text: Text,
+  variables: Map<Text, Variable>,
+  sorts: Map<Text, Text> = Map(),
+  functions: Map<Text, DeclaredFunction> = Map(),
+}
+
 pub data Variable { name: Text, sort: Sort, term: Term }
+pub data DeclaredFunction { name: Text, arguments: List<Sort>, result: Sort, function: Function }
 
 // Holds the terms that have been built, and the commands of a script. `depth` counts the
 // checkpoints that have been pushed and not yet popped.
@@ -73,9 +95,11 @@ pub type Builder { graph: Graph, commands: List<Command> = [], pub readonly dept
   claim every pub method {
     if fails { identical(self, old self) }
   }
-  // No call changes or removes an earlier term or command.
+  // No call changes or removes an earlier term, function or command.
   claim every pub method {
-    (old @graph.nodes).is_prefix_of(@graph.nodes) and (old @commands).is_prefix_of(@commands)
+    (old @graph.nodes).is_prefix_of(@graph.nodes)
+      and (old @graph.functions).is_prefix_of(@graph.functions)
+      and (old @commands).is_prefix_of(@commands)
   }
   claim every pub method except [assert, push, pop, check_sat, get_model] {
     @commands == old @commands
@@ -99,6 +123,49 @@ pub fn Builder.variable(edit self, name: Str, sort: Sort) -> Term fails Problem 
   @intern(shape, sort)
 }
 
+// Returns the function with this name, which may be any text, and makes it if it's new. It takes
+// one or more arguments, and its result has the last sort.
+pub fn Builder.function(edit self, name: Str, arguments: [Sort], sort: Sort) -> Function
+    fails Problem {
+  claim fails
+    == (arguments.size == 0 or any taken in old @graph.functions {
+      taken.name == name and (taken.arguments != arguments or taken.result != sort)
+    })
+
+  claim if succeeds { @is_function(result, name, arguments, sort) }
+
+  if arguments.is_empty() { fail Problem.no_arguments(name) }
+  id = @graph.find_function(name) else @graph.add_function(name, arguments, sort)
+  found = @graph.functions[id]
+  if found.arguments != arguments or found.result != sort {
+    fail Problem.signature_taken(name, found.arguments, found.result)
+  }
+
+  @function_at(id)
+}
+
+pub fn Builder.apply(edit self, function: Function, arguments: [Term]) -> Term fails Problem {
+  spec before = old self
+  spec are_ours = before.has_function(function) and every term in arguments { before.has(term) }
+
+  claim succeeds
+    == (are_ours and before.sorts_of(arguments) == before.graph.functions[function.id].arguments)
+  claim if succeeds {
+    @has_sort(result, @graph.functions[function.id].result)
+      and @graph.nodes[result.id].shape is :application(:function(applied), ids)
+      and applied == function.id
+      and ids == arguments.map(argument => argument.id)
+  }
+
+  if not @has_function(function) { fail Problem.foreign_function }
+  ids = arguments.map(term => @id_of(term))
+  given = @sorts_of(arguments)
+  declared = @graph.functions[function.id]
+  if given != declared.arguments { fail Problem.wrong_sorts(declared.name, given) }
+
+  @intern(:application(:function(function.id), ids), declared.result)
+}
+
 pub fn Builder.bool(edit self, value: Bool) -> Term {
   claim @stands_for(result, :boolean(value))
 
@@ -120,63 +187,69 @@ pub fn Builder.big_int(edit self, value: big.Integer) -> Term {
 pub fn Builder.sort_of(self, term: Term) -> Sort fails Problem { @graph.nodes[@id_of(term)].sort }
 
 // Logic. The `and` of no terms is true, and the `or` of none is false.
-pub fn Builder.not(edit self, a: Term) -> Term fails Problem { @apply(:negation, [a]) }
-pub fn Builder.and(edit self, terms: [Term]) -> Term fails Problem { @apply(:conjunction, terms) }
-pub fn Builder.or(edit self, terms: [Term]) -> Term fails Problem { @apply(:disjunction, terms) }
-pub fn Builder.xor(edit self, a: Term, b: Term) -> Term fails Problem { @apply(:xor, [a, b]) }
+pub fn Builder.not(edit self, a: Term) -> Term fails Problem { @operate(:negation, [a]) }
+pub fn Builder.and(edit self, terms: [Term]) -> Term fails Problem { @operate(:conjunction, terms) }
+pub fn Builder.or(edit self, terms: [Term]) -> Term fails Problem { @operate(:disjunction, terms) }
+pub fn Builder.xor(edit self, a: Term, b: Term) -> Term fails Problem { @operate(:xor, [a, b]) }
 
 pub fn Builder.implies(edit self, a: Term, b: Term) -> Term fails Problem {
-  @apply(:implies, [a, b])
+  @operate(:implies, [a, b])
 }
 
 // These compare terms of any one sort. Fewer than two terms are always distinct.
-pub fn Builder.equal(edit self, a: Term, b: Term) -> Term fails Problem { @apply(:equal, [a, b]) }
-pub fn Builder.distinct(edit self, terms: [Term]) -> Term fails Problem { @apply(:distinct, terms) }
+pub fn Builder.equal(edit self, a: Term, b: Term) -> Term fails Problem { @operate(:equal, [a, b]) }
+
+pub fn Builder.distinct(edit self, terms: [Term]) -> Term fails Problem {
+  @operate(:distinct, terms)
+}
 
 // If-then-else, for two terms of any one sort.
 pub fn Builder.ite(edit self, condition: Term, if_true: Term, if_false: Term) -> Term
     fails Problem {
-  @apply(:ite, [condition, if_true, if_false])
+  @operate(:ite, [condition, if_true, if_false])
 }
 
 // Arithmetic. The sum of no terms is 0, and their product is 1.
-pub fn Builder.add(edit self, terms: [Term]) -> Term fails Problem { @apply(:add, terms) }
-pub fn Builder.multiply(edit self, terms: [Term]) -> Term fails Problem { @apply(:multiply, terms) }
+pub fn Builder.add(edit self, terms: [Term]) -> Term fails Problem { @operate(:add, terms) }
 
-pub fn Builder.subtract(edit self, a: Term, b: Term) -> Term fails Problem {
-  @apply(:subtract, [a, b])
+pub fn Builder.multiply(edit self, terms: [Term]) -> Term fails Problem {
+  @operate(:multiply, terms)
 }
 
-pub fn Builder.negate(edit self, a: Term) -> Term fails Problem { @apply(:negate, [a]) }
-pub fn Builder.abs(edit self, a: Term) -> Term fails Problem { @apply(:abs, [a]) }
+pub fn Builder.subtract(edit self, a: Term, b: Term) -> Term fails Problem {
+  @operate(:subtract, [a, b])
+}
+
+pub fn Builder.negate(edit self, a: Term) -> Term fails Problem { @operate(:negate, [a]) }
+pub fn Builder.abs(edit self, a: Term) -> Term fails Problem { @operate(:abs, [a]) }
 
 // SMT-LIB's division is Euclidean, so unlike Stet's it never leaves a negative remainder.
-pub fn Builder.div(edit self, a: Term, b: Term) -> Term fails Problem { @apply(:div, [a, b]) }
-pub fn Builder.mod(edit self, a: Term, b: Term) -> Term fails Problem { @apply(:mod, [a, b]) }
+pub fn Builder.div(edit self, a: Term, b: Term) -> Term fails Problem { @operate(:div, [a, b]) }
+pub fn Builder.mod(edit self, a: Term, b: Term) -> Term fails Problem { @operate(:mod, [a, b]) }
 
 // a < b, a <= b, a > b and a >= b, for integers.
-pub fn Builder.less(edit self, a: Term, b: Term) -> Term fails Problem { @apply(:less, [a, b]) }
+pub fn Builder.less(edit self, a: Term, b: Term) -> Term fails Problem { @operate(:less, [a, b]) }
 
 pub fn Builder.at_most(edit self, a: Term, b: Term) -> Term fails Problem {
-  @apply(:at_most, [a, b])
+  @operate(:at_most, [a, b])
 }
 
 pub fn Builder.greater(edit self, a: Term, b: Term) -> Term fails Problem {
-  @apply(:greater, [a, b])
+  @operate(:greater, [a, b])
 }
 
 pub fn Builder.at_least(edit self, a: Term, b: Term) -> Term fails Problem {
-  @apply(:at_least, [a, b])
+  @operate(:at_least, [a, b])
 }
 
 // The element of an array at an index.
 pub fn Builder.select(edit self, array: Term, index: Term) -> Term fails Problem {
-  @apply(:select, [array, index])
+  @operate(:select, [array, index])
 }
 
 // An array that's like the given one, except that it has `value` at `index`.
 pub fn Builder.store(edit self, array: Term, index: Term, value: Term) -> Term fails Problem {
-  @apply(:store, [array, index, value])
+  @operate(:store, [array, index, value])
 }
 
 // A quantifier binds its variables inside its body only. The same variables may also be bound by
@@ -254,7 +327,8 @@ pub fn Builder.script(self, logic: Logic = "ALL") -> Script {
   // The maps lead from each symbol that the writer gave out back to what it was given to.
   claim any writer.write(_, _, _, _) returned output {
     result.text == output.text
-      and result.variables.size + result.sorts.size == output.user_symbols.size
+      and result.variables.size + result.sorts.size + result.functions.size
+        == output.user_symbols.size
       and every named, symbol in output.user_symbols { result.leads_to(symbol, named) }
   }
 
@@ -262,6 +336,10 @@ pub fn Builder.script(self, logic: Logic = "ALL") -> Script {
     symbols.is_identifier(symbol)
       and @stands_for(variable.term, :variable(variable.name))
       and @has_sort(variable.term, variable.sort)
+  }
+
+  claim every _, declared in result.functions {
+    @is_function(declared.function, declared.name, declared.arguments, declared.result)
   }
 
   formulas = @commands.filter_map(command => if command is :assert(id) { some(id) } else { none })
@@ -273,6 +351,7 @@ pub fn Builder.script(self, logic: Logic = "ALL") -> Script {
     match named {
       :variable(id) => script.variables[symbol] = @variable_at(id)
       :sort(name) => script.sorts[symbol] = name
+      :function(id) => script.functions[symbol] = @declared_function_at(id)
     }
   }
 
@@ -285,7 +364,17 @@ fn Builder.variable_at(self, id: NodeId) -> Variable {
   Variable { name, sort: node.sort, term: @term_at(id) }
 }
 
-fn Builder.apply(edit self, operator: Operator, operands: [Term]) -> Term {
+fn Builder.declared_function_at(self, id: FunctionId) -> DeclaredFunction {
+  found = @graph.functions[id]
+  DeclaredFunction {
+    name: found.name,
+    arguments: found.arguments,
+    result: found.result,
+    function: @function_at(id),
+  }
+}
+
+fn Builder.operate(edit self, operator: Operator, operands: [Term]) -> Term {
   spec before = old self
   spec are_ours = every term in operands { before.has(term) }
 
@@ -305,7 +394,7 @@ fn Builder.apply(edit self, operator: Operator, operands: [Term]) -> Term {
     (:add, 0) => @int(0)
     (:multiply, 0) => @int(1)
     (:conjunction | :disjunction | :add | :multiply, 1) => operands[0]
-    else => @intern(:application(operator, ids), sort)
+    else => @intern(:application(:operator(operator), ids), sort)
   }
 }
 
@@ -325,7 +414,9 @@ fn Builder.quantify(edit self, kind: Quantifier, variables: [Term], body: Term) 
 }
 
 fn Builder.intern(edit self, take shape: Shape, take sort: Sort) -> Term {
-  proved require graph.is_well_sorted(shape, sort, @graph.nodes, @graph.nodes.size)
+  proved require graph.is_well_sorted(
+    shape, sort, @graph.functions, @graph.nodes, @graph.nodes.size,
+  )
 
   id = @graph.intern(shape, sort)
   @term_at(id)
@@ -337,6 +428,14 @@ fn Builder.term_at(self, id: NodeId) -> Term {
 
 fn Builder.has(self, term: Term) -> Bool {
   Int(term.id) < @graph.nodes.size and @term_at(term.id) == term
+}
+
+fn Builder.function_at(self, id: FunctionId) -> Function {
+  Function { id, fingerprint: @graph.functions[id].fingerprint }
+}
+
+fn Builder.has_function(self, function: Function) -> Bool {
+  Int(function.id) < @graph.functions.size and @function_at(function.id) == function
 }
 
 fn Builder.sorts_of(self, terms: [Term]) -> List<Sort> {
@@ -371,6 +470,7 @@ spec fn Script.leads_to(self, symbol: Text, named: writer.Named) -> Bool {
   match named {
     :variable(id) => @variables.get(symbol) is some(variable) and variable.term.id == id
     :sort(name) => @sorts.get(symbol) == name
+    :function(id) => @functions.get(symbol) is some(declared) and declared.function.id == id
   }
 }
 
@@ -380,6 +480,20 @@ spec fn Builder.stands_for(self, term: Term, shape: Shape) -> Bool {
 
 spec fn Builder.has_sort(self, term: Term, sort: Sort) -> Bool {
   @has(term) and @graph.nodes[term.id].sort == sort
+}
+
+spec fn Builder.is_function(
+  self,
+  function: Function,
+  name: Str,
+  arguments: [Sort],
+  sort: Sort,
+) -> Bool {
+  found = @graph.functions.get(Int(function.id)) else return false
+  @has_function(function)
+    and found.name == name
+    and found.arguments == arguments
+    and found.result == sort
 }
 
 spec fn Builder.is_integer(self, term: Term, value: Int) -> Bool {
@@ -398,7 +512,7 @@ spec fn Builder.is_application(self, term: Term, operator: Operator, operands: [
     :multiply if operands.size == 0 => @is_integer(term, 1)
     else => {
       @has(term)
-        and @graph.nodes[term.id].shape is :application(applied, ids)
+        and @graph.nodes[term.id].shape is :application(:operator(applied), ids)
         and applied == operator
         and ids == operands.map(operand => operand.id)
     }

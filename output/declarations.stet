@@ -1,11 +1,11 @@
 // Decides where the user's sorts and functions are declared, among the steps of a schedule.
 
-import ../terms/graph { Graph, NodeId }
+import ../terms/graph { FunctionId, Graph, NodeId }
 import ../terms/sorts { Sort }
 import ./placement { Layout, Placed }
 import ./schedule { Step }
 
-pub type Declaration = sort(Text)
+pub type Declaration = sort(Text) | function(FunctionId)
 
 // One entry of a script's plan.
 pub type Entry = declare(Declaration) | step(Step)
@@ -48,8 +48,15 @@ fn Planner.add_step(edit self, step: Step) {
 fn Planner.declare_for(edit self, placed: Placed) {
   node = @graph.nodes[placed.node]
   @declare_sort(node.sort)
+  if node.shape is :application(:function(id), _) { @declare_function(id) }
   if node.shape is :quantified(_, variables, _) { @declare_sorts_of(variables) }
   if placed.form is :function(parameters) { @declare_sorts_of(parameters) }
+}
+
+fn Planner.declare_function(edit self, id: FunctionId) {
+  for sort in @graph.functions[id].arguments { @declare_sort(sort) }
+  @declare_sort(@graph.functions[id].result)
+  @declare(:function(id))
 }
 
 fn Planner.declare_sorts_of(edit self, variables: [NodeId]) {

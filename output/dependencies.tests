@@ -3,7 +3,7 @@ test "a term depends on the quantified variables that it doesn't bind itself" {
   p = graph.intern(:variable("p"), :bool)
   q = graph.intern(:variable("q"), :bool)
   never_bound = graph.intern(:variable("r"), :bool)
-  body = graph.intern(:application(:conjunction, [p, q, never_bound]), :bool)
+  body = graph.intern(:application(:operator(:conjunction), [p, q, never_bound]), :bool)
   inner = graph.intern(:quantified(:exists, [q], body), :bool)
   outer = graph.intern(:quantified(:forall, [p], inner), :bool)
 

@@ -1,6 +1,6 @@
 // Writes a script's plan as SMT-LIB 2.6 text.
 
-import ../terms/graph { Graph, NodeId }
+import ../terms/graph { FunctionId, Graph, Head, NodeId }
 import ../terms/sorts { Sort }
 import ./declarations { Declaration, Entry }
 import ./placement { Layout, Placed, PlacedId }
@@ -8,7 +8,7 @@ import ./schedule { Command, Step }
 import ./symbols
 
 // Something that the user named.
-pub type Named = variable(NodeId) | sort(Text)
+pub type Named = variable(NodeId) | sort(Text) | function(FunctionId)
 
 pub data Output { text: Text, user_symbols: Map<Named, Text> }
 
@@ -63,6 +63,11 @@ pub fn write(graph: Graph, layout: Layout, plan: [Entry], logic: Str) -> Output 
 fn Writer.write_declaration(edit self, declaration: Declaration) {
   match declaration {
     :sort(name) => @text.add("(declare-sort {@symbol(:sort(name), name)} 0)\n")
+    :function(id) => {
+      symbol = @head_symbol(:function(id))
+      arguments = @graph.functions[id].arguments.map(sort => @sort_text(sort)).join(" ")
+      @text.add("(declare-fun {symbol} ({arguments}) {@sort_text(@graph.functions[id].result)})\n")
+    }
   }
 }
 
@@ -143,7 +148,7 @@ fn Writer.begin_plain_term(edit self, placed: Placed, edit pending: List<Piece>)
     :integer(value) if value.negative => @text.add(" (- {value.magnitude})")
     :integer(value) => @text.add(" {value}")
     :variable(_) => @text.add(" {@variable_symbol(placed.node)}")
-    :application(operator, _) => @open(operator.symbol, edit pending)
+    :application(head, _) => @open(@head_symbol(head), edit pending)
     :quantified(kind, variables, _) => {
       @open("{kind.name} ({@sorted_variables(variables)})", edit pending)
     }
@@ -185,6 +190,13 @@ fn Writer.name(edit self, id: PlacedId) -> Text {
   symbol = symbols.for_shared_term(@shared_count)
   @shared_symbols[id] = symbol
   symbol
+}
+
+fn Writer.head_symbol(edit self, head: Head) -> Text {
+  match head {
+    :operator(operator) => operator.symbol
+    :function(id) => @symbol(:function(id), @graph.functions[id].name)
+  }
 }
 
 fn Writer.variable_symbol(edit self, id: NodeId) -> Text {

@@ -7,6 +7,13 @@ import siphash
 import ./sorts { Operator, Sort }
 
 pub type NodeId = index of Graph.nodes
+pub type FunctionId = index of Graph.functions
+
+// A function that the user declared. Its fingerprint serves as a node's does.
+pub data Function { name: Text, arguments: List<Sort>, result: Sort, fingerprint: u64 }
+
+// What an application applies.
+pub type Head = operator(Operator) | function(FunctionId)
 
 pub type Quantifier = forall | exists
 
@@ -14,7 +21,7 @@ pub type Shape =
   | boolean(Bool)
   | integer(big.Integer)
   | variable(Text)
-  | application(Operator, List<NodeId>)
+  | application(Head, List<NodeId>)
   | quantified(Quantifier, List<NodeId>, NodeId)  // The variables, and then the body.
 
 pub fn Shape.is_compound(self) -> Bool { self is :application(_, _) | :quantified(_, _, _) }
@@ -32,26 +39,52 @@ pub spec fn Shape.parts(self) -> [NodeId] {
 // another graph.
 pub data Node { shape: Shape, sort: Sort, fingerprint: u64 }
 
-pub type Graph { pub readonly nodes: List<Node>, ids: Map<Shape, NodeId> }
+pub type Graph {
+  pub readonly nodes: List<Node> = [],
+  ids: Map<Shape, NodeId> = Map(),
+  pub readonly functions: List<Function> = [],
+  function_ids: Map<Text, FunctionId> = Map(),
+}
   // Every term is well sorted, and comes after the terms that it's made of.
-  claim every at, node in @nodes { is_well_sorted(node.shape, node.sort, @nodes, at) }
+  claim every at, node in @nodes {
+    is_well_sorted(node.shape, node.sort, @functions, @nodes, at)
+  }
   claim every shape, id in @ids { Int(id) < @nodes.size and @nodes[id].shape == shape }
   claim every at, node in @nodes { @ids.get(node.shape) is some(id) and Int(id) == at }
   // No term is stored twice.
   claim every at, node in @nodes {
     every earlier in 0..at { @nodes[earlier].shape != node.shape }
   }
+  // A name stands for one function.
+  claim every name, id in @function_ids {
+    Int(id) < @functions.size and @functions[id].name == name
+  }
+  claim every at, function in @functions {
+    @function_ids.get(function.name) is some(id) and Int(id) == at
+  }
 
-pub fn Graph.new() -> Graph { Graph { nodes: [], ids: Map() } }
+pub fn Graph.new() -> Graph { Graph {} }
+
+pub fn Graph.find_function(self, name: Str) -> FunctionId? { try @function_ids.get(name) }
+
+pub fn Graph.add_function(edit self, name: Str, arguments: [Sort], sort: Sort) -> FunctionId {
+  proved require @find_function(name) is none
+
+  fingerprint = @hash("{arguments.map(each => each.text()).join(" ")} -> {sort} {name}", [])
+  @functions.push(Function { name, arguments, result: sort, fingerprint })
+  id = FunctionId.at(@functions, @functions.size - 1)
+  @function_ids[name] = id
+  id
+}
 
 pub fn Graph.find(self, shape: Shape) -> NodeId? { try @ids.get(shape) }
 
 // Returns the node that has this shape, and adds it if it's new.
 pub fn Graph.intern(edit self, take shape: Shape, take sort: Sort) -> NodeId {
-  proved require is_well_sorted(shape, sort, @nodes, @nodes.size)
+  proved require is_well_sorted(shape, sort, @functions, @nodes, @nodes.size)
 
   claim Int(result) < @nodes.size and @nodes[result].shape == old shape
-  claim (old @nodes).is_prefix_of(@nodes)
+  claim (old @nodes).is_prefix_of(@nodes) and @functions == old @functions
   claim @find(old shape) == result
   claim if (old self).find(old shape) is some(id) { result == id and identical(self, old self) }
 
@@ -68,7 +101,8 @@ fn Graph.fingerprint(self, shape: Shape, sort: Sort) -> u64 {
     :boolean(value) => @hash("{value}", [])
     :integer(value) => @hash(value.decimal(), [])
     :variable(name) => @hash("{sort} {name}", [])
-    :application(operator, operands) => @hash(operator.symbol, operands)
+    :application(:operator(operator), operands) => @hash(operator.symbol, operands)
+    :application(:function(id), operands) => @hash("apply {@functions[id].fingerprint}", operands)
     :quantified(kind, variables, body) => @hash(kind.name, variables + [body])
   }
 }
@@ -85,14 +119,20 @@ fn Graph.hash(self, label: Str, parts: [NodeId]) -> u64 {
 }
 
 // Whether a shape has this sort, and is made only of the first `count` nodes.
-pub spec fn is_well_sorted(shape: Shape, sort: Sort, nodes: [Node], count: Int) -> Bool {
+pub spec fn is_well_sorted(
+  shape: Shape,
+  sort: Sort,
+  functions: [Function],
+  nodes: [Node],
+  count: Int,
+) -> Bool {
   match shape {
     :boolean(_) => sort is :bool
     :integer(_) => sort is :int
     :variable(_) => true
-    :application(operator, operands) => {
+    :application(head, operands) => {
       (every id in operands { Int(id) < count <= nodes.size })
-        and sorts.has_signature(operator, operands.map(id => nodes[Int(id)].sort), sort)
+        and head.has_signature(functions, operands.map(id => nodes[Int(id)].sort), sort)
     }
     :quantified(_, variables, body) => {
       Int(body) < count <= nodes.size
@@ -100,6 +140,17 @@ pub spec fn is_well_sorted(shape: Shape, sort: Sort, nodes: [Node], count: Int) 
         and sort is :bool
         and variables.size > 0
         and every id in variables { Int(id) < count and nodes[Int(id)].shape is :variable(_) }
+    }
+  }
+}
+
+spec fn Head.has_signature(self, functions: [Function], operands: [Sort], sort: Sort) -> Bool {
+  match self {
+    :operator(operator) => sorts.has_signature(operator, operands, sort)
+    :function(id) => {
+      functions.get(Int(id)) is some(function)
+        and function.arguments == operands
+        and function.result == sort
     }
   }
 }

@@ -3,7 +3,14 @@ fn Graph.add_terms_of(edit self, parts: [NodeId]) {
   given = parts.map(id => @nodes[id].sort)
   for operator in Operator.all {
     if sorts.result_sort(operator, given) is some(sort) {
-      _ = @intern(:application(operator, parts), sort)
+      _ = @intern(:application(:operator(operator), parts), sort)
+    }
+  }
+
+  for at, function in copy @functions {
+    id = FunctionId.at(@functions, at)
+    if function.arguments == given {
+      _ = @intern(:application(:function(id), parts), function.result)
     }
   }
 
@@ -32,6 +39,7 @@ test "terms that are two levels deep all have different fingerprints" {
   _ = graph.intern(:variable("true"), :bool)
   _ = graph.intern(:variable("1"), :int)
   _ = graph.intern(:variable("+"), :array(:int, :bool))
+  for name in ["f", "-"] { _ = graph.add_function(name, [:int], :int) }
 
   leaves = graph.all_ids()
   graph.add_terms_of_one_or_two(leaves)

@@ -1,4 +1,4 @@
-import smtlib { Builder, Term }
+import smtlib { Builder, Sort, Term }
 
 test "another builder's term isn't mistaken for one of ours" {
   var ours = Builder(), theirs = Builder()
@@ -97,4 +97,28 @@ test "terms with one id have different handles if they differ in any part" {
   }
 
   expect Set.of(terms).size == terms.size
+}
+
+test "another builder's function is refused, unless we have the same one at the same position" {
+  var ours = Builder(), theirs = Builder()
+  f = theirs.function("f", [:int], :int)
+  i = ours.variable("i", :int)
+  expect ours.apply(f, [i]) fails :foreign_function
+
+  (name, argument, sort) = (each("f", "g"), each(Sort.int, :declared("Int")), each(Sort.int, :bool))
+  _ = ours.function(name, [argument], sort)
+  if name == "f" and argument == :int and sort == :int {
+    expect ours.apply(f, [i]) succeeds
+    expect ours.apply(f, [theirs.variable("j", :int)]) fails :foreign_term
+  } else {
+    expect ours.apply(f, [i]) fails :foreign_function
+  }
+}
+
+test "g(i) in one builder isn't mistaken for f(i) in another" {
+  var ours = Builder()
+  i = ours.variable("i", :int)
+  theirs = in_fork(ours, (edit fork) => fork.apply(fork.function("g", [:int], :int), [i]))
+  _ = ours.apply(ours.function("f", [:int], :int), [i])
+  expect ours.sort_of(theirs) fails :foreign_term
 }

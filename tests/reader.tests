@@ -84,7 +84,7 @@ pub fn read_back(script: Script) -> List<Text> {
     if not is_needed { fail Flaw.not_needed(parameter) }
   }
 
-  mapped = script.variables.keys() + script.sorts.keys()
+  mapped = script.variables.keys() + script.sorts.keys() + script.functions.keys()
   for symbol in mapped {
     is_in_text = reader.entries.any(entry => entry.symbol == symbol)
     if not is_in_text or mapped.count(other => other == symbol) > 1 {
@@ -125,6 +125,10 @@ fn Reader.run(edit self, command: Expression) -> Text? {
     :list([:atom("declare-fun"), :atom(symbol), :list([]), sort]) => {
       @begin_declaration(symbol)
       @add_variable(symbol, sort, uses_owed: 1)
+    }
+    :list([:atom("declare-fun"), :atom(symbol), :list(arguments), sort]) => {
+      @begin_declaration(symbol)
+      @add_function(symbol, arguments, sort)
     }
     :list([:atom("define-fun"), :atom(symbol), :list(sorted_variables), sort, body]) => {
       _ = @read_sort(sort)
@@ -183,6 +187,21 @@ fn Reader.add_variable(edit self, symbol: Str, sort: Expression, uses_owed: Int 
   var meaning = Meaning { text: variable.name, sort }
   meaning.binders[symbol] = @entries.size
   @add(Entry { symbol, meaning, uses_owed })
+}
+
+// A function's entry has its whole signature as its sort, with the result last.
+fn Reader.add_function(edit self, symbol: Str, arguments: [Expression], sort: Expression) {
+  function = @script.functions.get(symbol) else fail Flaw.wrong_in_map(symbol)
+  signature = arguments + [sort]
+  if signature.map(each => @read_sort(each)) != function.arguments + [function.result] {
+    fail Flaw.wrong_sort(symbol)
+  }
+
+  @add(Entry {
+    symbol,
+    meaning: Meaning { text: function.name, sort: :list(signature) },
+    uses_owed: 1,
+  })
 }
 
 // A plain name has to be used twice. A function's other calls may be beyond a pop.
@@ -262,13 +281,28 @@ fn Reader.look_up(edit self, symbol: Str, arguments: [Expression]) -> Meaning {
 }
 
 fn Reader.application(edit self, head: Str, arguments: [Expression]) -> Meaning {
-  if @level.visible.has(head) { return @look_up(head, arguments) }
+  is_declared = @script.functions.has(head)
+  if @level.visible.has(head) and not is_declared { return @look_up(head, arguments) }
 
   operands = arguments.map(argument => @meaning_of(argument))
-  sort = result_sort(head, operands.map(operand => operand.sort)) else fail Flaw.wrong_sort(head)
-  var meaning = Meaning { text: "({head} {operands.map(each => each.text).join(" ")})", sort }
+  given = operands.map(operand => operand.sort)
+  (name, sort) = if is_declared {
+    @use_function(head, given)
+  } else {
+    (copy head, result_sort(head, given) else fail Flaw.wrong_sort(head))
+  }
+
+  var meaning = Meaning { text: "({name} {operands.map(each => each.text).join(" ")})", sort }
   for operand in operands { meaning.depend_on(operand) }
   meaning
+}
+
+// Returns the user's name for a declared function, and the sort of its result.
+fn Reader.use_function(edit self, symbol: Str, given: [Expression]) -> (Text, Expression) {
+  function = @use(symbol).meaning
+  :list(signature) = function.sort else fail Flaw.malformed(symbol)
+  if signature[..signature.size - 1] != given { fail Flaw.wrong_sort(symbol) }
+  (function.text, signature[given.size])
 }
 
 // The signatures of the theories Core, Ints and ArraysEx.

@@ -48,10 +48,14 @@ test "a list of fewer than two operands gives the term that it means" {
 fn message(problem: smtlib.Problem) -> Text { "{problem}" }
 
 test message {
-  :wrong_sorts("+", [:int, :bool]) => "`+` can't be applied to Int, Bool"
-  :name_taken("x", :int)           => "the variable `x` already has the sort Int"
-  :foreign_term                    => "the term was made by another builder"
-  :not_a_variable                  => "a quantifier can only bind variables"
-  :no_checkpoint                   => "there's no checkpoint to pop"
-  :model_without_check             => "a model can only be asked for straight after a check"
+  :wrong_sorts("+", [:int, :bool])     => "`+` can't be applied to Int, Bool"
+  :name_taken("x", :int)               => "the variable `x` already has the sort Int"
+  :foreign_term                        => "the term was made by another builder"
+  :foreign_function                    => "the function was made by another builder"
+  :wrong_sorts("f", [])                => "`f` can't be applied to nothing"
+  :signature_taken("f", [:int], :bool) => "the function `f` already takes Int to Bool"
+  :no_arguments("f")                   => "the function `f` needs at least one argument"
+  :not_a_variable                      => "a quantifier can only bind variables"
+  :no_checkpoint                       => "there's no checkpoint to pop"
+  :model_without_check                 => "a model can only be asked for straight after a check"
 }
