@@ -9,7 +9,8 @@ import ./output/placement { Layout }
 import ./output/schedule { Command, Step }
 import ./output/symbols
 import ./output/writer
-import ./terms/graph { FunctionId, Graph, NodeId, Quantifier, Shape }
+import ./terms/graph { FunctionId, Graph, NodeId, Pattern, Quantifier, Shape }
+import ./terms/patterns { Checker, Flaw }
 import ./terms/sorts { Operator }
 
 // A term's type: `:bool`, `:int`, `:array(index, element)`, or `:declared(name)` for a sort of your
@@ -36,8 +37,11 @@ pub type Problem =
   | foreign_term
   | foreign_function
   | not_a_variable
+  | bad_pattern(Size, PatternFlaw)  // A pattern's index in its list, and what's wrong with it.
   | no_checkpoint
   | model_without_check
+
+pub type PatternFlaw = Flaw
 
 Problem is Shown {
   fn text(self) -> Text {
@@ -51,6 +55,7 @@ Problem is Shown {
       :foreign_term => "the term was made by another builder"
       :foreign_function => "the function was made by another builder"
       :not_a_variable => "a quantifier can only bind variables"
+      :bad_pattern(index, flaw) => "the pattern at index {index} {flaw}"
       :no_checkpoint => "there's no checkpoint to pop"
       :model_without_check => "a model can only be asked for straight after a check"
     }
@@ -254,18 +259,24 @@ pub fn Builder.store(edit self, array: Term, index: Term, value: Term) -> Term f
 
 // A quantifier binds its variables inside its body only. The same variables may also be bound by
 // other quantifiers, even nested ones, and may be used outside any, where they're declared.
-pub fn Builder.forall(edit self, variables: [Term], body: Term) -> Term fails Problem {
+//
+// A pattern is a list of terms that together mention every one of the variables. Each has to apply
+// a declared function or read an array, mention one of the variables, and hold no quantifier.
+// Written in full, it may have at most 1,000 applications that mention the variables.
+pub fn Builder.forall(edit self, variables: [Term], body: Term, patterns: [List<Term>] = []) -> Term
+    fails Problem {
   claim succeeds == (old self).can_quantify(variables, body)
   claim if succeeds { @is_quantifier(result, :forall, variables, body) }
 
-  @quantify(:forall, variables, body)
+  @quantify(:forall, variables, body, patterns)
 }
 
-pub fn Builder.exists(edit self, variables: [Term], body: Term) -> Term fails Problem {
+pub fn Builder.exists(edit self, variables: [Term], body: Term, patterns: [List<Term>] = []) -> Term
+    fails Problem {
   claim succeeds == (old self).can_quantify(variables, body)
   claim if succeeds { @is_quantifier(result, :exists, variables, body) }
 
-  @quantify(:exists, variables, body)
+  @quantify(:exists, variables, body, patterns)
 }
 
 // Tells the solver that a Boolean term holds.
@@ -398,7 +409,13 @@ fn Builder.operate(edit self, operator: Operator, operands: [Term]) -> Term {
   }
 }
 
-fn Builder.quantify(edit self, kind: Quantifier, variables: [Term], body: Term) -> Term {
+fn Builder.quantify(
+  edit self,
+  kind: Quantifier,
+  variables: [Term],
+  body: Term,
+  patterns: [List<Term>],
+) -> Term {
   claim succeeds == (old self).can_quantify(variables, body)
   claim if succeeds { @is_quantifier(result, kind, variables, body) }
 
@@ -408,9 +425,20 @@ fn Builder.quantify(edit self, kind: Quantifier, variables: [Term], body: Term) 
   // Solvers reject a list that's empty or has repeats, though its meaning is clear.
   ids = Set.of(variables.map(term => @id_of(term))).into_list()
   if ids.any(id => @graph.nodes[id].shape is not :variable(_)) { fail Problem.not_a_variable }
+  checked = @check_patterns(ids, patterns)
   if ids.is_empty() { return body }
 
-  @intern(:quantified(kind, ids, body.id), :bool)
+  @intern(:quantified(kind, ids, body.id, checked), :bool)
+}
+
+fn Builder.check_patterns(self, variables: [NodeId], patterns: [List<Term>]) -> List<Pattern> {
+  var checker = Checker(@graph, variables), checked = List<Pattern>()
+  for index, terms in patterns {
+    ids = terms.map(term => @id_of(term))
+    checked.push(checker.pattern(ids) catch flaw { fail Problem.bad_pattern(index, flaw) })
+  }
+
+  checked
 }
 
 fn Builder.intern(edit self, take shape: Shape, take sort: Sort) -> Term {
@@ -535,7 +563,7 @@ spec fn Builder.is_quantifier(
   if variables.size == 0 { return term == body }
 
   @has(term)
-    and @graph.nodes[term.id].shape is :quantified(stored_kind, bound, stored_body)
+    and @graph.nodes[term.id].shape is :quantified(stored_kind, bound, stored_body, _)
     and stored_kind == kind
     and stored_body == body.id
     and bound.all_distinct(id => id)

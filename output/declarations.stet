@@ -1,6 +1,6 @@
 // Decides where the user's sorts and functions are declared, among the steps of a schedule.
 
-import ../terms/graph { FunctionId, Graph, NodeId }
+import ../terms/graph { FunctionId, Graph, NodeId, Pattern }
 import ../terms/sorts { Sort }
 import ./placement { Layout, Placed }
 import ./schedule { Step }
@@ -49,8 +49,19 @@ fn Planner.declare_for(edit self, placed: Placed) {
   node = @graph.nodes[placed.node]
   @declare_sort(node.sort)
   if node.shape is :application(:function(id), _) { @declare_function(id) }
-  if node.shape is :quantified(_, variables, _) { @declare_sorts_of(variables) }
+  if node.shape is :quantified(_, variables, _, patterns) {
+    @declare_sorts_of(variables)
+    for pattern in patterns { @declare_functions_in(pattern) }
+  }
+
   if placed.form is :function(parameters) { @declare_sorts_of(parameters) }
+}
+
+// The applications that a pattern spells out have no steps of their own.
+fn Planner.declare_functions_in(edit self, pattern: Pattern) {
+  for token in pattern.tokens {
+    if token is :open(:function(id)) { @declare_function(id) }
+  }
 }
 
 fn Planner.declare_function(edit self, id: FunctionId) {

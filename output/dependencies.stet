@@ -1,6 +1,6 @@
 // Works out which variables each term depends on, and which terms have a quantifier in them.
 
-import ../terms/graph { Graph, NodeId }
+import ../terms/graph { Graph, NodeId, quantifier_parts }
 import ./number_set { Number, NumberSet, Unions }
 
 // Only a variable that some quantifier binds can limit where a term goes, so the sets leave out the
@@ -51,11 +51,11 @@ pub fn Dependencies.new(graph: Graph) -> Dependencies {
   for at, node in graph.nodes {
     invariant every variable: NodeId {
       found.quantified.has(variable) == any done in 0..at {
-        graph.nodes[done].shape is :quantified(_, bound, _) and bound.has(variable)
+        graph.nodes[done].shape is :quantified(_, bound, _, _) and bound.has(variable)
       }
     }
 
-    if node.shape is :quantified(_, variables, _) { found.quantified.extend(variables) }
+    if node.shape is :quantified(_, variables, _, _) { found.quantified.extend(variables) }
   }
 
   var unions = Unions()
@@ -66,16 +66,19 @@ pub fn Dependencies.new(graph: Graph) -> Dependencies {
       :variable(_) if found.quantified.position(id) is some(number) => NumberSet.of(number)
       :boolean(_) | :integer(_) | :variable(_) => :empty
       :application(_, operands) => found.free_in(operands, edit unions)
-      :quantified(_, variables, body) => found.free[body].without(found.set_of(variables))
+      :quantified(_, variables, body, patterns) => {
+        found.free_in(quantifier_parts(body, patterns), edit unions)
+          .without(found.set_of(variables))
+      }
     }
 
-    prove if node.shape is :quantified(_, _, _) { found.is_free_set(graph, free, id) }
+    prove if node.shape is :quantified(_, _, _, _) { found.is_free_set(graph, free, id) }
     found.free.push(free)
 
     found.has_quantifier.push(match node.shape {
       :boolean(_) | :integer(_) | :variable(_) => false
       :application(_, operands) => operands.any(operand => found.has_quantifier[operand])
-      :quantified(_, _, _) => true
+      :quantified(_, _, _, _) => true
     })
   }
 

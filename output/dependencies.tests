@@ -4,8 +4,8 @@ test "a term depends on the quantified variables that it doesn't bind itself" {
   q = graph.intern(:variable("q"), :bool)
   never_bound = graph.intern(:variable("r"), :bool)
   body = graph.intern(:application(:operator(:conjunction), [p, q, never_bound]), :bool)
-  inner = graph.intern(:quantified(:exists, [q], body), :bool)
-  outer = graph.intern(:quantified(:forall, [p], inner), :bool)
+  inner = graph.intern(:quantified(:exists, [q], body, []), :bool)
+  outer = graph.intern(:quantified(:forall, [p], inner, []), :bool)
 
   free = Dependencies(graph).free
   expect free[body].overlaps(free[p]) and free[body].overlaps(free[q])

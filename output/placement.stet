@@ -6,7 +6,7 @@
 
 part placement/rules, placement/proofs
 
-import ../terms/graph { Graph, NodeId }
+import ../terms/graph { Graph, NodeId, quantifier_parts }
 import ./dependencies { Dependencies }
 import ./scopes { Scopes }
 
@@ -142,7 +142,7 @@ fn Layout.add(edit self, take placed: Placed) -> PlacedId {
 // Left alone, their number could double at every level of nesting.
 fn Placer.would_multiply(self, node: NodeId) -> Bool {
   @copies[node].size > 1
-    and @graph.nodes[node].shape is :quantified(_, _, body)
+    and @graph.nodes[node].shape is :quantified(_, _, body, _)
     and @dependencies.has_quantifier[body]
 }
 
@@ -281,9 +281,10 @@ fn Placer.place_operands(edit self, id: PlacedId) {
     :application(_, operands) => {
       @layout.terms[id].operands = @use_all_from(home, operands, proof_only(node))
     }
-    :quantified(_, variables, body) => {
+    :quantified(_, variables, body, patterns) => {
       @scopes.open(id, @dependencies.set_of(variables), home)
-      @layout.terms[id].operands = [@use_from(id, body)]
+      parts = quantifier_parts(body, patterns)
+      @layout.terms[id].operands = @use_all_from(id, parts, proof_only(node))
     }
   }
 

@@ -138,7 +138,7 @@ fn first_step(graph: Graph, layout: Layout, id: PlacedId) -> Step {
   match graph.nodes[placed.node].shape {
     :boolean(_) | :integer(_) => :skip(id)
     :variable(_) => :declare(id)
-    :application(_, _) | :quantified(_, _, _) => :leave_unnamed(id)
+    :application(_, _) | :quantified(_, _, _, _) => :leave_unnamed(id)
   }
 }
 

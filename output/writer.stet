@@ -1,6 +1,6 @@
 // Writes a script's plan as SMT-LIB 2.6 text.
 
-import ../terms/graph { FunctionId, Graph, Head, NodeId }
+import ../terms/graph { FunctionId, Graph, Head, NodeId, Pattern }
 import ../terms/sorts { Sort }
 import ./declarations { Declaration, Entry }
 import ./placement { Layout, Placed, PlacedId }
@@ -106,11 +106,13 @@ fn Writer.write_command(edit self, command: Command) {
   }
 }
 
-// A piece of a term that's still to be written. Each but `close` starts with a space.
+// A piece of a term that's still to be written. Each writes any space that goes before it.
 type Piece =
   | operand(PlacedId)  // The term's name, or the term in full if it has none.
   | in_full(PlacedId)
   | binding(PlacedId)  // A `let`, up to where its body starts.
+  | pattern            // A pattern, up to where its first term starts.
+  | head(Head)         // An application in a pattern, up to where its operands start.
   | close
 
 // This keeps its own stack, since a term can be deeper than the call stack.
@@ -123,6 +125,11 @@ fn Writer.write_term(edit self, first: Piece) {
       :binding(id) => {
         @text.add(" (let (({@name(id)}")
         pending.extend([:close, :close, :in_full(id)])
+      }
+      :pattern => @text.add(" :pattern (")
+      :head(head) => {
+        if not @text.ends_with("(") { @text.push(' ') }
+        @text.add("({@head_symbol(head)}")
       }
       :close => @text.push(')')
     }
@@ -149,8 +156,15 @@ fn Writer.begin_plain_term(edit self, placed: Placed, edit pending: List<Piece>)
     :integer(value) => @text.add(" {value}")
     :variable(_) => @text.add(" {@variable_symbol(placed.node)}")
     :application(head, _) => @open(@head_symbol(head), edit pending)
-    :quantified(kind, variables, _) => {
+    :quantified(kind, variables, _, patterns) => {
       @open("{kind.name} ({@sorted_variables(variables)})", edit pending)
+      if not patterns.is_empty() {
+        // The annotation has to be just inside the binder, so the `let`s go around the body alone.
+        @open("!", edit pending)
+        push_patterns(patterns, placed.operands[1..], edit pending)
+        push_contents(placed.lets, placed.operands[..1], edit pending)
+        return
+      }
     }
   }
 
@@ -167,6 +181,26 @@ fn push_contents(lets: [PlacedId], operands: [PlacedId], edit pending: List<Piec
   pending.grow_by(lets.size, :close)
   for operand in reverse operands { pending.push(:operand(operand)) }
   for shared in lets { pending.push(:binding(shared)) }
+}
+
+// Pushes some patterns, with the last piece first. `parts` has the copy of each of their parts.
+fn push_patterns(patterns: [Pattern], parts: [PlacedId], edit pending: List<Piece>) {
+  var parts_left = parts.size
+  for pattern in reverse patterns {
+    pending.push(:close)
+    for token in reverse pattern.tokens {
+      match token {
+        :open(head) => pending.push(:head(head))
+        :part(_) => {
+          parts_left -= 1
+          pending.push(:operand(parts[parts_left]))
+        }
+        :close => pending.push(:close)
+      }
+    }
+
+    pending.push(:pattern)
+  }
 }
 
 // Lists variables with their sorts, as in `(i_1 Int) (p_2 Bool)`.

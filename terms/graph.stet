@@ -17,22 +17,36 @@ pub type Head = operator(Operator) | function(FunctionId)
 
 pub type Quantifier = forall | exists
 
+// A pattern's terms, and how they're written. An application that mentions the quantifier's
+// variables is spelled out, from `open` to `close`, each time that it occurs. What's left are the
+// pattern's parts, which are placed and shared as any term's operands are.
+pub data Pattern { terms: List<NodeId>, tokens: List<Token> }
+pub type Token = open(Head) | part(NodeId) | close
+
+pub fn Pattern.parts(self) -> List<NodeId> {
+  @tokens.filter_map(token => if token is :part(id) { some(id) } else { none })
+}
+
 pub type Shape =
   | boolean(Bool)
   | integer(big.Integer)
   | variable(Text)
   | application(Head, List<NodeId>)
-  | quantified(Quantifier, List<NodeId>, NodeId)  // The variables, and then the body.
+  | quantified(Quantifier, List<NodeId>, NodeId, List<Pattern>)  // The NodeId is the body.
 
-pub fn Shape.is_compound(self) -> Bool { self is :application(_, _) | :quantified(_, _, _) }
+pub fn Shape.is_compound(self) -> Bool { self is :application(_, _) | :quantified(_, _, _, _) }
 
 // The terms that are written inside this one. A quantifier's variables are only listed.
 pub spec fn Shape.parts(self) -> [NodeId] {
   match self {
     :boolean(_) | :integer(_) | :variable(_) => []
     :application(_, operands) => operands
-    :quantified(_, _, body) => [body]
+    :quantified(_, _, body, patterns) => quantifier_parts(body, patterns)
   }
+}
+
+pub fn quantifier_parts(body: NodeId, patterns: [Pattern]) -> List<NodeId> {
+  [body] + patterns.flat_map(pattern => pattern.parts())
 }
 
 // The fingerprint is a hash of the whole term. It tells this node from one that has the same id in
@@ -103,7 +117,10 @@ fn Graph.fingerprint(self, shape: Shape, sort: Sort) -> u64 {
     :variable(name) => @hash("{sort} {name}", [])
     :application(:operator(operator), operands) => @hash(operator.symbol, operands)
     :application(:function(id), operands) => @hash("apply {@functions[id].fingerprint}", operands)
-    :quantified(kind, variables, body) => @hash(kind.name, variables + [body])
+    :quantified(kind, variables, body, patterns) => {
+      label = kind.name + patterns.map(pattern => " {pattern.terms.size}").join("")
+      @hash(label, variables + [body] + patterns.flat_map(pattern => pattern.terms))
+    }
   }
 }
 
@@ -134,8 +151,9 @@ pub spec fn is_well_sorted(
       (every id in operands { Int(id) < count <= nodes.size })
         and head.has_signature(functions, operands.map(id => nodes[Int(id)].sort), sort)
     }
-    :quantified(_, variables, body) => {
+    :quantified(_, variables, body, _) => {
       Int(body) < count <= nodes.size
+        and (every id in shape.parts() { Int(id) < count })
         and nodes[Int(body)].sort is :bool
         and sort is :bool
         and variables.size > 0
@@ -168,7 +186,9 @@ pub spec fn Graph.is_free(self, variable: NodeId, term: NodeId) -> Bool {
     :boolean(_) | :integer(_) => false
     :variable(_) => term == variable
     :application(_, operands) => any operand in operands { @is_free(variable, operand) }
-    :quantified(_, bound, body) => not bound.has(variable) and @is_free(variable, body)
+    :quantified(_, bound, _, _) => {
+      not bound.has(variable) and any id in node.shape.parts() { @is_free(variable, id) }
+    }
   }
 }
 
@@ -178,7 +198,7 @@ pub spec fn Graph.depends_on(self, term: NodeId, variables: [NodeId]) -> Bool {
 
 pub spec fn Graph.is_quantified(self, variable: NodeId) -> Bool {
   any node in @nodes {
-    node.shape is :quantified(_, bound, _) and bound.has(variable)
+    node.shape is :quantified(_, bound, _, _) and bound.has(variable)
   }
 }
 
@@ -189,6 +209,6 @@ pub spec fn Graph.has_quantifier(self, term: NodeId) -> Bool {
   match node.shape {
     :boolean(_) | :integer(_) | :variable(_) => false
     :application(_, operands) => any operand in operands { @has_quantifier(operand) }
-    :quantified(_, _, _) => true
+    :quantified(_, _, _, _) => true
   }
 }

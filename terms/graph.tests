@@ -17,7 +17,7 @@ fn Graph.add_terms_of(edit self, parts: [NodeId]) {
   (variables, body) = (parts[..parts.size - 1], parts[parts.size - 1])
   can_bind = variables.size > 0 and variables.all(id => @nodes[id].shape is :variable(_))
   if can_bind and @nodes[body].sort is :bool {
-    for kind in Quantifier.all { _ = @intern(:quantified(kind, variables, body), :bool) }
+    for kind in Quantifier.all { _ = @intern(:quantified(kind, variables, body, []), :bool) }
   }
 }
 

@@ -30,6 +30,7 @@ test "another builder's term is refused wherever a call takes a term" {
   expect ours.exists([p, foreign], p) fails :foreign_term
   expect ours.forall([p], foreign) fails :foreign_term
   expect ours.exists([], foreign) fails :foreign_term
+  expect ours.forall([p], p, [[foreign]]) fails :foreign_term
   expect ours.and([foreign]) fails :foreign_term
   expect ours.distinct([foreign]) fails :foreign_term
   expect ours.ite(p, p, foreign) fails :foreign_term
@@ -121,4 +122,23 @@ test "g(i) in one builder isn't mistaken for f(i) in another" {
   theirs = in_fork(ours, (edit fork) => fork.apply(fork.function("g", [:int], :int), [i]))
   _ = ours.apply(ours.function("f", [:int], :int), [i])
   expect ours.sort_of(theirs) fails :foreign_term
+}
+
+test "quantifiers with one id have different handles if their patterns differ" {
+  var smt = Builder()
+  i = smt.variable("i", :int)
+  a = smt.apply(smt.function("p", [:int], :bool), [i])
+  b = smt.apply(smt.function("q", [:int], :bool), [i])
+  choices: List<List<List<Term>>> = [
+    [],
+    [[a]],
+    [[b]],
+    [[a, b]],
+    [[b, a]],
+    [[a], [b]],
+    [[a, a], [b]],
+    [[a], [a, b]],
+  ]
+  terms = choices.map(patterns => in_fork(smt, (edit fork) => fork.forall([i], a, patterns)))
+  expect Set.of(terms).size == choices.size
 }

@@ -56,6 +56,7 @@ test message {
   :signature_taken("f", [:int], :bool) => "the function `f` already takes Int to Bool"
   :no_arguments("f")                   => "the function `f` needs at least one argument"
   :not_a_variable                      => "a quantifier can only bind variables"
+  :bad_pattern(0, :empty)              => "the pattern at index 0 has no terms"
   :no_checkpoint                       => "there's no checkpoint to pop"
   :model_without_check                 => "a model can only be asked for straight after a check"
 }

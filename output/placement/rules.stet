@@ -13,13 +13,13 @@ pub spec fn Layout.mirrors_node(self, graph: Graph, placed: Placed) -> Bool {
     :plain => @are_copies(placed.operands, node.shape.parts())
     :function(parameters) => {
       placed.home is none
-        and node.shape is :quantified(_, _, _)
+        and node.shape is :quantified(_, _, _, _)
         and @are_copies(placed.operands, [placed.node])
         and @terms[placed.operands[0]].form is :plain
         and are_parameters(graph, parameters, placed.node)
     }
     :call => {
-      node.shape is :quantified(_, _, _)
+      node.shape is :quantified(_, _, _, _)
         and placed.operands.first() is some(first)
         and @terms.get(Int(first)) is some(callee)
         and callee.node == placed.node
@@ -104,7 +104,7 @@ spec fn Layout.use_count(self, id: PlacedId) -> Int {
 
 pub spec fn Placed.is_compound(self, graph: Graph) -> Bool {
   graph.nodes.get(Int(@node)) is some(node)
-    and node.shape is :application(_, _) | :quantified(_, _, _)
+    and node.shape is :application(_, _) | :quantified(_, _, _, _)
 }
 
 // Whether a quantifier that holds others is written out in one place at most, whatever its homes.
@@ -120,7 +120,7 @@ pub spec fn Layout.never_multiplies(self, graph: Graph) -> Bool {
 
 spec fn nests_quantifiers(graph: Graph, term: NodeId) -> Bool {
   graph.nodes.get(Int(term)) is some(node)
-    and node.shape is :quantified(_, _, body)
+    and node.shape is :quantified(_, _, body, _)
     and graph.has_quantifier(body)
 }
 
@@ -196,7 +196,7 @@ spec fn Placed.binds(self, graph: Graph) -> [NodeId] {
   match @form {
     :function(parameters) => parameters
     :plain
-      if graph.nodes.get(Int(@node)) is some(node) and node.shape is :quantified(_, bound, _) =>
+      if graph.nodes.get(Int(@node)) is some(node) and node.shape is :quantified(_, bound, _, _) =>
         bound
     else => []
   }

@@ -81,7 +81,7 @@ pub spec fn Step.suits_its_term(self, graph: Graph, layout: Layout) -> Bool {
   match node.shape {
     :boolean(_) | :integer(_) => self is :skip(_)
     :variable(_) => self is :declare(_)
-    :application(_, _) | :quantified(_, _, _) => self is :define(_) | :leave_unnamed(_)
+    :application(_, _) | :quantified(_, _, _, _) => self is :define(_) | :leave_unnamed(_)
   }
 }
 
