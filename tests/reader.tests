@@ -28,7 +28,11 @@ Expression is Shown {
   }
 }
 
-const word_bytes = ascii_set_where(c => c.is_letter() or c.is_digit() or "$*_-+=<>:".has(c))
+fn Expression.is_integer(self) -> Bool {
+  self is :atom(word) | :list([:atom("-"), :atom(word)]) and word.bytes.all(c => c.is_digit())
+}
+
+const word_bytes = ascii_set_where(c => c.is_letter() or c.is_digit() or "$*_-+=<>:!".has(c))
 
 fn parse(edit input: scan.Scanner) -> Expression {
   if input.eat_token("(") {
@@ -218,9 +222,7 @@ fn Reader.add(edit self, take entry: Entry) {
 fn Reader.meaning_of(edit self, term: Expression) -> Meaning {
   match term {
     :atom("true" | "false") => Meaning { text: "{term}", sort: :atom("Bool") }
-    :atom(word) | :list([:atom("-"), :atom(word)]) if word.bytes.all(c => c.is_digit()) => {
-      Meaning { text: "{term}", sort: :atom("Int") }
-    }
+    _ if term.is_integer() => Meaning { text: "{term}", sort: :atom("Int") }
     :atom(symbol) => @look_up(symbol, [])
     :list([:atom("let"), :list([:list([:atom(symbol), value])]), body]) => {
       @add_name(symbol, [], @meaning_of(value))
@@ -229,13 +231,27 @@ fn Reader.meaning_of(edit self, term: Expression) -> Meaning {
       meaning
     }
     :list([:atom(head), :list(sorted_variables), body]) if head is "forall" | "exists" => {
-      (bound, meaning) = @meaning_under(sorted_variables, body)
+      (bound, meaning) = match body {
+        :list(items) if items is [:atom("!"), inner, _, ..] => {
+          @meaning_under(sorted_variables, inner, items[2..])
+        }
+        else => @meaning_under(sorted_variables, body)
+      }
+
       if bound.is_empty() { fail Flaw.malformed("{term}") }
       if meaning.sort != :atom("Bool") { fail Flaw.wrong_sort(head) }
       names = bound.map(symbol => @script.variables[symbol].name).join(" ")
       @note_written(Meaning { ..meaning, text: "({head} ({names}) {meaning.text})" })
     }
-    :list(items) if items is [:atom(head), _, ..] => @note_written(@application(head, items[1..]))
+    :list(items) if items is [:atom(head), _, ..] => {
+      @note_written(
+        if @level.visible.has(head) and not @script.functions.has(head) {
+          @look_up(head, items[1..])
+        } else {
+          @application(head, items[1..].map(argument => @meaning_of(argument)))
+        }
+      )
+    }
     else => fail Flaw.malformed("{term}")
   }
 }
@@ -245,6 +261,7 @@ fn Reader.meaning_under(
   edit self,
   sorted_variables: [Expression],
   body: Expression,
+  attributes: [Expression] = [],
 ) -> (List<Text>, Meaning) {
   outside = copy @level.visible
   var bound = List<Text>()
@@ -256,9 +273,29 @@ fn Reader.meaning_under(
   }
 
   var meaning = @meaning_of(body)
+  for attribute in attributes.chunks(2) {
+    [:atom(":pattern"), :list(terms)] = attribute else fail Flaw.malformed("{attribute}")
+    pattern = terms.map(term => @meaning_in_pattern(bound, term))
+    meaning.text.add(" :pattern ({pattern.map(term => term.text).join(" ")})")
+    for term in pattern { meaning.depend_on(term) }
+  }
+
   meaning.binders.retain((symbol, _) => not bound.has(symbol))
   @level.visible = outside
   (bound, meaning)
+}
+
+// A compound part that mentions the bound variables can't be named, and may be written any number
+// of times. A `let` or a quantifier fails here as an application would that's malformed.
+fn Reader.meaning_in_pattern(edit self, bound: [Text], term: Expression) -> Meaning {
+  if term is :list(items) and items is [:atom(head), _, ..] and not term.is_integer() {
+    meaning = @application(head, items[1..].map(operand => @meaning_in_pattern(bound, operand)))
+    return if meaning.mentions(bound) { meaning } else { @note_written(meaning) }
+  }
+
+  meaning = @meaning_of(term)
+  if meaning.mentions(bound) and not bound.has("{term}") { fail Flaw.malformed("{term}") }
+  meaning
 }
 
 // A name can be replaced by its text as long as its variables mean here what they meant where it
@@ -280,13 +317,9 @@ fn Reader.look_up(edit self, symbol: Str, arguments: [Expression]) -> Meaning {
   meaning
 }
 
-fn Reader.application(edit self, head: Str, arguments: [Expression]) -> Meaning {
-  is_declared = @script.functions.has(head)
-  if @level.visible.has(head) and not is_declared { return @look_up(head, arguments) }
-
-  operands = arguments.map(argument => @meaning_of(argument))
+fn Reader.application(edit self, head: Str, operands: [Meaning]) -> Meaning {
   given = operands.map(operand => operand.sort)
-  (name, sort) = if is_declared {
+  (name, sort) = if @script.functions.has(head) {
     @use_function(head, given)
   } else {
     (copy head, result_sort(head, given) else fail Flaw.wrong_sort(head))
@@ -323,6 +356,10 @@ fn result_sort(head: Str, operands: [Expression]) -> Expression? {
     "store" if first is :list([_, index, element]) and operands[1..] == [index, element] => first
     else => none
   }
+}
+
+fn Meaning.mentions(self, variables: [Text]) -> Bool {
+  variables.any(symbol => @binders.has(symbol))
 }
 
 fn Meaning.depend_on(edit self, part: Meaning) {
@@ -366,6 +403,20 @@ test "the reader rejects each kind of bad script" {
   lifted = "(let ((a (not x))) (forall ((x Bool)) (or a a)))"
   expect read_with_x("(assert {lifted})") fails :not_in_scope("x")
   expect read_with_x("{declare_x} (assert {lifted})") fails :captured("a")
+}
+
+test "the reader wants a pattern on a quantifier, and outside its lets" {
+  body = "(let ((a (not x))) (or a a))"
+  expect read_with_x("(assert (forall ((x Bool)) (! {body} :pattern ((not x)))))")
+    == ["(forall (user's) (or (not user's) (not user's)) :pattern ((not user's)))"]
+
+  bad = each(
+    "(! {body} :pattern (a))",
+    "(! x :pattern ({body}))",
+    "(let ((a (not x))) (! (or a a) :pattern ((not x))))",
+    "(! (not true) :pattern ((or x (not true))))",
+  )
+  expect read_with_x("(assert (forall ((x Bool)) {bad}))") fails _
 }
 
 test "the reader rejects a parameter that's only ever given a declared variable" {

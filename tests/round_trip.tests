@@ -24,10 +24,12 @@ type Session {
   variables: List<Sample> = [],
   samples: List<Sample> = [],
   commands: List<Text> = [],
+  // Whether it also uses declared sorts, declared functions and patterns.
+  has_own_theory: Bool = false,
 }
 
-fn Session.new(seed: Int) -> Session {
-  var session = Session { rng: random.new(seed) }
+fn Session.new(seed: Int, has_own_theory: Bool) -> Session {
+  var session = Session { rng: random.new(seed), has_own_theory }
   variables: List<(Text, Sort)> = [
     ("x", :int),
     ("x_1", :int),
@@ -36,6 +38,13 @@ fn Session.new(seed: Int) -> Session {
     ("a|b", int_array),
   ]
   for (name, sort) in variables { session.add_variable(name, sort) }
+  if has_own_theory {
+    for name in ["Int", "x_2"] {
+      session.sorts.push(:declared(name))
+      session.add_variable(name, :declared(name))
+    }
+  }
+
   for name in extra_names {
     if session.rng.chance(0.4) { session.add_variable(name, session.old_or_new_sort()) }
   }
@@ -117,16 +126,42 @@ fn Session.add_array_access(edit self) {
   }
 }
 
+// Applies the function that's named after this signature.
+fn Session.apply(edit self, arguments: [Sample], sort: Sort) -> Sample {
+  given = arguments.map(argument => argument.sort)
+  name = (given + [sort]).map(each => "{@sorts.find(each) else panic("a listed sort")}").join(">")
+  term = @smt.apply(@smt.function(name, given, sort), arguments.map(argument => argument.term))
+  text = "({name} {arguments.map(argument => argument.text).join(" ")})"
+  @keep(term, sort, text)
+  Sample { term, sort, text }
+}
+
+// Each term has one of the variables, and some other term, which may have any of them or none.
+fn Session.pattern_for(edit self, variables: [Sample]) -> List<Sample> {
+  variables.map(variable => {
+    other = @pick(@pick_sort())
+    has_quantifier = other.text.contains("(forall") or other.text.contains("(exists")
+    @apply([if has_quantifier { variable } else { other }, variable], @pick_sort())
+  })
+}
+
 // There are few variables, so each is often bound several times over, and free as well.
 fn Session.add_quantifier(edit self) {
   variables = @rng.sample(@variables, 1 + @rng.below(3))
   terms = variables.map(variable => variable.term)
+  pattern_count = if @has_own_theory { @rng.below(3) } else { 0 }
+  samples = List.filled_by(pattern_count, _ => @pattern_for(variables))
+  patterns = samples.map(pattern => pattern.map(sample => sample.term))
   body = @pick(:bool)
-  rest = "({variables.map(variable => variable.text).join(" ")}) {body.text}"
+  var rest = "({variables.map(variable => variable.text).join(" ")}) {body.text}"
+  for pattern in samples {
+    rest.add(" :pattern ({pattern.map(sample => sample.text).join(" ")})")
+  }
+
   if @rng.chance(0.5) {
-    @keep(@smt.forall(terms, body.term), :bool, "(forall {rest})")
+    @keep(@smt.forall(terms, body.term, patterns), :bool, "(forall {rest})")
   } else {
-    @keep(@smt.exists(terms, body.term), :bool, "(exists {rest})")
+    @keep(@smt.exists(terms, body.term, patterns), :bool, "(exists {rest})")
   }
 }
 
@@ -169,13 +204,16 @@ fn Session.step(edit self) {
     6..=9 => @add_quantifier()
     10 => @ask_for_model()
     11 if @samples.size < 30 => @add_unused_quantifier()
+    12..=14 if @has_own_theory => {
+      _ = @apply(List.filled_by(1 + @rng.below(2), _ => @pick(@pick_sort())), @pick_sort())
+    }
     else => @add_application()
   }
 }
 
 // Returns the script's text.
-fn expect_round_trip(seed: Int, step_count: Int) -> Text {
-  var session = Session(seed)
+fn expect_round_trip(seed: Int, step_count: Int, has_own_theory: Bool = false) -> Text {
+  var session = Session(seed, has_own_theory)
   for _ in 0..step_count { session.step() }
   script = session.smt.script()
   expect reader.read_back(script) == session.commands
@@ -189,6 +227,7 @@ fn expect_round_trip(seed: Int, step_count: Int) -> Text {
 
 test "a script reads back as the formulas that were built" (seed: Int, step_count: u8) {
   _ = expect_round_trip(seed, step_count)
+  _ = expect_round_trip(seed, step_count, has_own_theory: true)
 }
 
 test "300 long scripts read back as the formulas that were built" {
@@ -205,4 +244,18 @@ test "300 long scripts read back as the formulas that were built" {
 
   // A program that declares no sort or function, and gives no pattern, keeps its exact script.
   expect siphash.siphash13([0; 16], 0, texts.join("")) == 11_634_759_472_285_470_742
+}
+
+test "300 long scripts with their own sorts, functions and patterns read back too" {
+  set_time_limit(120s)
+  texts = List.filled_by(300, seed => expect_round_trip(seed, 200, has_own_theory: true))
+
+  // The hard cases here are a sort that's declared again, and a pattern that's in a function with
+  // parameters, is beside a `let` or uses a name.
+  lines = texts.flat_map(text => text.lines())
+  expect texts.count(text => text.count("(declare-sort Int_") > 1) > 50
+  expect lines.count(line => line.contains(")) Bool (") and line.contains(":pattern")) > 50
+  expect lines.count(line => line.contains("(! (let ")) > 100
+  expect lines.count(line => line.split_text(":pattern").get(1) is some(rest) and rest.has('$'))
+    > 100
 }
