@@ -11,6 +11,7 @@ import ./output/symbols
 import ./output/writer
 import ./terms/graph { FunctionId, Graph, NodeId, Pattern, Quantifier, Shape }
 import ./terms/patterns { Checker, Flaw }
+import ./terms/searched { Searched }
 import ./terms/sorts { Operator }
 
 // A term's type: `:bool`, `:int`, `:array(index, element)`, or `:declared(name)` for a sort of your
@@ -89,7 +90,12 @@ pub data DeclaredFunction { name: Text, arguments: List<Sort>, result: Sort, fun
 
 // Holds the terms that have been built, and the commands of a script. `depth` counts the
 // checkpoints that have been pushed and not yet popped.
-pub type Builder { graph: Graph, commands: List<Command> = [], pub readonly depth: Size = 0 }
+pub type Builder {
+  graph: Graph,
+  searched: Searched = Searched(),
+  commands: List<Command> = [],
+  pub readonly depth: Size = 0,
+}
   claim @depth == schedule.depth_after(@commands)
   claim every end in 0..=@commands.size { schedule.depth_after(@commands[..end]) >= 0 }
   claim every command in @commands {
@@ -431,13 +437,16 @@ fn Builder.quantify(
   @intern(:quantified(kind, ids, body.id, checked), :bool)
 }
 
-fn Builder.check_patterns(self, variables: [NodeId], patterns: [List<Term>]) -> List<Pattern> {
-  var checker = Checker(@graph, variables), checked = List<Pattern>()
+fn Builder.check_patterns(edit self, variables: [NodeId], patterns: [List<Term>]) -> List<Pattern> {
+  if patterns.is_empty() { return [] }
+
+  var checker = Checker(@graph, variables, @searched), checked = List<Pattern>()
   for index, terms in patterns {
     ids = terms.map(term => @id_of(term))
     checked.push(checker.pattern(ids) catch flaw { fail Problem.bad_pattern(index, flaw) })
   }
 
+  @searched.update(@graph, variables, checker.unbound_applications())
   checked
 }
 

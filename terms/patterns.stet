@@ -1,6 +1,7 @@
 // Checks a quantifier's patterns, and spells them out as they'll be written.
 
 import ./graph { Graph, NodeId, Pattern, Token }
+import ./searched { Searched }
 
 // The most applications that a pattern's term may have which mention the quantifier's variables.
 // Those are written in full, so with no limit a pattern could grow exponentially.
@@ -35,13 +36,22 @@ pub type Checker {
   graph: read Graph,
   variables: [NodeId],
   bound: Set<NodeId>,
+  searched: read Searched,
+  // This many of those terms, from the first on, mention none of the variables.
+  unbound_count: Size,
   // For each term that's been searched, how many of its applications mention the variables when
   // it's written in full. The count stops just past the limit.
   counts: Map<NodeId, Size> = Map(),
 }
 
-pub fn Checker.new(graph: Graph, variables: [NodeId]) -> Checker {
-  Checker { graph, variables, bound: Set.of(variables) }
+pub fn Checker.new(graph: Graph, variables: [NodeId], searched: Searched) -> Checker {
+  unbound_count = searched.count_before(variables)
+  Checker { graph, variables, bound: Set.of(variables), searched, unbound_count }
+}
+
+// Returns the applications that were found to mention none of the variables, innermost first.
+pub fn Checker.unbound_applications(self) -> List<NodeId> {
+  @counts.filter((id, count) => count == 0 and @graph.nodes[id].shape.is_compound()).keys()
 }
 
 pub fn Checker.pattern(edit self, terms: [NodeId]) -> Pattern fails Flaw {
@@ -80,6 +90,7 @@ fn Checker.search(edit self, term: NodeId) {
     if @counts.has(id) { continue }
 
     match @graph.nodes[id].shape {
+      _ if @searched.terms.position(id) is some(at) and at < @unbound_count => @counts[id] = 0
       :boolean(_) | :integer(_) | :variable(_) => @counts[id] = 0
       :application(_, operands) if operands.all(operand => @counts.has(operand)) => {
         @counts[id] = @count_application(operands)

@@ -1,0 +1,71 @@
+// Times formulas that have a pattern in each round, and fails if one takes far longer than it would
+// in linear time, or if a script writes the memory that its patterns share more than once.
+
+import smtlib { Builder, Sort, Term }
+import tasks
+
+type Workload =
+  | one_variable
+  | newest_memory_first
+  | variable_for_each
+  | nested_axioms
+  | sort_for_each
+
+const rounds = 100_000
+
+// The memory after each round. Each is made from the one before, so it holds them all.
+fn memories(edit smt: Builder) -> List<Term> {
+  var memory = smt.variable("memory", :array(:int, :int))
+  List.filled_by(rounds, round => {
+    memory = smt.store(memory, smt.variable("address{round}", :int), smt.int(round))
+    memory
+  })
+}
+
+fn axiom(edit smt: Builder, variable: Term, cell: Term) -> Term {
+  smt.forall([variable], smt.at_least(cell, smt.int(0)), [[cell]])
+}
+
+fn build(workload: Workload) -> Builder {
+  var smt = Builder()
+  (i, j) = (smt.variable("i", :int), smt.variable("j", :int))
+  xs = List.filled_by(rounds, round => smt.variable("x{round}", :int))
+  var states = memories(edit smt)
+  if workload is :newest_memory_first { states.reverse() }
+
+  for round, memory in states {
+    smt.assert(match workload {
+      :one_variable | :newest_memory_first => axiom(edit smt, i, smt.select(memory, i))
+      :variable_for_each => axiom(edit smt, xs[round], smt.select(memory, xs[round]))
+      :nested_axioms => {
+        row = smt.select(memory, j)
+        cell = smt.apply(smt.function("cell", [:int, :int], :int), [row, i])
+        smt.forall([j], axiom(edit smt, i, cell), [[row]])
+      }
+      :sort_for_each => {
+        sort = Sort.declared("Ref{round}")
+        ref = smt.variable("ref{round}", sort)
+        address = smt.apply(smt.function("address{round}", [sort], :int), [ref])
+        axiom(edit smt, ref, smt.select(memory, address))
+      }
+    })
+  }
+
+  smt
+}
+
+fn main() -> u8 {
+  for workload in Workload.all {
+    start = Clock.monotonic()
+
+    // Each takes about a second. Searching the whole memory in every round takes several minutes.
+    limits = tasks.Limits { cpu: :total(60s), memory: 10_000 * rounds }
+    text = tasks.isolated(limits: limits, () => build(workload).script().text)
+    Console.print("{workload}: {text.size.with_commas()} bytes in {Clock.monotonic() - start}")
+    if text.count("(store ") != rounds or text.count(":pattern") != text.count("(forall") {
+      return 1
+    }
+  }
+
+  0
+}

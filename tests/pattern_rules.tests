@@ -1,0 +1,88 @@
+// Tries many random patterns in one Builder, which remembers terms from one quantifier to the next,
+// and compares its answers with the rules as they apply to plain trees.
+
+import random
+import smtlib { Builder, Term }
+
+data Tree { label: Text, operands: List<Frozen<Tree>> = [] }
+
+fn Tree.has_any(self, labels: [Text]) -> Bool {
+  labels.has(@label) or @operands.any(operand => operand.has_any(labels))
+}
+
+fn Tree.applications_with(self, names: [Text]) -> Int {
+  if @operands.is_empty() or not @has_any(names) { return 0 }
+  1 + @operands.sum(operand => operand.applications_with(names))
+}
+
+fn is_allowed(names: [Text], pattern: [Frozen<Tree>]) -> Bool {
+  pattern.size > 0
+    and names.all(name => pattern.any(tree => tree.has_any([name])))
+    and pattern.all(tree => {
+      tree.label is "g" | "select"
+        and tree.has_any(names)
+        and not tree.has_any(["exists"])
+        and tree.applications_with(names) <= 1_000
+    })
+}
+
+const variable_names: List<Text> = ["i", "j", "k", "l"]
+
+data Sample { term: Term, tree: Frozen<Tree> }
+
+fn combine(edit smt: Builder, choice: Int, a: Sample, b: Sample) -> Sample {
+  (label, term) = match choice {
+    0 => {
+      condition = smt.exists([smt.variable("n", :int)], smt.bool(true))
+      ("exists", smt.ite(condition, a.term, b.term))
+    }
+    1..=5 => ("+", smt.add([a.term, b.term]))
+    6..=10 => {
+      cell = smt.select(smt.variable("a", :array(:int, :int)), a.term)
+      return Sample { term: cell, tree: Frozen.of(Tree { label: "select", operands: [a.tree] }) }
+    }
+    else => ("g", smt.apply(smt.function("g", [:int, :int], :int), [a.term, b.term]))
+  }
+
+  Sample { term, tree: Frozen.of(Tree { label, operands: [a.tree, b.tree] }) }
+}
+
+// Returns the message of each refusal, and "taken" for each pattern that wasn't refused.
+fn try_patterns(seed: Int) -> List<Text> {
+  var smt = Builder(), rng = random.new(seed), answers = List<Text>()
+  variables = variable_names.map(label => {
+    Sample { term: smt.variable(label, :int), tree: Frozen.of(Tree { label }) }
+  })
+
+  var samples = copy variables
+  for _ in 0..100 {
+    recent = samples.last_items(if rng.chance(0.8) { 2 } else { samples.size })
+    operands = rng.sample(if rng.chance(0.05) { variables[..] } else { recent }, 2)
+    sample = combine(edit smt, rng.below(40), operands[0], operands[rng.below(2)])
+    if sample.tree.applications_with(variable_names) < 3_000 { samples.push(sample) }
+
+    bound = rng.sample(variables, 1 + rng.below(2))
+    pattern = rng.sample(samples.last_items(8), 1 + rng.below(2))
+    answer = {
+      _ = smt.forall(bound.map(each => each.term), smt.bool(true), [pattern.map(each => each.term)])
+      copy "taken"
+    } catch problem {
+      "{problem}"
+    }
+
+    expect (answer == "taken")
+      == is_allowed(bound.map(each => each.tree.label), pattern.map(each => each.tree))
+    answers.push(answer)
+  }
+
+  answers
+}
+
+test "a pattern is taken just when the rules allow it" (seed: Int) { _ = try_patterns(seed) }
+
+test "random patterns meet each rule" {
+  answers = List.filled_by(50, try_patterns).flat_map(each => each)
+  for word in ["taken", "doesn't mention", "neither", "none of", "quantifier", "over 1,000"] {
+    expect answers.count(answer => answer.contains(word)) > 20
+  }
+}
