@@ -10,7 +10,7 @@ import ./output/schedule { Command, Step }
 import ./output/symbols
 import ./output/writer
 import ./terms/graph { FunctionId, Graph, NodeId, Pattern, Quantifier, Shape }
-import ./terms/patterns { Checker, Flaw }
+import ./terms/patterns { Checker, Flaw, is_legal, spells }
 import ./terms/searched { Searched }
 import ./terms/sorts { Operator }
 
@@ -96,6 +96,7 @@ pub type Builder {
   commands: List<Command> = [],
   pub readonly depth: Size = 0,
 }
+  claim @searched.suits(@graph)
   claim @depth == schedule.depth_after(@commands)
   claim every end in 0..=@commands.size { schedule.depth_after(@commands[..end]) >= 0 }
   claim every command in @commands {
@@ -271,16 +272,18 @@ pub fn Builder.store(edit self, array: Term, index: Term, value: Term) -> Term f
 // Written in full, it may have at most 1,000 applications that mention the variables.
 pub fn Builder.forall(edit self, variables: [Term], body: Term, patterns: [List<Term>] = []) -> Term
     fails Problem {
-  claim succeeds == (old self).can_quantify(variables, body)
+  claim succeeds == (old self).can_quantify(variables, body, patterns)
   claim if succeeds { @is_quantifier(result, :forall, variables, body) }
+  claim if succeeds { @has_patterns(result, old @graph, variables, patterns) }
 
   @quantify(:forall, variables, body, patterns)
 }
 
 pub fn Builder.exists(edit self, variables: [Term], body: Term, patterns: [List<Term>] = []) -> Term
     fails Problem {
-  claim succeeds == (old self).can_quantify(variables, body)
+  claim succeeds == (old self).can_quantify(variables, body, patterns)
   claim if succeeds { @is_quantifier(result, :exists, variables, body) }
+  claim if succeeds { @has_patterns(result, old @graph, variables, patterns) }
 
   @quantify(:exists, variables, body, patterns)
 }
@@ -341,30 +344,31 @@ pub fn Builder.script(self, logic: Logic = "ALL") -> Script {
     identical(terms, @graph) and @is_good_plan(layout, declarations.steps_in(plan))
   }
 
-  // The maps lead from each symbol that the writer gave out back to what it was given to.
+  // The maps have just the symbols that the writer gave out, and each leads back to what got it.
   claim any writer.write(_, _, _, _) returned output {
-    result.text == output.text
-      and result.variables.size + result.sorts.size + result.functions.size
-        == output.user_symbols.size
-      and every named, symbol in output.user_symbols { result.leads_to(symbol, named) }
+    result.text == output.text and every named: writer.Named {
+      every symbol: Text {
+        result.leads_to(symbol, named) == (output.user_symbols.get(named) == symbol)
+      }
+    }
   }
 
-  claim every symbol, variable in result.variables {
-    symbols.is_identifier(symbol)
-      and @stands_for(variable.term, :variable(variable.name))
-      and @has_sort(variable.term, variable.sort)
-  }
-
-  claim every _, declared in result.functions {
-    @is_function(declared.function, declared.name, declared.arguments, declared.result)
-  }
+  claim @is_described_by(result)
 
   formulas = @commands.filter_map(command => if command is :assert(id) { some(id) } else { none })
   layout = placement.place(@graph, formulas)
   plan = declarations.plan(@graph, layout, schedule.steps(@graph, layout, @commands))
   output = writer.write(@graph, layout, plan, logic)
-  var script = Script { text: output.text, variables: Map() }
+  var script = Script { text: "", variables: Map() }
   for named, symbol in output.user_symbols {
+    invariant @is_described_by(script)
+    invariant every done: writer.Named {
+      every given: Text {
+        script.leads_to(given, done)
+          == (output.user_symbols.get(done) == given and not _rest.has(done))
+      }
+    }
+
     match named {
       :variable(id) => script.variables[symbol] = @variable_at(id)
       :sort(name) => script.sorts[symbol] = name
@@ -372,6 +376,7 @@ pub fn Builder.script(self, logic: Logic = "ALL") -> Script {
     }
   }
 
+  script.text = output.text
   script
 }
 
@@ -422,26 +427,49 @@ fn Builder.quantify(
   body: Term,
   patterns: [List<Term>],
 ) -> Term {
-  claim succeeds == (old self).can_quantify(variables, body)
+  claim succeeds == (old self).can_quantify(variables, body, patterns)
   claim if succeeds { @is_quantifier(result, kind, variables, body) }
+  claim if succeeds { @has_patterns(result, old @graph, variables, patterns) }
 
   sort = @sort_of(body)
   if sort is not :bool { fail Problem.wrong_sorts(kind.name, [sort]) }
 
-  // Solvers reject a list that's empty or has repeats, though its meaning is clear.
-  ids = Set.of(variables.map(term => @id_of(term))).into_list()
+  ids = variables.map(term => @id_of(term))
   if ids.any(id => @graph.nodes[id].shape is not :variable(_)) { fail Problem.not_a_variable }
   checked = @check_patterns(ids, patterns)
-  if ids.is_empty() { return body }
 
-  @intern(:quantified(kind, ids, body.id, checked), :bool)
+  // Solvers reject a list that's empty or has repeats, though its meaning is clear.
+  if ids.is_empty() { return body }
+  @intern(:quantified(kind, Set.of(ids).into_list(), body.id, checked), :bool)
 }
 
 fn Builder.check_patterns(edit self, variables: [NodeId], patterns: [List<Term>]) -> List<Pattern> {
+  proved require @graph.are_variables(variables)
+
+  claim succeeds == (old self).allows_patterns(variables, patterns)
+  claim if succeeds {
+    are_spelled(@graph, variables, result, patterns)
+  } else {
+    identical(self, old self)
+  }
+
+  claim identical(self, Builder { ..old self, searched: @searched })
+  claim if succeeds {
+    every pattern in result {
+      every id in pattern.parts() { Int(id) < @graph.nodes.size }
+    }
+  }
+
   if patterns.is_empty() { return [] }
 
   var checker = Checker(@graph, variables, @searched), checked = List<Pattern>()
   for index, terms in patterns {
+    invariant checker.is_for(@graph, variables) and @allows_patterns(variables, patterns[..index])
+    invariant are_spelled(@graph, variables, checked, patterns[..index])
+    invariant every pattern in checked {
+      every id in pattern.parts() { Int(id) < @graph.nodes.size }
+    }
+
     ids = terms.map(term => @id_of(term))
     checked.push(checker.pattern(ids) catch flaw { fail Problem.bad_pattern(index, flaw) })
   }
@@ -503,6 +531,18 @@ spec fn Builder.is_good_plan(self, layout: Layout, steps: [Step]) -> Bool {
   has_the_commands and writes_once_per_scope and never_lifts and declares_what_it_needs
 }
 
+// Whether each entry in the maps has the name and the sorts that go with its handle.
+spec fn Builder.is_described_by(self, script: Script) -> Bool {
+  (every symbol, variable in script.variables {
+    symbols.is_identifier(symbol)
+      and @stands_for(variable.term, :variable(variable.name))
+      and @has_sort(variable.term, variable.sort)
+  })
+    and every _, declared in script.functions {
+      @is_function(declared.function, declared.name, declared.arguments, declared.result)
+    }
+}
+
 spec fn Script.leads_to(self, symbol: Text, named: writer.Named) -> Bool {
   match named {
     :variable(id) => @variables.get(symbol) is some(variable) and variable.term.id == id
@@ -556,9 +596,43 @@ spec fn Builder.is_application(self, term: Term, operator: Operator, operands: [
   }
 }
 
-spec fn Builder.can_quantify(self, variables: [Term], body: Term) -> Bool {
+spec fn Builder.can_quantify(self, variables: [Term], body: Term, patterns: [List<Term>]) -> Bool {
   @has_sort(body, :bool)
-    and every term in variables { @has(term) and @graph.nodes[term.id].shape is :variable(_) }
+    and (every term in variables { @has(term) and @graph.nodes[term.id].shape is :variable(_) })
+    and @allows_patterns(ids_of(variables), patterns)
+}
+
+spec fn ids_of(terms: [Term]) -> [NodeId] { terms.map(term => term.id) }
+
+spec fn Builder.allows_patterns(self, variables: [NodeId], patterns: [List<Term>]) -> Bool {
+  every terms in patterns {
+    (every term in terms { @has(term) }) and is_legal(@graph, variables, ids_of(terms))
+  }
+}
+
+// Whether a quantifier has just these patterns, in this order.
+spec fn Builder.has_patterns(
+  self,
+  term: Term,
+  source: Graph,
+  variables: [Term],
+  patterns: [List<Term>],
+) -> Bool {
+  if variables.size == 0 { return patterns.size == 0 }
+
+  @has(term)
+    and @graph.nodes[term.id].shape is :quantified(_, _, _, stored)
+    and are_spelled(source, ids_of(variables), stored, patterns)
+}
+
+spec fn are_spelled(
+  source: Graph,
+  variables: [NodeId],
+  stored: [Pattern],
+  given: [List<Term>],
+) -> Bool {
+  stored.size == given.size
+    and every at, terms in given { spells(source, variables, stored[at], ids_of(terms)) }
 }
 
 // Whether a term binds just these variables in this body, each of them once.

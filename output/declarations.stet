@@ -19,11 +19,16 @@ type Planner {
   // The size of `declared` at each open checkpoint.
   checkpoints: List<Size> = [],
 }
+  claim every method except [add_step] { steps_in(@entries) == steps_in(old @entries) }
 
 pub fn plan(graph: Graph, layout: Layout, steps: [Step]) -> List<Entry> {
+  claim steps_in(result) == steps
+
   var planner = Planner { graph, layout }
   planner.entries.reserve(steps.size)
-  for step in steps {
+  for at, step in steps {
+    invariant steps_in(planner.entries) == steps[..at]
+
     if step is :declare(id) | :define(id) | :leave_unnamed(id) | :skip(id) {
       planner.declare_for(layout.terms[id])
     }

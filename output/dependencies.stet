@@ -67,8 +67,22 @@ pub fn Dependencies.new(graph: Graph) -> Dependencies {
       :boolean(_) | :integer(_) | :variable(_) => :empty
       :application(_, operands) => found.free_in(operands, edit unions)
       :quantified(_, variables, body, patterns) => {
-        found.free_in(quantifier_parts(body, patterns), edit unions)
-          .without(found.set_of(variables))
+        parts = quantifier_parts(body, patterns)
+        prove every part_id in parts { part_id < id }
+        prove every variable: NodeId {
+          graph.is_free(variable, id)
+            == (not variables.has(variable)
+              and any part_id in parts { graph.is_free(variable, part_id) })
+        }
+
+        bound = found.set_of(variables)
+        prove every number: Number {
+          bound.has(number)
+            == (0 <= number.value < found.quantified.size
+              and variables.has(found.quantified.key_at(number.value)))
+        }
+
+        found.free_in(parts, edit unions).without(bound)
       }
     }
 

@@ -23,9 +23,11 @@ pub type Quantifier = forall | exists
 pub data Pattern { terms: List<NodeId>, tokens: List<Token> }
 pub type Token = open(Head) | part(NodeId) | close
 
-pub fn Pattern.parts(self) -> List<NodeId> {
-  @tokens.filter_map(token => if token is :part(id) { some(id) } else { none })
+fn Token.part_id(self) -> NodeId? {
+  if self is :part(id) { id } else { none }
 }
+
+pub fn Pattern.parts(self) -> List<NodeId> { @tokens.filter_map(token => token.part_id()) }
 
 pub type Shape =
   | boolean(Bool)
@@ -41,11 +43,17 @@ pub spec fn Shape.parts(self) -> [NodeId] {
   match self {
     :boolean(_) | :integer(_) | :variable(_) => []
     :application(_, operands) => operands
-    :quantified(_, _, body, patterns) => quantifier_parts(body, patterns)
+    :quantified(_, _, body, patterns) => [body] + parts_of(patterns)
   }
 }
 
+spec fn parts_of(patterns: [Pattern]) -> [NodeId] {
+  patterns.flat_map(pattern => pattern.tokens.filter_map(token => token.part_id()))
+}
+
 pub fn quantifier_parts(body: NodeId, patterns: [Pattern]) -> List<NodeId> {
+  claim result == [body] + parts_of(patterns)
+
   [body] + patterns.flat_map(pattern => pattern.parts())
 }
 
@@ -194,6 +202,10 @@ pub spec fn Graph.is_free(self, variable: NodeId, term: NodeId) -> Bool {
 
 pub spec fn Graph.depends_on(self, term: NodeId, variables: [NodeId]) -> Bool {
   any variable in variables { @is_free(variable, term) }
+}
+
+pub spec fn Graph.are_variables(self, ids: [NodeId]) -> Bool {
+  every id in ids { Int(id) < @nodes.size and @nodes[id].shape is :variable(_) }
 }
 
 pub spec fn Graph.is_quantified(self, variable: NodeId) -> Bool {

@@ -3,14 +3,32 @@
 
 import ./graph { Graph, NodeId }
 
+pub type Searched { terms: Set<NodeId> }
+
 // No term here is a quantifier, and each comes after its operands. So none holds a quantifier, and
 // none mentions a variable that comes later or isn't here.
-pub type Searched { pub readonly terms: Set<NodeId> }
+pub spec fn Searched.suits(self, graph: Graph) -> Bool {
+  every id: NodeId {
+    if @terms.position(id) is some(at) {
+      Int(id) < graph.nodes.size and match graph.nodes[id].shape {
+        :boolean(_) | :integer(_) | :variable(_) => true
+        :application(_, operands) => every operand in operands { @has_among_first(at, operand) }
+        :quantified(_, _, _, _) => false
+      }
+    }
+  }
+}
 
 pub fn Searched.new() -> Searched { Searched { terms: Set() } }
 
+pub fn Searched.has_among_first(self, count: Int, id: NodeId) -> Bool {
+  @terms.position(id) is some(at) and at < count
+}
+
 // Counts the terms that come before any of these variables.
 pub fn Searched.count_before(self, variables: [NodeId]) -> Size {
+  claim result <= @terms.size and every id in variables { not @has_among_first(result, id) }
+
   var count = @terms.size
   for variable in variables {
     if @terms.position(variable) is some(at) { count = min(count, at) }
@@ -23,15 +41,32 @@ pub fn Searched.count_before(self, variables: [NodeId]) -> Size {
 // variables and all that follows them, since they're likely to be bound again, and would hide
 // what's added.
 pub fn Searched.update(edit self, graph: Graph, variables: [NodeId], applications: [NodeId]) {
-  for at in reverse @count_before(variables)..@terms.size { @terms.swap_remove(@terms.key_at(at)) }
+  proved require @suits(graph)
+
+  claim @suits(graph)
+
+  for at in reverse @count_before(variables)..@terms.size {
+    invariant @suits(graph) and @terms.size == at
+
+    @terms.swap_remove(@terms.key_at(at))
+  }
+
   for id in applications {
+    invariant @suits(graph)
+
     if not @terms.has(id) { @add(graph, id) }
   }
 }
 
 fn Searched.add(edit self, graph: Graph, id: NodeId) {
+  proved require @suits(graph)
+
+  claim @suits(graph)
+
   :application(_, operands) = graph.nodes[id].shape else panic("only applications are given")
-  for operand in operands {
+  for at, operand in operands {
+    invariant @suits(graph) and every done in operands[..at] { @terms.has(done) }
+
     if graph.nodes[operand].shape.is_compound() and not @terms.has(operand) {
       panic("a search finds a term's operands first")
     }
@@ -40,4 +75,30 @@ fn Searched.add(edit self, graph: Graph, id: NodeId) {
   }
 
   @terms.add(id)
+}
+
+// Whether the first terms have no quantifier, and none of these variables.
+pub spec fn Searched.starts_without(self, graph: Graph, variables: [NodeId], count: Size) -> Bool {
+  every id: NodeId {
+    if @has_among_first(count, id) {
+      not graph.has_quantifier(id) and not graph.depends_on(id, variables)
+    }
+  }
+}
+
+pub proof fn first_terms_are_unbound(
+  searched: Searched,
+  graph: Graph,
+  variables: [NodeId],
+  count: Size,
+) {
+  require searched.suits(graph)
+  require every id in variables { not searched.has_among_first(count, id) }
+  decreases count
+
+  claim searched.starts_without(graph, variables, count)
+
+  if count > 0 {
+    first_terms_are_unbound(searched, graph, variables, count - 1)
+  }
 }

@@ -1,0 +1,100 @@
+// Says what's true partway through checking a pattern.
+
+part of patterns
+
+spec fn is_count(graph: Graph, variables: [NodeId], term: NodeId, count: Int) -> Bool {
+  Int(term) < graph.nodes.size
+    and not graph.has_quantifier(term)
+    and count == min(full_count(graph, variables, term), most_applications + 1)
+}
+
+proof fn total_is_a_sum(graph: Graph, variables: [NodeId], operands: [NodeId], user: NodeId) {
+  require every id in operands { id < user }
+  decreases operands.size
+
+  claim total_count(graph, variables, operands, user)
+    == operands.sum(id => full_count(graph, variables, id))
+
+  if operands.size > 0 {
+    total_is_a_sum(graph, variables, operands[..operands.size - 1], user)
+  }
+}
+
+proof fn spellings_are_joined(graph: Graph, variables: [NodeId], operands: [NodeId], user: NodeId) {
+  require every id in operands { id < user }
+  decreases operands.size
+
+  claim spellings(graph, variables, operands, user)
+    == operands.flat_map(id => spelling(graph, variables, id))
+
+  if operands.size > 0 {
+    spellings_are_joined(graph, variables, operands[..operands.size - 1], user)
+  }
+}
+
+// What a stack of tokens will be spelled as, starting from its top.
+spec fn still_to_spell(graph: Graph, variables: [NodeId], pending: [Token]) -> [Token] {
+  top = pending.last() else return []
+  rest = still_to_spell(graph, variables, pending[..pending.size - 1])
+  if top is :part(id) { spelling(graph, variables, id) + rest } else { [top] + rest }
+}
+
+// Whether some tokens neither lose a variable of these terms nor add one, and have each bound one
+// as a part by itself.
+spec fn keeps_variables(
+  graph: Graph,
+  variables: [NodeId],
+  terms: [NodeId],
+  tokens: [Token],
+) -> Bool {
+  (every token in tokens {
+    if token is :part(id) {
+      Int(id) < graph.nodes.size and (variables.has(id) or not graph.depends_on(id, variables))
+    }
+  })
+    and every variable: NodeId {
+      (any term in terms { graph.is_free(variable, term) })
+        == any token in tokens { token is :part(id) and graph.is_free(variable, id) }
+    }
+}
+
+proof fn joining_keeps_variables(graph: Graph, variables: [NodeId], terms: [NodeId]) {
+  require every term in terms {
+    keeps_variables(graph, variables, [term], spelling(graph, variables, term))
+  }
+
+  decreases terms.size
+
+  claim keeps_variables(
+    graph,
+    variables,
+    terms,
+    terms.flat_map(term => spelling(graph, variables, term)),
+  )
+
+  if terms.last() is some(last) {
+    earlier = terms[..terms.size - 1]
+    joining_keeps_variables(graph, variables, earlier)
+    prove terms.flat_map(term => spelling(graph, variables, term))
+      == earlier.flat_map(term => spelling(graph, variables, term))
+        + spelling(graph, variables, last)
+  }
+}
+
+proof fn spelling_keeps_variables(graph: Graph, variables: [NodeId], term: NodeId) {
+  require Int(term) < graph.nodes.size and not graph.has_quantifier(term)
+  decreases Int(term)
+
+  claim keeps_variables(graph, variables, [term], spelling(graph, variables, term))
+
+  if graph.nodes[term].shape is :application(_, operands) and graph.depends_on(term, variables) {
+    prove every operand in operands {
+      keeps_variables(graph, variables, [operand], spelling(graph, variables, operand))
+    } by {
+      spelling_keeps_variables(graph, variables, operand)
+    }
+
+    joining_keeps_variables(graph, variables, operands)
+    spellings_are_joined(graph, variables, operands, term)
+  }
+}
