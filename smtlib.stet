@@ -4,9 +4,9 @@ pub module
 
 import big
 
-import ./output/declarations
+import ./output/declarations { Entry }
 import ./output/placement { Layout }
-import ./output/schedule { Command, Step }
+import ./output/schedule { Command }
 import ./output/symbols
 import ./output/writer
 import ./terms/graph { FunctionId, Graph, NodeId, Pattern, Quantifier, Shape }
@@ -341,7 +341,7 @@ pub fn Builder.script(self, logic: Logic = "ALL") -> Script {
   // The writer is given a plan of these commands that keeps the rules of sharing and scope. That
   // its text follows the plan is only tested.
   claim before writer.write(terms, layout, plan, _) {
-    identical(terms, @graph) and @is_good_plan(layout, declarations.steps_in(plan))
+    identical(terms, @graph) and @is_good_plan(layout, plan)
   }
 
   // The maps have just the symbols that the writer gave out, and each leads back to what got it.
@@ -512,7 +512,8 @@ fn Builder.id_of(self, term: Term) -> NodeId {
   term.id
 }
 
-spec fn Builder.is_good_plan(self, layout: Layout, steps: [Step]) -> Bool {
+spec fn Builder.is_good_plan(self, layout: Layout, plan: [Entry]) -> Bool {
+  steps = declarations.steps_in(plan)
   has_the_commands = schedule.commands_in(steps) == @commands
     and layout.mirrors(@graph)
     and every command in @commands {
@@ -526,6 +527,8 @@ spec fn Builder.is_good_plan(self, layout: Layout, steps: [Step]) -> Bool {
     and schedule.names_shared_terms(layout, steps)
   never_lifts = layout.homes_are_right(@graph) and layout.passes_bound_variables(@graph)
   declares_what_it_needs = schedule.is_well_scoped(layout, steps)
+    and declarations.is_well_declared(@graph, layout, plan)
+    and declarations.declares_only_when_needed(@graph, layout, plan)
     and every step in steps { step.suits_its_term(@graph, layout) }
 
   has_the_commands and writes_once_per_scope and never_lifts and declares_what_it_needs

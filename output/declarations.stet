@@ -1,6 +1,8 @@
 // Decides where the user's sorts and functions are declared, among the steps of a schedule.
 
-import ../terms/graph { FunctionId, Graph, NodeId, Pattern }
+part declarations/rules, declarations/proofs
+
+import ../terms/graph { FunctionId, Graph, NodeId, Pattern, Token }
 import ../terms/sorts { Sort }
 import ./placement { Layout, Placed }
 import ./schedule { Step }
@@ -19,15 +21,28 @@ type Planner {
   // The size of `declared` at each open checkpoint.
   checkpoints: List<Size> = [],
 }
+  claim agrees(solver_after(@entries), @declared, @checkpoints)
+  claim is_well_declared(@graph, @layout, @entries)
+  claim declares_only_when_needed(@graph, @layout, @entries)
+  claim every method {
+    identical(@graph, old @graph) and identical(@layout, old @layout)
+  }
   claim every method except [add_step] { steps_in(@entries) == steps_in(old @entries) }
 
 pub fn plan(graph: Graph, layout: Layout, steps: [Step]) -> List<Entry> {
   claim steps_in(result) == steps
 
+  // A sort or a function is declared before it's needed, again if it was popped, and never twice at
+  // once.
+  claim is_well_declared(graph, layout, result)
+  claim declares_only_when_needed(graph, layout, result)
+
   var planner = Planner { graph, layout }
   planner.entries.reserve(steps.size)
   for at, step in steps {
     invariant steps_in(planner.entries) == steps[..at]
+    invariant identical(planner.graph, graph) and identical(planner.layout, layout)
+    invariant every item: Declaration { not planner.is_new(item) }
 
     if step is :declare(id) | :define(id) | :leave_unnamed(id) | :skip(id) {
       planner.declare_for(layout.terms[id])
@@ -40,46 +55,96 @@ pub fn plan(graph: Graph, layout: Layout, steps: [Step]) -> List<Entry> {
 }
 
 fn Planner.add_step(edit self, step: Step) {
+  proved require every item: Declaration {
+    if Entry.step(step).needs(@graph, @layout, item) {
+      @declared.has(item)
+    } else {
+      not @is_new(item)
+    }
+  }
+
+  claim @entries == old @entries + [:step(step)]
+
   if step is :run(:push) { @checkpoints.push(@declared.size) }
   if step is :run(:pop) {
     kept = @checkpoints.pop() else panic("a Builder refuses a pop that has no push")
-    for at in reverse kept..@declared.size { @declared.swap_remove(@declared.key_at(at)) }
+    forget_after(edit @declared, kept)
   }
 
   @entries.push(:step(step))
 }
 
+fn forget_after(edit declared: Set<Declaration>, kept: Size) {
+  proved require kept <= declared.size
+
+  claim declared.keys() == (old declared).keys()[..kept]
+
+  for at in reverse kept..declared.size { declared.swap_remove(declared.key_at(at)) }
+}
+
 // A binder lists the sort of each variable, even one that nothing inside it uses.
 fn Planner.declare_for(edit self, placed: Placed) {
+  claim every item: Declaration {
+    @has_added(old self, item, item.is_needed_by(@graph, placed))
+  }
+
   node = @graph.nodes[placed.node]
   @declare_sort(node.sort)
   if node.shape is :application(:function(id), _) { @declare_function(id) }
   if node.shape is :quantified(_, variables, _, patterns) {
     @declare_sorts_of(variables)
-    for pattern in patterns { @declare_functions_in(pattern) }
+    @declare_for_patterns(patterns)
   }
 
   if placed.form is :function(parameters) { @declare_sorts_of(parameters) }
 }
 
+fn Planner.declare_for_patterns(edit self, patterns: [Pattern]) {
+  claim every item: Declaration {
+    @has_added(old self, item, item.is_in_patterns(@graph, patterns))
+  }
+
+  for pattern in patterns { @declare_functions_in(pattern) }
+}
+
 // The applications that a pattern spells out have no steps of their own.
 fn Planner.declare_functions_in(edit self, pattern: Pattern) {
+  claim every item: Declaration {
+    @has_added(old self, item, item.is_in_pattern(@graph, pattern.tokens))
+  }
+
   for token in pattern.tokens {
     if token is :open(:function(id)) { @declare_function(id) }
   }
 }
 
 fn Planner.declare_function(edit self, id: FunctionId) {
-  for sort in @graph.functions[id].arguments { @declare_sort(sort) }
+  claim every item: Declaration {
+    @has_added(old self, item, item.is_needed_to_apply(@graph, id))
+  }
+
+  @declare_sorts(@graph.functions[id].arguments)
   @declare_sort(@graph.functions[id].result)
   @declare(:function(id))
 }
 
 fn Planner.declare_sorts_of(edit self, variables: [NodeId]) {
+  claim every item: Declaration {
+    @has_added(old self, item, item.is_in_binder(@graph, variables))
+  }
+
   for id in variables { @declare_sort(@graph.nodes[id].sort) }
 }
 
+fn Planner.declare_sorts(edit self, list: [Sort]) {
+  claim every item: Declaration { @has_added(old self, item, item.is_in_sorts(list)) }
+
+  for sort in list { @declare_sort(sort) }
+}
+
 fn Planner.declare_sort(edit self, sort: Sort) {
+  claim every item: Declaration { @has_added(old self, item, item.is_in_sort(sort)) }
+
   match sort {
     :bool | :int => {}
     :array(index, element) => {
@@ -91,11 +156,11 @@ fn Planner.declare_sort(edit self, sort: Sort) {
 }
 
 fn Planner.declare(edit self, declaration: Declaration) {
-  if @declared.add(declaration) { @entries.push(:declare(declaration)) }
-}
+  proved require every item: Declaration {
+    if Entry.declare(declaration).needs(@graph, @layout, item) { @declared.has(item) }
+  }
 
-pub spec fn steps_in(entries: [Entry]) -> [Step] {
-  last = entries.last() else return []
-  earlier = steps_in(entries[..entries.size - 1])
-  if last is :step(step) { earlier + [step] } else { earlier }
+  claim every item: Declaration { @has_added(old self, item, item == declaration) }
+
+  if @declared.add(declaration) { @entries.push(:declare(declaration)) }
 }

@@ -30,6 +30,7 @@ type Writer {
   claim every id, symbol in @shared_symbols {
     every other, other_symbol in @shared_symbols { other == id or other_symbol != symbol }
   }
+  claim every method { identical(@layout, old @layout) }
   // A variable, a sort or a function keeps its symbol.
   claim every method {
     (old @user_symbols).entry_list().is_prefix_of(@user_symbols.entry_list())
@@ -41,16 +42,15 @@ pub fn write(graph: Graph, layout: Layout, plan: [Entry], logic: Str) -> Output 
       and every other, other_symbol in result.user_symbols { other == id or other_symbol != symbol }
   }
 
-  claim every entry in plan {
-    if entry is :step(:declare(id)) {
-      Int(id) < layout.terms.size and result.user_symbols.has(:variable(layout.terms[id].node))
-    }
-  }
+  claim every entry in plan { has_symbol_for(result.user_symbols, layout, entry) }
 
   var writer = Writer { graph, layout }
   if plan.has(:step(:run(:get_model))) { writer.text.add("(set-option :produce-models true)\n") }
   writer.text.add("(set-logic {logic})\n")
-  for entry in plan {
+  for at, entry in plan {
+    invariant identical(writer.layout, layout)
+    invariant every done in plan[..at] { has_symbol_for(writer.user_symbols, layout, done) }
+
     match entry {
       :declare(declaration) => writer.write_declaration(declaration)
       :step(step) => writer.write_step(step)
@@ -60,7 +60,20 @@ pub fn write(graph: Graph, layout: Layout, plan: [Entry], logic: Str) -> Output 
   Output { text: writer.text, user_symbols: writer.user_symbols }
 }
 
+// Whether whatever an entry declares has a symbol.
+spec fn has_symbol_for(given: Map<Named, Text>, layout: Layout, entry: Entry) -> Bool {
+  match entry {
+    :declare(:sort(name)) => given.has(:sort(name))
+    :declare(:function(id)) => given.has(:function(id))
+    :step(:declare(id)) =>
+      Int(id) < layout.terms.size and given.has(:variable(layout.terms[id].node))
+    :step(_) => true
+  }
+}
+
 fn Writer.write_declaration(edit self, declaration: Declaration) {
+  claim has_symbol_for(@user_symbols, @layout, :declare(declaration))
+
   match declaration {
     :sort(name) => @text.add("(declare-sort {@symbol(:sort(name), name)} 0)\n")
     :function(id) => {
