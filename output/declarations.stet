@@ -82,7 +82,8 @@ fn forget_after(edit declared: Set<Declaration>, kept: Size) {
   for at in reverse kept..declared.size { declared.swap_remove(declared.key_at(at)) }
 }
 
-// A binder lists the sort of each variable, even one that nothing inside it uses.
+// A binder lists the sort of each variable, even one that nothing inside it uses. A call has its
+// quantifier's node, but doesn't write that binder or its patterns.
 fn Planner.declare_for(edit self, placed: Placed) {
   claim every item: Declaration {
     @has_added(old self, item, item.is_needed_by(@graph, placed))
@@ -91,7 +92,7 @@ fn Planner.declare_for(edit self, placed: Placed) {
   node = @graph.nodes[placed.node]
   @declare_sort(node.sort)
   if node.shape is :application(:function(id), _) { @declare_function(id) }
-  if node.shape is :quantified(_, variables, _, patterns) {
+  if placed.form is :plain and node.shape is :quantified(_, variables, _, patterns) {
     @declare_sorts_of(variables)
     @declare_for_patterns(patterns)
   }

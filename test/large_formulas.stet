@@ -11,6 +11,7 @@ type Workload =
   | many_quantifiers
   | wide_quantifier
   | nested_quantifiers
+  | many_calls
   | histories(Size, Order, Binders)
 
 // The order in which the histories use the variables, compared with the order that binds them.
@@ -89,6 +90,14 @@ fn build(workload: Workload) -> Builder {
       body = about_increments(edit smt, xs)
       smt.assert(bind(edit smt, :one_for_each, xs, body))
     }
+    :many_calls => {
+      (y, z) = (smt.variable("y", :int), smt.variable("z", :int))
+      body = smt.and([about_increments(edit smt, xs), smt.less(y, z)])
+      nested = smt.forall(xs, smt.exists([y], body))
+      for round in 0..rounds {
+        smt.assert(smt.forall([z], smt.or([nested, smt.equal(z, smt.int(round))])))
+      }
+    }
     :histories(count, order, binders) => {
       body = about_histories(edit smt, count, reorder(xs, order, count))
       smt.assert(bind(edit smt, binders, xs, body))
@@ -105,6 +114,7 @@ fn workloads() -> List<Workload> {
     :many_quantifiers,
     :wide_quantifier,
     :nested_quantifiers,
+    :many_calls,
     :histories(2, :in_turn, :one_for_all),
   ]
   for order in Order.all {

@@ -63,7 +63,8 @@ spec fn Declaration.is_needed_by(self, graph: Graph, placed: Placed) -> Bool {
       :boolean(_) | :integer(_) | :variable(_) | :application(:operator(_), _) => false
       :application(:function(id), _) => @is_needed_to_apply(graph, id)
       :quantified(_, variables, _, patterns) => {
-        @is_in_binder(graph, variables) or @is_in_patterns(graph, patterns)
+        placed.form is :plain
+          and (@is_in_binder(graph, variables) or @is_in_patterns(graph, patterns))
       }
     }
 }
