@@ -1,5 +1,5 @@
 # smtlib
-A Stet package that writes formulas as SMT-LIB 2.6 scripts, for solvers such as Z3 and cvc5. You build Boolean, integer and array terms, with quantifiers and checkpoints. It checks their types, names the repeated subterms, and puts each declaration where the solver needs it. Running the solver is up to you.
+A Stet package that writes formulas as SMT-LIB 2.6 scripts, for solvers such as Z3 and cvc5. You build Boolean, integer and array terms, with sorts and functions of your own, quantifiers and checkpoints. It checks their types, names the repeated subterms, and puts each declaration where the solver needs it. Running the solver is up to you.
 
 Add it to your project with `stet add DIR local/smtlib`, where DIR is this folder.
 
@@ -40,28 +40,76 @@ fn main() {
 ```
 demo/main.stet is a longer example, with arrays and quantifiers.
 
+## Your own sorts, functions and axioms
+This says that `previous` undoes `next`. Its pattern tells the solver to use that wherever it meets `next` of something.
+
+```stet
+import local/smtlib { Builder, Sort }
+
+fn main() {
+  var smt = Builder()
+  ref = Sort.declared("Ref")
+  next = smt.function("next", [ref], ref)
+  previous = smt.function("previous", [ref], ref)
+
+  r = smt.variable("r", ref)
+  after = smt.apply(next, [r])
+  smt.assert(smt.forall([r], smt.equal(smt.apply(previous, [after]), r), patterns: [[after]]))
+
+  script = smt.script()
+  Console.print(script.text)
+  for symbol, name in script.sorts { Console.print("; {symbol} is {name}") }
+  for symbol, function in script.functions { Console.print("; {symbol} is {function.name}") }
+}
+```
+```smt2
+(set-logic ALL)
+(declare-sort Ref_1 0)
+(declare-fun next_2 (Ref_1) Ref_1)
+(declare-fun previous_3 (Ref_1) Ref_1)
+(assert (forall ((r_4 Ref_1)) (! (= (previous_3 (next_2 r_4)) r_4) :pattern ((next_2 r_4)))))
+
+; Ref_1 is Ref
+; next_2 is next
+; previous_3 is previous
+```
+A sort or a function is declared with the first assertion that needs it, and again if it's needed after a pop. Any text can name one, and the same text can name a variable, a function and a sort at once.
+
+Each pattern is a list of terms. The quantifier is refused unless:
+- each pattern has a term, and its terms together mention every variable that the quantifier binds;
+- each term applies a declared function or reads an array, mentions one of those variables, and holds no quantifier;
+- each term, written out in full, has at most 1,000 applications that mention those variables.
+
 ## A Builder's calls
 | For | Calls |
 |-|-|
-| Variables | `variable(name, sort)`, where a sort is `:bool`, `:int` or `:array(index, element)` |
+| Variables | `variable(name, sort)`, where a sort is `:bool`, `:int`, `:array(index, element)` or `:declared(name)` |
+| Functions | `function(name, [argument sorts], result sort)`, `apply(function, [arguments])` |
 | Literals | `bool`, `int`, `big_int` |
 | Logic | `not`, `and([…])`, `or([…])`, `xor`, `implies` |
 | Terms of any sort | `equal`, `distinct([…])`, `ite`, `sort_of` |
 | Arithmetic | `add([…])`, `multiply([…])`, `subtract`, `negate`, `abs`, `div`, `mod` |
 | Order | `less`, `at_most`, `greater`, `at_least` |
 | Arrays | `select(array, index)`, `store(array, index, value)` |
-| Quantifiers | `forall([variables], body)`, `exists([variables], body)` |
+| Quantifiers | `forall([variables], body)`, `exists([variables], body)`, either of which may take `patterns: [[terms], …]` |
 | Commands | `assert`, `push`, `pop`, `check_sat`, `get_model` |
-| The result | `script()` or `script(logic: "QF_LIA")`, which has the `text`, and a map, `variables`, from each symbol to its variable's `name`, `sort` and `term` |
+| The result | `script()` or `script(logic: "QF_LIA")`, which has the `text` and three maps from its symbols: `variables`, to a `name`, `sort` and `term`; `sorts`, to a name; and `functions`, to a `name`, `arguments`, `result` and `function` |
 
-A call fails with a `Problem` if, for instance, its operands have the wrong sorts or there's no checkpoint to pop. A term stays usable after a pop. A variable can be bound by any number of quantifiers, and used outside them too.
+A call fails with a `Problem` if, for instance, its operands have the wrong sorts or there's no checkpoint to pop. A term or a function stays usable after a pop. A variable can be bound by any number of quantifiers, and used outside them too.
 
 ## Where a shared term goes
 - If it depends on no quantifier around it, it becomes a `define-fun` before the first assertion that needs it. Later assertions use that name until it's popped.
 - Otherwise it becomes a `let` just inside the innermost quantifier that it depends on.
 - Nested quantifiers that are needed under several binders of their variables become one function of those variables, which is called under each binder. Copies of them could grow exponentially. A function has its own copy of each term that depends on its parameters.
+- In a pattern, the parts that mention its quantifier's variables are written in full, with no `let`. Its other parts are shared as usual.
 
-So a term is written again under each binder of its variables, and reuse under many binders can still make a large script. If 200 assertions each bind `x` around the same 200 quantifiers over `y`, and those share one body that uses both, that body is written 40,000 times.
+## Limits
+Each binder and each such function is a scope of its own. So although reuse never makes a script grow exponentially, it can be large in three cases:
+- **A quantifier that holds no others is copied under each binder of its variables,** so growth can be cubic. If 200 assertions each bind `x` around the same 200 quantifiers over `y`, and those share one body that uses both, that body is written 40,000 times. With a body of 200 terms, that's 61 MB from about 1,200 terms.
+- **Each such function has its own copy of a term that depends on a parameter,** even if one binder is around all of their calls. 2,000 functions that share a term of 2,000 parts take 34 MB.
+- **A literal is written in full at each use,** so one of 10,000 digits that's used 10,000 times takes 100 MB.
+
+Patterns have two costs of their own. The limit of 1,000 counts applications and not their operands, so a pattern that repeats a long sum is long too. And a large term that many patterns share is usually searched just once, but may be searched again each time that a variable is free in one pattern and then bound for another.
 
 Otherwise time and memory grow about in step with a formula's size. One of 400,000 terms, nested 300,000 deep, is built and written in under a second, or in a few seconds and up to 1 GB if it also binds 100,000 variables. Ten times that takes from 5 seconds to over half a minute, and 4 GB or more.
 
@@ -69,28 +117,29 @@ Otherwise time and memory grow about in step with a formula's size. One of 400,0
 `script()` first makes a *plan*, which says where each term goes and what's declared or defined before each command, and then writes that plan as text. The spec's three promises are proved of the plan. **That the text follows the plan is only tested.**
 
 Proved of a Builder's calls:
-- The type checker accepts exactly the operands that SMT-LIB's signatures allow, for the operators and operand counts above. Every term in a Builder is well typed, none is stored twice, and every assertion is Boolean.
-- A call that's refused leaves the Builder as it was, and no call changes an earlier term or command.
-- A call is refused exactly when it has the wrong sorts or a term that fails the check below, gives a name a second sort, binds something other than a variable, pops with no checkpoint open, or asks for a model other than straight after a check or another model.
-- Otherwise it returns the term, or adds the one command, that you asked for. That each one-line call, such as `less`, passes on the right operator and operands is only tested, and so is the order of a quantifier's variables.
+- The type checker accepts exactly the operands that SMT-LIB's signatures allow, for the operators and operand counts above, and exactly the arguments in a declared function's signature. Every term in a Builder is well typed, none is stored twice, and every assertion is Boolean.
+- A call that's refused leaves the Builder as it was, and no call changes an earlier term, function or command.
+- A call is refused exactly when it has the wrong sorts or a term or function that fails the check below, gives a variable's name a second sort or a function's a second signature, makes a function with no arguments, binds something other than a variable, has a pattern that breaks the rules above, pops with no checkpoint open, or asks for a model other than straight after a check or another model.
+- Otherwise it returns the term or function, or adds the one command, that you asked for. A quantifier has your patterns in your order, each spelled out just as far as it mentions the bound variables. Which reason a refusal gives is only tested. That each one-line call, such as `less`, passes on the right operator and operands is only tested, and so is the order of a quantifier's variables.
 
-Proved of the plan that `script()` writes from (output/placement/rules.stet and output/schedule/rules.stet have the exact words):
-- It has your commands in order, and each term has the operands that you gave it.
+Proved of the plan that `script()` writes from (the rules.stet files under output/ have the exact words):
+- It has your commands in order, and each term has the operands that you gave it. A quantifier's are its body and the parts of its patterns that aren't spelled out, so the rules below cover those too.
 - **Once per scope.** A term has one copy in each scope that it belongs to, and a compound term that's used twice there gets a name. A quantifier that holds others has just one copy that isn't a call, however many binders share it. No bound on a script's size is proved.
 - **Never lifted.** Wherever a term is used, it belongs to the innermost quantifier around that use which binds one of its variables, or to the top level if there's none. A function's parameters count as such a quantifier. They're just those variables of its body that are bound around at least one of its calls, and each call passes them from the binders around that call.
 - **Declared again.** Each unbound variable and each top-level name that a command needs is introduced before it and hasn't been popped since. None is introduced while the solver still has it.
+- **Sorts and functions.** The same goes for each sort and function that a term, a binder, a pattern or a function's declaration needs. Each is declared just before a term that needs it.
 
-Proved of the symbols and the map:
-- A variable's symbol is a letter followed by letters, digits and underscores. It never changes, and no other variable or shared term has it. No two shared terms have the same name at once.
-- The map has just the symbols that variables were given, including each one that's declared, and leads from each to that variable's name, sort and term.
+Proved of the symbols and the maps:
+- The symbol of a variable, a sort or a function is a letter followed by letters, digits and underscores. It never changes, and no other variable, sort, function or shared term has it. No two shared terms have the same name at once.
+- The maps have just the symbols that were given out, including each one that's declared. They lead from each to its variable's name, sort and term, its sort's name, or its function's name, signature and handle.
 
 The proofs are about calls that return. That `script()` always ends, and never panics, is only tested.
 
 Only tested:
-- The text is well sorted, means the formulas that were built, keeps the three promises and agrees with the map. A separate, strict reader (tests/reader.tests) checks all of that on hundreds of random scripts, with nested arrays, quantifiers, checkpoints and models.
+- The text is well sorted, means the formulas that were built, has each pattern on its quantifier, keeps the three promises and agrees with the maps. A separate, strict reader (tests/reader.tests) checks all of that on hundreds of random scripts, with nested arrays, declared sorts and functions, quantifiers, patterns, checkpoints and models.
 - Reuse doesn't make a script grow exponentially, deep terms don't overflow the stack, and large formulas of several shapes stay within a limit on memory.
-- The example above prints what's shown, and passes `stet prove`, in a project of its own.
+- Each example above prints what's shown, and passes `stet prove`, in a project of its own.
 
 The tests don't run a real solver.
 
-Checked on every call: that the Builder has the term that it's given, by the term's position and a 64-bit hash of it. That different terms get different hashes is only tested, and someone who set out to could make two collide.
+Checked on every call: that the Builder has the term or function that it's given, by its position and a 64-bit hash of it. That different ones get different hashes is only tested, and someone who set out to could make two collide.

@@ -1,5 +1,5 @@
 #!/bin/sh
-# Runs the README's example as a project of its own, and proves it. An importer proves some of this
+# Runs and proves the README's examples in a project of their own. An importer proves some of this
 # package's claims again, and knows less about their callers, so one can fail there and pass here.
 set -eu
 
@@ -7,13 +7,20 @@ package=$PWD
 project=$(mktemp -d)
 trap 'rm -rf "$project"' EXIT
 
-# Prints the README's code block in this language.
-example() { sed -n "/^\`\`\`$1\$/,/^\`\`\`\$/p" "$package/README.md" | grep -v '^```'; }
+# Prints the README's code block that has this language and this number, counting from 1.
+example() {
+  awk -v fence="\`\`\`$1" -v wanted="$2" '
+    /^```/ { is_inside = ($0 == fence && ++seen == wanted); next }
+    is_inside
+  ' "$package/README.md"
+}
 
 stet new "$project/user" tool empty
 cd "$project/user"
 stet add "$package" local/smtlib
-example stet > src/main.stet
-stet prove
-stet run src/main.stet > "$project/printed"
-example smt2 | diff - "$project/printed"
+for number in 1 2; do
+  example stet $number > src/main.stet
+  stet prove
+  stet run src/main.stet > "$project/printed"
+  example smt2 $number | diff - "$project/printed"
+done
