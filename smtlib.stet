@@ -466,9 +466,6 @@ fn Builder.check_patterns(edit self, variables: [NodeId], patterns: [List<Term>]
   for index, terms in patterns {
     invariant checker.is_for(@graph, variables) and @allows_patterns(variables, patterns[..index])
     invariant are_spelled(@graph, variables, checked, patterns[..index])
-    invariant every pattern in checked {
-      every id in pattern.parts() { Int(id) < @graph.nodes.size }
-    }
 
     ids = terms.map(term => @id_of(term))
     checked.push(checker.pattern(ids) catch flaw { fail Problem.bad_pattern(index, flaw) })

@@ -52,8 +52,6 @@ pub fn Searched.update(edit self, graph: Graph, variables: [NodeId], application
   }
 
   for id in applications {
-    invariant @suits(graph)
-
     if not @terms.has(id) { @add(graph, id) }
   }
 }

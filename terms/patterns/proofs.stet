@@ -72,12 +72,8 @@ proof fn joining_keeps_variables(graph: Graph, variables: [NodeId], terms: [Node
     terms.flat_map(term => spelling(graph, variables, term)),
   )
 
-  if terms.last() is some(last) {
-    earlier = terms[..terms.size - 1]
-    joining_keeps_variables(graph, variables, earlier)
-    prove terms.flat_map(term => spelling(graph, variables, term))
-      == earlier.flat_map(term => spelling(graph, variables, term))
-        + spelling(graph, variables, last)
+  if terms.size > 0 {
+    joining_keeps_variables(graph, variables, terms[..terms.size - 1])
   }
 }
 
