@@ -27,7 +27,8 @@ pub Flaw is Shown {
       :term_without_variable => "has a term that mentions none of the bound variables"
       :holds_quantifier => "holds a quantifier"
       :too_large => {
-        "has a term with over {most_applications.with_commas()} applications that mention the bound variables"
+        limit = most_applications.with_commas()
+        "has a term with over {limit} applications that mention the bound variables"
       }
     }
   }
