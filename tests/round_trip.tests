@@ -258,4 +258,7 @@ test "300 long scripts with their own sorts, functions and patterns read back to
   expect lines.count(line => line.contains("(! (let ")) > 100
   expect lines.count(line => line.split_text(":pattern").get(1) is some(rest) and rest.has('$'))
     > 100
+
+  // A program that asks for no values keeps its exact script.
+  expect siphash.siphash13([0; 16], 0, texts.join("")) == 10_829_168_176_203_775_576
 }
