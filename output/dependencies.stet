@@ -1,15 +1,11 @@
-// Works out which variables each term depends on, and which terms have a quantifier in them.
+// Works out which variables each term depends on.
 
 import ../terms/graph { Graph, NodeId, quantifier_parts }
 import ./number_set { Number, NumberSet, Unions }
 
 // Only a variable that some quantifier binds can limit where a term goes, so the sets leave out the
 // rest. They hold positions in `quantified`.
-pub type Dependencies {
-  quantified: Set<NodeId>,
-  pub readonly free: SideTable<NodeId, NumberSet>,
-  pub readonly has_quantifier: SideTable<NodeId, Bool>,
-}
+pub type Dependencies { quantified: Set<NodeId>, pub readonly free: SideTable<NodeId, NumberSet> }
 
 pub spec fn Dependencies.describes(self, graph: Graph) -> Bool {
   (every variable: NodeId { @quantified.has(variable) == graph.is_quantified(variable) })
@@ -17,10 +13,8 @@ pub spec fn Dependencies.describes(self, graph: Graph) -> Bool {
 }
 
 spec fn Dependencies.describes_first(self, graph: Graph, count: Int) -> Bool {
-  @free.items.size == count and @has_quantifier.items.size == count and every term: NodeId {
-    if Int(term) < count {
-      @has_quantifier[term] == graph.has_quantifier(term) and @is_free_set(graph, @free[term], term)
-    }
+  @free.items.size == count and every term: NodeId {
+    if Int(term) < count { @is_free_set(graph, @free[term], term) }
   }
 }
 
@@ -47,7 +41,7 @@ pub spec fn Dependencies.stands_for(
 pub fn Dependencies.new(graph: Graph) -> Dependencies {
   claim result.describes(graph)
 
-  var found = Dependencies { quantified: Set(), free: SideTable(), has_quantifier: SideTable() }
+  var found = Dependencies { quantified: Set(), free: SideTable() }
   for at, node in graph.nodes {
     invariant every variable: NodeId {
       found.quantified.has(variable) == any done in 0..at {
@@ -88,12 +82,6 @@ pub fn Dependencies.new(graph: Graph) -> Dependencies {
 
     prove if node.shape is :quantified(_, _, _, _) { found.is_free_set(graph, free, id) }
     found.free.push(free)
-
-    found.has_quantifier.push(match node.shape {
-      :boolean(_) | :integer(_) | :variable(_) => false
-      :application(_, operands) => operands.any(operand => found.has_quantifier[operand])
-      :quantified(_, _, _, _) => true
-    })
   }
 
   found

@@ -143,7 +143,7 @@ fn Layout.add(edit self, take placed: Placed) -> PlacedId {
 fn Placer.would_multiply(self, node: NodeId) -> Bool {
   @copies[node].size > 1
     and @graph.nodes[node].shape is :quantified(_, _, body, _)
-    and @dependencies.has_quantifier[body]
+    and @graph.holds_quantifier(body)
 }
 
 // Turns a node's copies into calls of a function, whose body is one more copy.

@@ -59,7 +59,7 @@ pub fn quantifier_parts(body: NodeId, patterns: [Pattern]) -> List<NodeId> {
 
 // The fingerprint is a hash of the whole term. It tells this node from one that has the same id in
 // another graph.
-pub data Node { shape: Shape, sort: Sort, fingerprint: u64 }
+pub data Node { shape: Shape, sort: Sort, fingerprint: u64, has_quantifier: Bool }
 
 pub type Graph {
   pub readonly nodes: List<Node> = [],
@@ -70,6 +70,9 @@ pub type Graph {
   // Every term is well sorted, and comes after the terms that it's made of.
   claim every at, node in @nodes {
     is_well_sorted(node.shape, node.sort, @functions, @nodes, at)
+  }
+  claim every node in @nodes {
+    node.has_quantifier == is_or_holds_quantifier(node.shape, @nodes)
   }
   claim every shape, id in @ids { Int(id) < @nodes.size and @nodes[id].shape == shape }
   claim every at, node in @nodes { @ids.get(node.shape) is some(id) and Int(id) == at }
@@ -112,10 +115,24 @@ pub fn Graph.intern(edit self, take shape: Shape, take sort: Sort) -> NodeId {
 
   if @find(shape) is some(id) { return id }
 
-  @nodes.push(Node { shape, sort, fingerprint: @fingerprint(shape, sort) })
+  has_quantifier = match shape {
+    :boolean(_) | :integer(_) | :variable(_) => false
+    :application(_, operands) => operands.any(operand => @nodes[operand].has_quantifier)
+    :quantified(_, _, _, _) => true
+  }
+
+  @nodes.push(Node { shape, sort, fingerprint: @fingerprint(shape, sort), has_quantifier })
   id = NodeId.at(@nodes, @nodes.size - 1)
   @ids.put(shape, id)
   id
+}
+
+// Whether a term is a quantifier or has one inside it. This takes no search, however large it is.
+pub fn Graph.holds_quantifier(self, term: NodeId) -> Bool {
+  claim result == @has_quantifier(term)
+
+  proof flags_are_right(self, term)
+  @nodes[term].has_quantifier
 }
 
 fn Graph.fingerprint(self, shape: Shape, sort: Sort) -> u64 {
@@ -222,5 +239,29 @@ pub spec fn Graph.has_quantifier(self, term: NodeId) -> Bool {
     :boolean(_) | :integer(_) | :variable(_) => false
     :application(_, operands) => any operand in operands { @has_quantifier(operand) }
     :quantified(_, _, _, _) => true
+  }
+}
+
+spec fn is_or_holds_quantifier(shape: Shape, nodes: [Node]) -> Bool {
+  match shape {
+    :boolean(_) | :integer(_) | :variable(_) => false
+    :application(_, operands) => {
+      any id in operands { nodes.get(Int(id)) is some(node) and node.has_quantifier }
+    }
+    :quantified(_, _, _, _) => true
+  }
+}
+
+proof fn flags_are_right(graph: Graph, term: NodeId) {
+  decreases Int(term)
+
+  claim if graph.nodes.get(Int(term)) is some(node) {
+    node.has_quantifier == graph.has_quantifier(term)
+  }
+
+  if graph.nodes.get(Int(term)) is some(node) and node.shape is :application(_, operands) {
+    prove every id in operands { graph.nodes[id].has_quantifier == graph.has_quantifier(id) } by {
+      flags_are_right(graph, id)
+    }
   }
 }
