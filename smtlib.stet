@@ -41,6 +41,9 @@ pub type Problem =
   | bad_pattern(Size, PatternFlaw)  // A pattern's index in its list, and what's wrong with it.
   | no_checkpoint
   | model_without_check
+  | value_without_check
+  | no_terms
+  | value_of_quantifier(Size)  // The index in its list of a term that holds a quantifier.
 
 pub type PatternFlaw = Flaw
 
@@ -59,6 +62,11 @@ Problem is Shown {
       :bad_pattern(index, flaw) => "the pattern at index {index} {flaw}"
       :no_checkpoint => "there's no checkpoint to pop"
       :model_without_check => "a model can only be asked for straight after a check"
+      :value_without_check =>
+        "values can only be asked for straight after a check, or a request for a model or values"
+      :no_terms => "a request for values needs at least one term"
+      :value_of_quantifier(index) =>
+        "the term at index {index} holds a quantifier, so its value can't be asked for"
     }
   }
 }
@@ -113,7 +121,7 @@ pub type Builder {
       and (old @graph.functions).is_prefix_of(@graph.functions)
       and (old @commands).is_prefix_of(@commands)
   }
-  claim every pub method except [assert, push, pop, check_sat, get_model] {
+  claim every pub method except [assert, push, pop, check_sat, get_model, get_value] {
     @commands == old @commands
   }
 
@@ -325,14 +333,46 @@ pub fn Builder.check_sat(edit self) {
   @commands.push(:check_sat)
 }
 
-// Asks the solver for the values that it found. Any other command makes it discard them, so this
-// has to come straight after `check_sat`.
+// Asks the solver for all the values that it found. This has to come straight after `check_sat`,
+// `get_model` or `get_value`, since any other command makes the solver discard them.
 pub fn Builder.get_model(edit self) fails Problem {
-  claim succeeds == ((old @commands).last() is some(:check_sat | :get_model))
+  claim succeeds == ((old @commands).last() is some(:check_sat | :get_model | :get_value(_)))
   claim if succeeds { @commands == old @commands + [:get_model] }
 
-  if @commands.last() is not some(:check_sat | :get_model) { fail Problem.model_without_check }
+  if not @has_model() { fail Problem.model_without_check }
   @commands.push(:get_model)
+}
+
+// Asks the solver for the values of one or more terms, which it gives in this order. They may have
+// any sorts, and needn't be in any assertion, but can't hold a quantifier. This is allowed just
+// where `get_model` is.
+pub fn Builder.get_value(edit self, terms: [Term]) fails Problem {
+  spec before = old self
+
+  claim succeeds
+    == (before.commands.last() is some(:check_sat | :get_model | :get_value(_))
+      and terms.size > 0
+      and every term in terms {
+        before.has(term) and not before.graph.has_quantifier(term.id)
+      })
+
+  claim if succeeds {
+    @commands == old @commands + [:get_value(terms.map(term => term.id))]
+  }
+
+  if not @has_model() { fail Problem.value_without_check }
+  if terms.is_empty() { fail Problem.no_terms }
+  ids = terms.map(term => @id_of(term))
+  if ids.find_where(id => @graph.holds_quantifier(id)) is some(index) {
+    fail Problem.value_of_quantifier(index)
+  }
+
+  @commands.push(:get_value(ids))
+}
+
+// Whether the solver still has what a check found.
+fn Builder.has_model(self) -> Bool {
+  @commands.last() is some(last) and (last is :check_sat or last.is_request())
 }
 
 // Writes the commands so far as a whole script. It's left to the solver to check that the formulas
@@ -355,8 +395,7 @@ pub fn Builder.script(self, logic: Logic = "ALL") -> Script {
 
   claim @is_described_by(result)
 
-  formulas = @commands.filter_map(command => if command is :assert(id) { some(id) } else { none })
-  layout = placement.place(@graph, formulas)
+  layout = placement.place(@graph, @commands.flat_map(command => command.terms()))
   plan = declarations.plan(@graph, layout, schedule.steps(@graph, layout, @commands))
   output = writer.write(@graph, layout, plan, logic)
   var script = Script { text: "", variables: Map() }

@@ -5,7 +5,19 @@ part schedule/rules, schedule/proofs
 import ../terms/graph { Graph, NodeId }
 import ./placement { Layout, PlacedId }
 
-pub type Command = assert(NodeId) | push | pop | check_sat | get_model
+pub type Command = assert(NodeId) | push | pop | check_sat | get_model | get_value(List<NodeId>)
+
+// Whether a command asks for something that the last check found.
+pub fn Command.is_request(self) -> Bool { self is :get_model | :get_value(_) }
+
+// The terms that a command writes, in their order.
+pub fn Command.terms(self) -> List<NodeId> {
+  match self {
+    :assert(id) => [id]
+    :get_value(ids) => ids
+    :push | :pop | :check_sat | :get_model => []
+  }
+}
 
 // How many checkpoints are open after these commands.
 pub spec fn depth_after(commands: [Command]) -> Int {
@@ -36,7 +48,7 @@ type Schedule {
   claim every method {
     identical(@graph, old @graph) and identical(@layout, old @layout)
   }
-  claim every method except [run] { commands_in(@steps) == commands_in(old @steps) }
+  claim every method except [run, run_together] { commands_in(@steps) == commands_in(old @steps) }
 
 pub fn steps(graph: Graph, layout: Layout, commands: [Command]) -> List<Step> {
   proved require layout.is_acyclic()
@@ -50,17 +62,26 @@ pub fn steps(graph: Graph, layout: Layout, commands: [Command]) -> List<Step> {
   // With that, this says that no compound term at the top level is written twice in one scope.
   claim names_shared_terms(layout, result)
 
-  var schedule = Schedule { graph, layout }
-  for at, command in commands {
+  var schedule = Schedule { graph, layout }, start = 0
+  while start < commands.size {
     invariant identical(schedule.graph, graph) and identical(schedule.layout, layout)
-    invariant commands_in(schedule.steps) == commands[..at]
+    invariant commands_in(schedule.steps) == commands[..start]
     invariant names_shared_terms(layout, schedule.steps)
 
-    if command is :assert(id) { schedule.introduce_all(layout.root(id)) }
-    schedule.run(command)
+    var end = start + 1
+    while end < commands.size and commands[end].is_request() { end += 1 }
+    schedule.run_together(commands[start..end])
+    start = end
   }
 
   schedule.steps
+}
+
+// Runs a command and any requests that follow it. A declaration or a definition would make the
+// solver discard what a check found, so all that they need goes before the first.
+fn Schedule.run_together(edit self, commands: [Command]) {
+  @introduce_all(commands.flat_map(command => command.terms()).map(id => @layout.root(id)))
+  for command in commands { @run(command) }
 }
 
 fn Schedule.run(edit self, command: Command) {
@@ -74,7 +95,7 @@ fn Schedule.run(edit self, command: Command) {
       kept = @checkpoints.pop() else panic("a Builder refuses a pop that has no push")
       forget_after(edit @introduced, kept)
     }
-    :assert(_) | :check_sat | :get_model => {}
+    :assert(_) | :check_sat | :get_model | :get_value(_) => {}
   }
 
   @steps.push(:run(command))
@@ -92,21 +113,21 @@ fn forget_after(edit introduced: Map<PlacedId, Size>, kept: Size) {
 
 type Visit = enter(PlacedId) | leave(PlacedId)
 
-// Introduces the parts of a term that the solver doesn't have yet, each before the terms that use
-// it. This keeps its own stack, since a term can be deeper than the call stack.
-fn Schedule.introduce_all(edit self, root: PlacedId) {
+// Introduces the parts of some terms that the solver doesn't have yet, each before the terms that
+// use it. This keeps its own stack, since a term can be deeper than the call stack.
+fn Schedule.introduce_all(edit self, roots: [PlacedId]) {
   proved require @layout.is_acyclic() and names_shared_terms(@layout, @steps)
 
-  claim @introduced.has(root) and @will_name_shared_terms([], root)
+  claim (every root in roots { @introduced.has(root) }) and @will_name_shared_terms([], roots)
 
-  var visits: List<Visit> = [:enter(root)]
+  var visits = roots.reversed().map(root => Visit.enter(root))
   while visits.pop() is some(visit) {
     invariant identical(@graph, old @graph) and identical(@layout, old @layout)
     invariant commands_in(@steps) == commands_in(old @steps)
-    invariant @can_finish(visits) and @will_have(root, visits, 0)
-    invariant @will_name_shared_terms(visits, root)
+    invariant @can_finish(visits) and every root in roots { @will_have(root, visits, 0) }
+    invariant @will_name_shared_terms(visits, roots)
 
-    prove @will_name_shared_terms(visits + [visit], root)
+    prove @will_name_shared_terms(visits + [visit], roots)
     match visit {
       :enter(id) if @introduced.has(id) => @use_again(id)
       :enter(id) => plan_visits(@layout, id, edit visits)

@@ -45,7 +45,10 @@ pub fn write(graph: Graph, layout: Layout, plan: [Entry], logic: Str) -> Output 
   claim every entry in plan { has_symbol_for(result.user_symbols, layout, entry) }
 
   var writer = Writer { graph, layout }
-  if plan.has(:step(:run(:get_model))) { writer.text.add("(set-option :produce-models true)\n") }
+  if plan.any(entry => entry is :step(:run(command)) and command.is_request()) {
+    writer.text.add("(set-option :produce-models true)\n")
+  }
+
   writer.text.add("(set-logic {logic})\n")
   for at, entry in plan {
     invariant identical(writer.layout, layout)
@@ -116,6 +119,15 @@ fn Writer.write_command(edit self, command: Command) {
     :pop => @text.add("(pop 1)\n")
     :check_sat => @text.add("(check-sat)\n")
     :get_model => @text.add("(get-model)\n")
+    :get_value(ids) => {
+      @text.add("(get-value ")
+      start = @text.size
+      for id in ids { @write_term(:operand(@layout.root(id))) }
+
+      // Each term has a space before it. The list opens in place of the first.
+      @text.replace_range(start, start + 1, "(")
+      @text.add("))\n")
+    }
   }
 }
 

@@ -34,6 +34,8 @@ test "another builder's term is refused wherever a call takes a term" {
   expect ours.and([foreign]) fails :foreign_term
   expect ours.distinct([foreign]) fails :foreign_term
   expect ours.ite(p, p, foreign) fails :foreign_term
+  ours.check_sat()
+  expect ours.get_value([p, foreign]) fails :foreign_term
 }
 
 test "another builder's variable isn't mistaken for ours of the same name and another sort" {

@@ -51,15 +51,15 @@ spec fn Schedule.will_have(self, id: PlacedId, visits: [Visit], first: Int) -> B
 }
 
 // Whether each unnamed term will have one use at most, once the terms that are waiting to be left
-// are introduced and the root is asserted. A use that's yet to be entered doesn't count, since
+// are introduced and the roots are used. A use that's yet to be entered doesn't count, since
 // entering it will name the term.
-spec fn Schedule.will_name_shared_terms(self, visits: [Visit], root: PlacedId) -> Bool {
+spec fn Schedule.will_name_shared_terms(self, visits: [Visit], roots: [PlacedId]) -> Bool {
   (every id: PlacedId {
-    @introduced.has(id) or coming_uses(@layout, visits, root, id) <= 0
+    @introduced.has(id) or coming_uses(@layout, visits, roots, id) <= 0
   })
     and every at, step in @steps {
       if step is :leave_unnamed(id) {
-        coming = if @introduced.get(id) == at { coming_uses(@layout, visits, root, id) } else { 0 }
+        coming = if @introduced.get(id) == at { coming_uses(@layout, visits, roots, id) } else { 0 }
         use_count(@layout, @steps, id, at) + coming <= 1
       }
     }
@@ -68,17 +68,17 @@ spec fn Schedule.will_name_shared_terms(self, visits: [Visit], root: PlacedId) -
 // Whether that's still so once this visit is off the top of the stack.
 spec fn Schedule.has_made_visit(self, earlier: Schedule, visit: Visit) -> Bool {
   every visits: List<Visit> {
-    every root: PlacedId {
-      if earlier.will_name_shared_terms(visits + [visit], root) {
-        @will_name_shared_terms(visits, root)
+    every roots: List<PlacedId> {
+      if earlier.will_name_shared_terms(visits + [visit], roots) {
+        @will_name_shared_terms(visits, roots)
       }
     }
   }
 }
 
-// The uses of a term by the root's assertion and the waiting terms, less those that have a visit.
-spec fn coming_uses(layout: Layout, visits: [Visit], root: PlacedId, id: PlacedId) -> Int {
-  (if id == root { 1 } else { 0 }) + visits.sum(visit => visit.coming_uses(layout, id))
+// The uses of a term by the coming commands and the waiting terms, less those that have a visit.
+spec fn coming_uses(layout: Layout, visits: [Visit], roots: [PlacedId], id: PlacedId) -> Int {
+  roots.count_of(id) + visits.sum(visit => visit.coming_uses(layout, id))
 }
 
 spec fn Visit.coming_uses(self, layout: Layout, id: PlacedId) -> Int {

@@ -66,6 +66,7 @@ spec fn Step.needs(self, layout: Layout) -> [PlacedId] {
   match self {
     :declare(id) | :define(id) | :leave_unnamed(id) | :skip(id) => layout.operands_of(id)
     :run(:assert(formula)) if layout.find_root(formula) is some(root) => [root]
+    :run(:get_value(terms)) => terms.filter_map(term => layout.find_root(term))
     :run(_) => []
   }
 }
