@@ -71,7 +71,7 @@ type Reader {
   is_parameter_needed: Map<(Text, Text), Bool> = Map(),
 }
 
-// Returns the script's assertions, pushes, pops, checks and requests for a model, in order.
+// Returns the script's assertions, pushes, pops, checks and requests, in order.
 pub fn read_back(script: Script) -> List<Text> {
   var reader = Reader { script }, commands = List<Text>()
   var input = scan.new(script.text)
@@ -101,6 +101,10 @@ pub fn read_back(script: Script) -> List<Text> {
 
 fn Reader.run(edit self, command: Expression) -> Text? {
   :list([:atom(name), ..]) = command else fail Flaw.malformed("{command}")
+  if @mode is :checked and name is not "get-model" | "get-value" {
+    @check_declarations_were_needed()
+  }
+
   @mode = @mode_after(name) else fail Flaw.out_of_order(name)
 
   match command {
@@ -111,6 +115,11 @@ fn Reader.run(edit self, command: Expression) -> Text? {
       return meaning.text
     }
     :list([:atom("check-sat" | "get-model")]) => return name
+    :list([:atom("get-value"), :list(terms)]) if not terms.is_empty() => {
+      asked = terms.map(term => @meaning_of(term).text).join(" ")
+      if has_quantifier(asked) { fail Flaw.malformed("{command}") }
+      return "get-value ({asked})"
+    }
     :list([:atom("push"), :atom("1")]) => {
       @outer_levels.push(@level)
       return "push"
@@ -146,12 +155,14 @@ fn Reader.run(edit self, command: Expression) -> Text? {
   none
 }
 
+pub fn has_quantifier(term: Str) -> Bool { term.contains("(forall") or term.contains("(exists") }
+
 fn Reader.mode_after(self, command: Str) -> Mode? {
   match (command, @mode) {
     ("set-option", :starting) => :starting
     ("set-logic", :starting) => :asserting
-    ("get-model", :checked) if @produces_models => :checked
-    ("set-option" | "set-logic" | "get-model", _) | (_, :starting) => none
+    ("get-model" | "get-value", :checked) if @produces_models => :checked
+    ("set-option" | "set-logic" | "get-model" | "get-value", _) | (_, :starting) => none
     ("check-sat", _) => :checked
     else => :asserting
   }
@@ -162,7 +173,8 @@ fn Reader.begin_declaration(edit self, symbol: Str) {
   @declarations.add(@entries.size)
 }
 
-// A declaration comes with the first assertion that needs it, and no sooner.
+// A declaration comes with the first assertion that needs it, or with the check before the first
+// request that does, and no sooner.
 fn Reader.check_declarations_were_needed(self) {
   for at in @declarations {
     if @entries[at].uses_owed > 0 { fail Flaw.not_needed(@entries[at].symbol) }
@@ -452,6 +464,19 @@ test "the reader rejects commands that a solver isn't ready for" {
   expect read_commands("{logic} {models}") fails :out_of_order("set-option")
   expect read_commands("{logic} (check-sat) (get-model)") fails :out_of_order("get-model")
   expect read_commands("{models} {logic} (check-sat) (push 1) (get-model)") fails :out_of_order(_)
+}
+
+test "the reader wants a request for values to be legal, and to come while there's a model" {
+  start = "(set-option :produce-models true) (set-logic ALL) (check-sat)"
+  expect read_commands("{start} (get-value (1 true)) (get-model)")
+    == ["check-sat", "get-value (1 true)", "get-model"]
+  expect read_commands("(set-logic ALL) (check-sat) (get-value (1))") fails :out_of_order(_)
+  expect read_commands(
+    "{start} (define-fun a () Int (- 1 2)) (get-value (a a))"
+  ) fails :out_of_order("get-value")
+  expect read_commands("{start} (get-value (x))") fails :not_in_scope("x")
+  expect read_commands("{start} (get-value ())") fails :malformed(_)
+  expect read_with_x("{declare_x} (check-sat) (assert x)") fails :not_needed("x")
 }
 
 fn read_with_sort(text: Str) -> List<Text> {

@@ -26,10 +26,11 @@ type Session {
   commands: List<Text> = [],
   // Whether it also uses declared sorts, declared functions and patterns.
   has_own_theory: Bool = false,
+  asks_for_values: Bool = false,
 }
 
-fn Session.new(seed: Int, has_own_theory: Bool) -> Session {
-  var session = Session { rng: random.new(seed), has_own_theory }
+fn Session.new(seed: Int, has_own_theory: Bool, asks_for_values: Bool) -> Session {
+  var session = Session { rng: random.new(seed), has_own_theory, asks_for_values }
   variables: List<(Text, Sort)> = [
     ("x", :int),
     ("x_1", :int),
@@ -140,8 +141,10 @@ fn Session.apply(edit self, arguments: [Sample], sort: Sort) -> Sample {
 fn Session.pattern_for(edit self, variables: [Sample]) -> List<Sample> {
   variables.map(variable => {
     other = @pick(@pick_sort())
-    has_quantifier = other.text.contains("(forall") or other.text.contains("(exists")
-    @apply([if has_quantifier { variable } else { other }, variable], @pick_sort())
+    @apply(
+      [if reader.has_quantifier(other.text) { variable } else { other }, variable],
+      @pick_sort(),
+    )
   })
 }
 
@@ -172,8 +175,12 @@ fn Session.add_unused_quantifier(edit self) {
   _ = @smt.forall(unused, @smt.bool(true))
 }
 
+fn Session.has_model(self) -> Bool {
+  @commands.last() is some(last) and (last == "check-sat" or last.starts_with("get-"))
+}
+
 fn Session.ask_for_model(edit self) {
-  if @commands.last() is some("check-sat" | "get-model") {
+  if @has_model() {
     @smt.get_model()
     @commands.push("get-model")
   } else {
@@ -181,7 +188,24 @@ fn Session.ask_for_model(edit self) {
   }
 }
 
+fn Session.ask_for_values(edit self) {
+  asked = List.filled_by(@rng.below(5), _ => @pick(@pick_sort()))
+  terms = asked.map(sample => sample.term)
+  if not @has_model() {
+    expect @smt.get_value(terms) fails :value_without_check
+  } else if asked.is_empty() {
+    expect @smt.get_value(terms) fails :no_terms
+  } else if asked.find_where(sample => reader.has_quantifier(sample.text)) is some(index) {
+    expect @smt.get_value(terms) fails :value_of_quantifier(found) and found == index
+  } else {
+    @smt.get_value(terms)
+    @commands.push("get-value ({asked.map(sample => sample.text).join(" ")})")
+  }
+}
+
 fn Session.step(edit self) {
+  if @asks_for_values and @rng.chance(if @has_model() { 0.5 } else { 0.05 }) { @ask_for_values() }
+
   match @rng.below(22) {
     0 => {
       @smt.push()
@@ -212,8 +236,13 @@ fn Session.step(edit self) {
 }
 
 // Returns the script's text.
-fn expect_round_trip(seed: Int, step_count: Int, has_own_theory: Bool = false) -> Text {
-  var session = Session(seed, has_own_theory)
+fn expect_round_trip(
+  seed: Int,
+  step_count: Int,
+  has_own_theory: Bool = false,
+  asks_for_values: Bool = false,
+) -> Text {
+  var session = Session(seed, has_own_theory, asks_for_values)
   for _ in 0..step_count { session.step() }
   script = session.smt.script()
   expect reader.read_back(script) == session.commands
@@ -228,6 +257,7 @@ fn expect_round_trip(seed: Int, step_count: Int, has_own_theory: Bool = false) -
 test "a script reads back as the formulas that were built" (seed: Int, step_count: u8) {
   _ = expect_round_trip(seed, step_count)
   _ = expect_round_trip(seed, step_count, has_own_theory: true)
+  _ = expect_round_trip(seed, step_count, has_own_theory: true, asks_for_values: true)
 }
 
 test "300 long scripts read back as the formulas that were built" {
@@ -261,4 +291,27 @@ test "300 long scripts with their own sorts, functions and patterns read back to
 
   // A program that asks for no values keeps its exact script.
   expect siphash.siphash13([0; 16], 0, texts.join("")) == 10_829_168_176_203_775_576
+}
+
+test "300 long scripts that ask for values read back too" {
+  set_time_limit(120s)
+  texts = List.filled_by(300, seed => {
+    expect_round_trip(seed, 200, has_own_theory: true, asks_for_values: true)
+  })
+
+  // The hard cases here are requests that follow each other or a model, that use a name, or that
+  // need something declared or defined before their check.
+  lines = texts.flat_map(text => text.lines())
+  pairs = List.filled_by(lines.size - 1, at => (lines[at], lines[at + 1]))
+  for (first, second) in [
+    ("(get-value", "(get-value"),
+    ("(get-value", "(get-model"),
+    ("(get-model", "(get-value"),
+    ("(declare-fun", "(check-sat"),
+    ("(define-fun", "(check-sat"),
+  ] {
+    expect pairs.count(((a, b)) => a.starts_with(first) and b.starts_with(second)) > 100
+  }
+
+  expect lines.count(line => line.starts_with("(get-value") and line.has('$')) > 100
 }
