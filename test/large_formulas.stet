@@ -13,10 +13,14 @@ type Workload =
   | nested_quantifiers
   | many_calls
   | histories(Size, Order, Binders)
+  | values(Requests)
 
 // The order in which the histories use the variables, compared with the order that binds them.
 type Order = in_turn | a_range_each | shuffled
 type Binders = one_for_all | one_for_each
+
+// How the memory after each round is asked for.
+type Requests = all_at_once | after_one_check | after_a_check_each
 
 const rounds = 100_000
 const most_bytes_per_round = 250
@@ -72,6 +76,22 @@ fn bind(edit smt: Builder, binders: Binders, variables: [Term], body: Term) -> T
   }
 }
 
+// Each memory holds all the earlier ones, and no assertion mentions any of them.
+fn ask_for_memories(edit smt: Builder, requests: Requests, addresses: [Term]) {
+  var memory = smt.variable("memory", :array(:int, :int))
+  memories = addresses.map(address => {
+    memory = increment(edit smt, memory, address)
+    memory
+  })
+
+  smt.check_sat()
+  if requests is :all_at_once { return smt.get_value(memories) }
+  for each_memory in memories {
+    smt.get_value([each_memory])
+    if requests is :after_a_check_each { smt.check_sat() }
+  }
+}
+
 fn build(workload: Workload) -> Builder {
   var smt = Builder()
   xs = List.filled_by(rounds, number => smt.variable("x{number}", :int))
@@ -102,6 +122,7 @@ fn build(workload: Workload) -> Builder {
       body = about_histories(edit smt, count, reorder(xs, order, count))
       smt.assert(bind(edit smt, binders, xs, body))
     }
+    :values(requests) => ask_for_memories(edit smt, requests, xs)
   }
 
   smt
@@ -121,6 +142,7 @@ fn workloads() -> List<Workload> {
     for binders in Binders.all { all.push(:histories(4, order, binders)) }
   }
 
+  for requests in Requests.all { all.push(:values(requests)) }
   all
 }
 
