@@ -112,6 +112,7 @@ pub type Builder {
       Int(id) < @graph.nodes.size and @graph.nodes[id].sort is :bool
     }
   }
+  claim schedule.asks_in_time(@commands)
   claim every pub method {
     if fails { identical(self, old self) }
   }
@@ -552,9 +553,7 @@ spec fn Builder.is_good_plan(self, layout: Layout, plan: [Entry]) -> Bool {
   steps = declarations.steps_in(plan)
   has_the_commands = schedule.commands_in(steps) == @commands
     and layout.mirrors(@graph)
-    and every command in @commands {
-      if command is :assert(id) { layout.has_root(id) }
-    }
+    and every command in @commands { command.is_placed(layout) }
 
   writes_once_per_scope = layout.has_one_copy_per_home()
     and layout.lets_are_right(@graph)
@@ -567,7 +566,11 @@ spec fn Builder.is_good_plan(self, layout: Layout, plan: [Entry]) -> Bool {
     and declarations.declares_only_when_needed(@graph, layout, plan)
     and every step in steps { step.suits_its_term(@graph, layout) }
 
-  has_the_commands and writes_once_per_scope and never_lifts and declares_what_it_needs
+  has_the_commands
+    and writes_once_per_scope
+    and never_lifts
+    and declares_what_it_needs
+    and declarations.keeps_models(plan)
 }
 
 // Whether each entry in the maps has the name and the sorts that go with its handle.

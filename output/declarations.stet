@@ -36,6 +36,9 @@ pub fn plan(graph: Graph, layout: Layout, steps: [Step]) -> List<Entry> {
   // once.
   claim is_well_declared(graph, layout, result)
   claim declares_only_when_needed(graph, layout, result)
+  claim if schedule.keeps_models(steps) { keeps_models(result) } by {
+    declaring_keeps_models(graph, layout, result)
+  }
 
   var planner = Planner { graph, layout }
   planner.entries.reserve(steps.size)

@@ -44,6 +44,7 @@ type Schedule {
   claim agrees(solver_after(@steps), @introduced, @checkpoints)
   claim every id, at in @introduced { at < @steps.size and @steps[at].term() == id }
   claim is_well_scoped(@layout, @steps)
+  claim keeps_models(@steps)
   claim every step in @steps { step.suits_its_term(@graph, @layout) }
   claim every method {
     identical(@graph, old @graph) and identical(@layout, old @layout)
@@ -51,9 +52,9 @@ type Schedule {
   claim every method except [run, run_together] { commands_in(@steps) == commands_in(old @steps) }
 
 pub fn steps(graph: Graph, layout: Layout, commands: [Command]) -> List<Step> {
-  proved require layout.is_acyclic()
+  proved require layout.is_acyclic() and asks_in_time(commands)
 
-  claim commands_in(result) == commands
+  claim commands_in(result) == commands and keeps_models(result)
 
   // A variable is declared before it's needed, again if it was popped, and never twice at once.
   claim is_well_scoped(layout, result)
@@ -65,7 +66,8 @@ pub fn steps(graph: Graph, layout: Layout, commands: [Command]) -> List<Step> {
   var schedule = Schedule { graph, layout }, start = 0
   while start < commands.size {
     invariant identical(schedule.graph, graph) and identical(schedule.layout, layout)
-    invariant commands_in(schedule.steps) == commands[..start]
+    invariant 0 <= start <= commands.size and commands_in(schedule.steps) == commands[..start]
+    invariant start == commands.size or not commands[start].needs_model()
     invariant names_shared_terms(layout, schedule.steps)
 
     var end = start + 1
@@ -80,14 +82,52 @@ pub fn steps(graph: Graph, layout: Layout, commands: [Command]) -> List<Step> {
 // Runs a command and any requests that follow it. A declaration or a definition would make the
 // solver discard what a check found, so all that they need goes before the first.
 fn Schedule.run_together(edit self, commands: [Command]) {
-  @introduce_all(commands.flat_map(command => command.terms()).map(id => @layout.root(id)))
-  for command in commands { @run(command) }
+  proved require @layout.is_acyclic() and names_shared_terms(@layout, @steps)
+  proved require asks_in_time(commands) and every command in commands[1..] { command.needs_model() }
+
+  claim commands_in(@steps) == commands_in(old @steps) + commands
+  claim names_shared_terms(@layout, @steps)
+
+  @introduce_all(roots_of(@layout, commands))
+  for at, command in commands {
+    invariant identical(@graph, old @graph) and identical(@layout, old @layout)
+    invariant commands_in(@steps) == commands_in(old @steps) + commands[..at]
+    invariant at == 0 or @steps.last() == :run(commands[at - 1])
+    invariant @is_ready_for(needs_of(@layout, commands[at..]))
+
+    spec later = needs_of(@layout, commands[at + 1..])
+    prove needs_of(@layout, commands[at..]) == Step.run(command).needs(@layout) + later
+    @run(command)
+  }
+}
+
+fn roots_of(layout: Layout, commands: [Command]) -> List<PlacedId> {
+  claim result == needs_of(layout, commands)
+
+  var roots = List<PlacedId>()
+  for at, command in commands {
+    invariant roots == needs_of(layout, commands[..at])
+
+    own = command.terms().map(id => layout.root(id))
+    prove own == Step.run(command).needs(layout)
+    roots.append(own)
+  }
+
+  roots
 }
 
 fn Schedule.run(edit self, command: Command) {
   proved require every id in Step.run(command).needs(@layout) { @introduced.has(id) }
+  proved require if command.needs_model() {
+    @steps.last() is some(:run(last)) and last.leaves_model()
+  }
 
   claim @steps == old @steps + [:run(command)]
+  claim every later: List<PlacedId> {
+    if command is not :pop and (old self).is_ready_for(Step.run(command).needs(@layout) + later) {
+      @is_ready_for(later)
+    }
+  }
 
   match command {
     :push => @checkpoints.push(@introduced.size)
@@ -118,7 +158,7 @@ type Visit = enter(PlacedId) | leave(PlacedId)
 fn Schedule.introduce_all(edit self, roots: [PlacedId]) {
   proved require @layout.is_acyclic() and names_shared_terms(@layout, @steps)
 
-  claim (every root in roots { @introduced.has(root) }) and @will_name_shared_terms([], roots)
+  claim @is_ready_for(roots)
 
   var visits = roots.reversed().map(root => Visit.enter(root))
   while visits.pop() is some(visit) {

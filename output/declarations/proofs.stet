@@ -25,3 +25,18 @@ spec fn Planner.has_added(self, earlier: Planner, item: Declaration, is_needed: 
   @declared.has(item) == (earlier.declared.has(item) or is_needed)
     and @is_new(item) == (earlier.is_new(item) or (is_needed and not earlier.declared.has(item)))
 }
+
+// A request needs no declaration of its own, so none can come just before it.
+proof fn declaring_keeps_models(graph: Graph, layout: Layout, entries: [Entry]) {
+  require declares_only_when_needed(graph, layout, entries)
+  require schedule.keeps_models(steps_in(entries))
+  decreases entries.size
+
+  claim keeps_models(entries)
+
+  if entries.size > 0 {
+    earlier = entries[..entries.size - 1]
+    declaring_keeps_models(graph, layout, earlier)
+    prove if earlier.last() is some(:declare(new)) { solver_after(earlier).newest.has(new) }
+  }
+}

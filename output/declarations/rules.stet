@@ -44,6 +44,16 @@ pub spec fn declares_only_when_needed(graph: Graph, layout: Layout, entries: [En
   }
 }
 
+// Whether each request comes straight after a check or another request, with nothing in between
+// that would make the solver discard what it found.
+pub spec fn keeps_models(entries: [Entry]) -> Bool {
+  every at, entry in entries {
+    if entry is :step(:run(command)) and command.needs_model() {
+      at > 0 and entries[at - 1] is :step(:run(previous)) and previous.leaves_model()
+    }
+  }
+}
+
 spec fn Entry.needs(self, graph: Graph, layout: Layout, needed: Declaration) -> Bool {
   match self {
     :declare(:sort(_)) | :step(:run(_)) => false

@@ -65,7 +65,16 @@ spec fn Schedule.will_name_shared_terms(self, visits: [Visit], roots: [PlacedId]
     }
 }
 
-// Whether that's still so once this visit is off the top of the stack.
+// Whether commands that use just these terms can be run, with nothing more introduced or named.
+spec fn Schedule.is_ready_for(self, roots: [PlacedId]) -> Bool {
+  (every root in roots { @introduced.has(root) }) and @will_name_shared_terms([], roots)
+}
+
+spec fn needs_of(layout: Layout, commands: [Command]) -> [PlacedId] {
+  commands.flat_map(command => Step.run(command).needs(layout))
+}
+
+// Whether `will_name_shared_terms` still holds once this visit is off the top of the stack.
 spec fn Schedule.has_made_visit(self, earlier: Schedule, visit: Visit) -> Bool {
   every visits: List<Visit> {
     every roots: List<PlacedId> {

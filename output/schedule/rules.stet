@@ -2,6 +2,36 @@
 
 part of schedule
 
+// Whether the solver still has what a check found, if this was the last thing that it read.
+pub spec fn Command.leaves_model(self) -> Bool { self is :check_sat | :get_model | :get_value(_) }
+
+pub spec fn Command.needs_model(self) -> Bool { self is :get_model | :get_value(_) }
+
+// Whether each request comes straight after a check or another request.
+pub spec fn asks_in_time(commands: [Command]) -> Bool {
+  every at, command in commands {
+    if command.needs_model() { at > 0 and commands[at - 1].leaves_model() }
+  }
+}
+
+// Whether that's so of these steps too, with no term introduced in between.
+pub spec fn keeps_models(script: [Step]) -> Bool {
+  every at, step in script {
+    if step is :run(command) and command.needs_model() {
+      at > 0 and script[at - 1] is :run(previous) and previous.leaves_model()
+    }
+  }
+}
+
+// Whether the layout has each term that a command writes.
+pub spec fn Command.is_placed(self, layout: Layout) -> Bool {
+  match self {
+    :assert(id) => layout.has_root(id)
+    :get_value(ids) => every id in ids { layout.has_root(id) }
+    :push | :pop | :check_sat | :get_model => true
+  }
+}
+
 // A proof's list may be too long for its positions to fit in a SpecMap's Ints.
 spec data Position { at: Int }
 
