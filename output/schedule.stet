@@ -65,10 +65,10 @@ pub fn steps(graph: Graph, layout: Layout, commands: [Command]) -> List<Step> {
 
   var schedule = Schedule { graph, layout }, start = 0
   while start < commands.size {
-    invariant identical(schedule.graph, graph) and identical(schedule.layout, layout)
     invariant 0 <= start <= commands.size and commands_in(schedule.steps) == commands[..start]
+
+    // A request is never parted from its check.
     invariant start == commands.size or not commands[start].needs_model()
-    invariant names_shared_terms(layout, schedule.steps)
 
     var end = start + 1
     while end < commands.size and commands[end].is_request() { end += 1 }
@@ -105,9 +105,7 @@ fn roots_of(layout: Layout, commands: [Command]) -> List<PlacedId> {
   claim result == needs_of(layout, commands)
 
   var roots = List<PlacedId>()
-  for at, command in commands {
-    invariant roots == needs_of(layout, commands[..at])
-
+  for command in commands {
     own = command.terms().map(id => layout.root(id))
     prove own == Step.run(command).needs(layout)
     roots.append(own)

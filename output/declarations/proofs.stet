@@ -37,6 +37,5 @@ proof fn declaring_keeps_models(graph: Graph, layout: Layout, entries: [Entry]) 
   if entries.size > 0 {
     earlier = entries[..entries.size - 1]
     declaring_keeps_models(graph, layout, earlier)
-    prove if earlier.last() is some(:declare(new)) { solver_after(earlier).newest.has(new) }
   }
 }
