@@ -73,12 +73,49 @@ fn main() {
 ; next_2 is next
 ; previous_3 is previous
 ```
-A sort or a function is declared with the first assertion that needs it, and again if it's needed after a pop. Any text can name one, and the same text can name a variable, a function and a sort at once.
+A sort or a function is declared with the first assertion or request for values that needs it, and again if it's needed after a pop. Any text can name one, and the same text can name a variable, a function and a sort at once.
 
 Each pattern is a list of terms. The quantifier is refused unless:
 - each pattern has a term, and its terms together mention every variable that the quantifier binds;
 - each term applies a declared function or reads an array, mentions one of those variables, and holds no quantifier;
 - each term, written out in full, has at most 1,000 applications that mention those variables.
+
+## Asking for values
+After a check, `get_model` asks for all that the solver found, and `get_value` for just the terms that you list. The solver answers in your order, repeats included, so match its answers to your list by position. A shared term appears in them under its name, such as `$1`.
+
+```stet
+import local/smtlib { Builder }
+
+fn main() {
+  var smt = Builder()
+  stock = smt.variable("stock", :array(:int, :int))
+  item = smt.variable("item", :int)
+  count = smt.select(stock, item)
+  smt.assert(smt.less(count, smt.int(0)))
+  smt.check_sat()
+
+  other = smt.variable("other", :int)
+  smt.get_value([item, count, smt.select(stock, other)])
+  Console.print(smt.script().text.trim_end())
+}
+```
+```smt2
+(set-option :produce-models true)
+(set-logic ALL)
+(declare-fun stock_1 () (Array Int Int))
+(declare-fun item_2 () Int)
+(define-fun $1 () Int (select stock_1 item_2))
+(assert (< $1 0))
+(declare-fun other_3 () Int)
+(check-sat)
+(get-value (item_2 $1 (select stock_1 other_3)))
+```
+The terms may have any sorts, may be built after the check, and needn't be in any assertion. Whatever has to be declared or defined for them goes before the check, as `other` does here, since the solver would otherwise discard what it found.
+
+`get_value` is refused unless:
+- it comes straight after `check_sat`, `get_model` or another `get_value`, as `get_model` has to;
+- it has at least one term;
+- no term holds a quantifier.
 
 ## A Builder's calls
 | For | Calls |
@@ -92,13 +129,13 @@ Each pattern is a list of terms. The quantifier is refused unless:
 | Order | `less`, `at_most`, `greater`, `at_least` |
 | Arrays | `select(array, index)`, `store(array, index, value)` |
 | Quantifiers | `forall([variables], body)`, `exists([variables], body)`, either of which may take `patterns: [[terms], …]` |
-| Commands | `assert`, `push`, `pop`, `check_sat`, `get_model` |
+| Commands | `assert`, `push`, `pop`, `check_sat`, `get_model`, `get_value([…])` |
 | The result | `script()` or `script(logic: "QF_LIA")`, which has the `text` and three maps from its symbols: `variables`, to a `name`, `sort` and `term`; `sorts`, to a name; and `functions`, to a `name`, `arguments`, `result` and `function` |
 
 A call fails with a `Problem` if, for instance, its operands have the wrong sorts or there's no checkpoint to pop. A term or a function stays usable after a pop. A variable can be bound by any number of quantifiers, and used outside them too.
 
 ## Where a shared term goes
-- If it depends on no quantifier around it, it becomes a `define-fun` before the first assertion that needs it. Later assertions use that name until it's popped.
+- If it depends on no quantifier around it, it becomes a `define-fun` before the first assertion that needs it, or before the check if a request for values needs it first. Later commands use that name until it's popped.
 - Otherwise it becomes a `let` just inside the innermost quantifier that it depends on.
 - Nested quantifiers that are needed under several binders of their variables become one function of those variables, which is called under each binder. Copies of them could grow exponentially. A function has its own copy of each term that depends on its parameters.
 - In a pattern, the parts that mention its quantifier's variables are written in full, with no `let`. Its other parts are shared as usual.
@@ -119,8 +156,8 @@ Otherwise time and memory grow about in step with a formula's size. One of 400,0
 Proved of a Builder's calls:
 - The type checker accepts exactly the operands that SMT-LIB's signatures allow, for the operators and operand counts above, and exactly the arguments in a declared function's signature. Every term in a Builder is well typed, none is stored twice, and every assertion is Boolean.
 - A call that's refused leaves the Builder as it was, and no call changes an earlier term, function or command.
-- A call is refused exactly when it has the wrong sorts or a term or function that fails the check below, gives a variable's name a second sort or a function's a second signature, makes a function with no arguments, binds something other than a variable, has a pattern that breaks the rules above, pops with no checkpoint open, or asks for a model other than straight after a check or another model.
-- Otherwise it returns the term or function, or adds the one command, that you asked for. A quantifier has your patterns in your order, each spelled out just as far as it mentions the bound variables. Which reason a refusal gives is only tested. That each one-line call, such as `less`, passes on the right operator and operands is only tested, and so is the order of a quantifier's variables.
+- A call is refused exactly when it has the wrong sorts or a term or function that fails the check below, gives a variable's name a second sort or a function's a second signature, makes a function with no arguments, binds something other than a variable, has a pattern that breaks the rules above, pops with no checkpoint open, asks for a model or values other than straight after a check or another such request, or asks for the values of no terms or of one that holds a quantifier.
+- Otherwise it returns the term or function, or adds the one command, that you asked for. A request for values has just your terms, in your order. A quantifier has your patterns in your order, each spelled out just as far as it mentions the bound variables. Which reason a refusal gives is only tested. That each one-line call, such as `less`, passes on the right operator and operands is only tested, and so is the order of a quantifier's variables.
 
 Proved of the plan that `script()` writes from (the rules.stet files under output/ have the exact words):
 - It has your commands in order, and each term has the operands that you gave it. A quantifier's are its body and the parts of its patterns that aren't spelled out, so the rules below cover those too.
@@ -128,6 +165,7 @@ Proved of the plan that `script()` writes from (the rules.stet files under outpu
 - **Never lifted.** Wherever a term is used, it belongs to the innermost quantifier around that use which binds one of its variables, or to the top level if there's none. A function's parameters count as such a quantifier. They're just those variables of its body that are bound around at least one of its calls, and each call passes them from the binders around that call.
 - **Declared again.** Each unbound variable and each top-level name that a command needs is introduced before it and hasn't been popped since. None is introduced while the solver still has it.
 - **Sorts and functions.** The same goes for each sort and function that a term, a binder, a pattern or a function's declaration needs. Each is declared just before a term that needs it.
+- **Asked in time.** Each request for a model or values comes straight after its check or another request, with no declaration or definition in between. The rules above cover the terms that it asks for.
 
 Proved of the symbols and the maps:
 - The symbol of a variable, a sort or a function is a letter followed by letters, digits and underscores. It never changes, and no other variable, sort, function or shared term has it. No two shared terms have the same name at once.
@@ -136,7 +174,7 @@ Proved of the symbols and the maps:
 The proofs are about calls that return. That `script()` always ends, and never panics, is only tested.
 
 Only tested:
-- The text is well sorted, means the formulas that were built, has each pattern on its quantifier, keeps the three promises and agrees with the maps. A separate, strict reader (tests/reader.tests) checks all of that on hundreds of random scripts, with nested arrays, declared sorts and functions, quantifiers, patterns, checkpoints and models.
+- The text is well sorted, means the formulas that were built, has each pattern on its quantifier, asks for just your terms in your order while the solver has its model, keeps the three promises and agrees with the maps. A separate, strict reader (tests/reader.tests) checks all of that on hundreds of random scripts, with nested arrays, declared sorts and functions, quantifiers, patterns, checkpoints, models and values.
 - Reuse doesn't make a script grow exponentially, deep terms don't overflow the stack, and large formulas of several shapes stay within a limit on memory.
 - Each example above prints what's shown, and passes `stet prove`, in a project of its own.
 
