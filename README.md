@@ -151,33 +151,43 @@ Patterns have two costs of their own. The limit of 1,000 counts applications and
 Otherwise time and memory grow about in step with a formula's size. One of 400,000 terms, nested 300,000 deep, is built and written in under a second, or in a few seconds and up to 1 GB if it also binds 100,000 variables. Ten times that takes from 5 seconds to over half a minute, and 4 GB or more.
 
 ## What's proved, and what's tested
-`script()` first makes a *plan*, which says where each term goes and what's declared or defined before each command, and then writes that plan as text. The spec's three promises are proved of the plan. **That the text follows the plan is only tested.**
+`script()` first makes a *plan*, which says where each term goes and what's declared or defined before each command, and then writes that plan as text. The rules on sharing and declaring are proved of the plan. **That the text follows the plan is only tested.**
 
 Proved of a Builder's calls:
-- The type checker accepts exactly the operands that SMT-LIB's signatures allow, for the operators and operand counts above, and exactly the arguments in a declared function's signature. Every term in a Builder is well typed, none is stored twice, and every assertion is Boolean.
+- The type checker accepts exactly the operands that SMT-LIB allows, for the operators and operand counts above, and exactly the arguments in a declared function's signature. Every term is well typed, none is stored twice, and every assertion is Boolean.
 - A call that's refused leaves the Builder as it was, and no call changes an earlier term, function or command.
-- A call is refused exactly when it has the wrong sorts or a term or function that fails the check below, gives a variable's name a second sort or a function's a second signature, makes a function with no arguments, binds something other than a variable, has a pattern that breaks the rules above, pops with no checkpoint open, asks for a model or values other than straight after a check or another such request, or asks for the values of no terms or of one that holds a quantifier.
-- Otherwise it returns the term or function, or adds the one command, that you asked for. A request for values has just your terms, in your order. A quantifier has your patterns in your order, each spelled out just as far as it mentions the bound variables. Which reason a refusal gives is only tested. That each one-line call, such as `less`, passes on the right operator and operands is only tested, and so is the order of a quantifier's variables.
+- A call is refused exactly when it:
+  - has the wrong sorts, or a term or function that this Builder doesn't recognize;
+  - gives a variable's name a second sort, gives a function's name a second signature, or makes a function with no arguments;
+  - binds something other than a variable, or has a pattern that breaks the rules above;
+  - pops with no checkpoint open;
+  - asks for a model or values other than straight after a check or another such request;
+  - asks for the values of no terms, or of one that holds a quantifier.
+- Otherwise it returns the term or function, or adds the one command, that you asked for. A request for values has just your terms, and a quantifier just your patterns, in your order.
 
-Proved of the plan that `script()` writes from (the rules.stet files under output/ have the exact words):
-- It has your commands in order, and each term has the operands that you gave it. A quantifier's are its body and the parts of its patterns that aren't spelled out, so the rules below cover those too.
-- **Once per scope.** A term has one copy in each scope that it belongs to, and a compound term that's used twice there gets a name. A quantifier that holds others has just one copy that isn't a call, however many binders share it. No bound on a script's size is proved.
-- **Never lifted.** Wherever a term is used, it belongs to the innermost quantifier around that use which binds one of its variables, or to the top level if there's none. A function's parameters count as such a quantifier. They're just those variables of its body that are bound around at least one of its calls, and each call passes them from the binders around that call.
-- **Declared again.** Each unbound variable and each top-level name that a command needs is introduced before it and hasn't been popped since. None is introduced while the solver still has it.
-- **Sorts and functions.** The same goes for each sort and function that a term, a binder, a pattern or a function's declaration needs. Each is declared just before a term that needs it.
+Proved of the plan (the rules.stet files under output/ have the exact words):
+- It has your commands in order, and each term has the operands that you gave it.
+- **Once per scope.** A compound term that's used twice in a scope is written once there, and named. The top level is a scope, and so is each quantifier and each function that's made from shared quantifiers. What was popped is written again if it's needed. The rule leaves out the parts of a pattern that mention its quantifier's variables, which are always written in full.
+- **Nested quantifiers aren't copied.** However many binders share a quantifier that holds others, they use one copy of it, as a function if need be. That function takes just those of its variables that are bound around at least one call.
+- **Never lifted.** Wherever a term is used, it's placed in the innermost quantifier or such function around that use which binds one of its variables, or at the top level if there's none.
+- **Declared again.** Each unbound variable, sort, function and top-level name is declared or defined before it's needed, again if it's needed after it was popped, and never twice at once. A sort or a function is declared just before a term that needs it.
 - **Asked in time.** Each request for a model or values comes straight after its check or another request, with no declaration or definition in between. The rules above cover the terms that it asks for.
 
-Proved of the symbols and the maps:
-- The symbol of a variable, a sort or a function is a letter followed by letters, digits and underscores. It never changes, and no other variable, sort, function or shared term has it. No two shared terms have the same name at once.
-- The maps have just the symbols that were given out, including each one that's declared. They lead from each to its variable's name, sort and term, its sort's name, or its function's name, signature and handle.
+Proved of the symbols and the maps of one script:
+- Each variable, sort or function has at most one symbol, which nothing else has. It's a letter followed by letters, digits and underscores. No two shared terms have the same name at once.
+- The maps have just those symbols, including one for everything that's declared. They lead from each to its variable's name, sort and term, its sort's name, or its function's name, signature and handle.
 
-The proofs are about calls that return. That `script()` always ends, and never panics, is only tested.
+If you add commands and call `script()` again, a symbol may stand for something else. So **read a solver's answers with the maps of the script that it was given.**
+
+The proofs are about calls that return, and put no bound on a script's size or on the time that a call takes. That `script()` always ends, and never panics, is only tested.
 
 Only tested:
-- The text is well sorted, means the formulas that were built, has each pattern on its quantifier, asks for just your terms in your order while the solver has its model, keeps the three promises and agrees with the maps. A separate, strict reader (tests/reader.tests) checks all of that on hundreds of random scripts, with nested arrays, declared sorts and functions, quantifiers, patterns, checkpoints, models and values.
+- The text is well sorted, means the formulas that were built, has each pattern on its quantifier, asks for just your terms in your order while the solver has its model, keeps the plan's rules and agrees with the maps. A separate, strict reader (tests/reader.tests) checks all of that on hundreds of random scripts, with nested arrays, declared sorts and functions, quantifiers, patterns, checkpoints, models and values.
+- A script that asks for a model or values turns on `:produce-models`, and a variable that's only ever bound is in the map.
+- Each operator's call, such as `less`, uses the right operator and operands, a quantifier lists its variables in your order, and a refusal gives the right reason.
 - Reuse doesn't make a script grow exponentially, deep terms don't overflow the stack, and large formulas of several shapes stay within a limit on memory.
 - Each example above prints what's shown, and passes `stet prove`, in a project of its own.
 
 The tests don't run a real solver.
 
-Checked on every call: that the Builder has the term or function that it's given, by its position and a 64-bit hash of it. That different ones get different hashes is only tested, and someone who set out to could make two collide.
+Checked on every call: that each term or function is this Builder's. It recognizes one by its position and a 64-bit hash of it. That different ones get different hashes is only tested, and someone who set out to could make two collide.
