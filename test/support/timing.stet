@@ -1,0 +1,27 @@
+// Builds and writes a large formula, within limits on time and memory.
+
+import siphash
+import smtlib { Builder }
+import tasks
+
+// Returns the script's text, and prints what it took. It fails if that's over the limits.
+pub fn write(
+  label: Str,
+  limits: tasks.Limits,
+  build: fn() -> Builder fails smtlib.Problem,
+) -> Text {
+  start = Clock.monotonic()
+  text = tasks.isolated(
+    limits: limits,
+    () => build().script().text,
+  ) catch tasks.StopReport(report) {
+    Log.line("{label}: over its limits")
+    fail report
+  }
+
+  Console.print("{label}: {text.size.with_commas()} bytes in {Clock.monotonic() - start}")
+  text
+}
+
+// A test pins a large script by this.
+pub fn hash(text: Str) -> u64 { siphash.siphash13([0; 16], 0, text) }
