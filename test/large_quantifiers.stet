@@ -1,37 +1,25 @@
 // Times formulas whose quantifiers bind many variables, and fails if one takes far more time or
 // memory than its size calls for, or if its script has changed.
 
-import smtlib { Builder, Sort, Term }
+import smtlib { Builder }
 import tasks
 
+import ./support/shapes
 import ./support/timing
 
 table Workload         | size: Size | most_gigabytes: Int | hash: u64 {
   discarded_quantifier | 100_000    | 1                   | 2_816_269_385_502_748_324
 }
 
-fn variables(edit smt: Builder, count: Size, sort: Sort) -> List<Term> {
-  List.filled_by(count, number => smt.variable("x{number}", sort))
-}
-
-// For all u, there exists w such that sum + z + u + more < w.
-fn nested(edit smt: Builder, sum: Term, z: Term, more: [Term]) -> Term {
-  (u, w) = (smt.variable("u", :int), smt.variable("w", :int))
-  smt.forall([u], smt.exists([w], smt.less(smt.add([sum, z, u] + more), w)))
-}
-
 fn build(workload: Workload) -> Builder {
   var smt = Builder()
-  (z, size) = (smt.variable("z", :int), workload.size)
+  size = workload.size
   match workload {
     :discarded_quantifier => {
-      xs = variables(edit smt, size, :int)
+      xs = shapes.variables(edit smt, size, :int)
       sum = smt.add(xs)
-      shared = nested(edit smt, sum, z, [])
       _ = smt.exists(xs, smt.less(sum, smt.int(0)))
-      for k in 0..size {
-        smt.assert(smt.forall([z], smt.or([shared, smt.equal(z, smt.int(k))])))
-      }
+      for formula in shapes.share(edit smt, :one_used_often, sum, size) { smt.assert(formula) }
     }
   }
 
