@@ -3,8 +3,9 @@
 import ../terms/graph { Graph, NodeId, quantifier_parts }
 import ./number_set { Number, NumberSet, Unions }
 
-// Only a variable that some quantifier binds can limit where a term goes, so the sets leave out the
-// rest. They hold positions in `quantified`.
+// Only a variable that's bound somewhere in the script can limit where a term goes, so the sets
+// leave out the rest. They hold positions in `quantified`. A term that isn't in the script has
+// none.
 pub type Dependencies { quantified: Set<NodeId>, pub readonly free: SideTable<NodeId, NumberSet> }
 
 pub spec fn Dependencies.describes(self, graph: Graph) -> Bool {
@@ -38,7 +39,7 @@ pub spec fn Dependencies.stands_for(
   }
 }
 
-pub fn Dependencies.new(graph: Graph) -> Dependencies {
+pub fn Dependencies.new(graph: Graph, formulas: [NodeId]) -> Dependencies {
   claim result.describes(graph)
 
   var found = Dependencies { quantified: Set(), free: SideTable() }
@@ -52,6 +53,16 @@ pub fn Dependencies.new(graph: Graph) -> Dependencies {
     if node.shape is :quantified(_, variables, _, _) { found.quantified.extend(variables) }
   }
 
+  used = find_used(graph, formulas)
+  var bound_in_script = Set<NodeId>()
+  for id: NodeId, node in graph.nodes {
+    if used[id] and node.shape is :quantified(_, variables, _, _) {
+      bound_in_script.extend(variables)
+    }
+  }
+
+  found.quantified.retain_all(bound_in_script)
+
   var unions = Unions()
   for id: NodeId, node in graph.nodes {
     invariant found.describes_first(graph, Int(id))
@@ -59,6 +70,7 @@ pub fn Dependencies.new(graph: Graph) -> Dependencies {
     free = match node.shape {
       :variable(_) if found.quantified.position(id) is some(number) => NumberSet.of(number)
       :boolean(_) | :integer(_) | :variable(_) => :empty
+      _ if not used[id] => :empty
       :application(_, operands) => found.free_in(operands, edit unions)
       :quantified(_, variables, body, patterns) => {
         parts = quantifier_parts(body, patterns)
@@ -85,6 +97,27 @@ pub fn Dependencies.new(graph: Graph) -> Dependencies {
   }
 
   found
+}
+
+// Marks the formulas, and all the terms that are written inside them.
+fn find_used(graph: Graph, formulas: [NodeId]) -> SideTable<NodeId, Bool> {
+  var used = SideTable<NodeId, Bool>.filled(graph.nodes, false)
+  mark(edit used, formulas)
+  for id: NodeId, node in reverse graph.nodes {
+    if not used[id] { continue }
+
+    match node.shape {
+      :boolean(_) | :integer(_) | :variable(_) => {}
+      :application(_, operands) => mark(edit used, operands)
+      :quantified(_, _, body, patterns) => mark(edit used, quantifier_parts(body, patterns))
+    }
+  }
+
+  used
+}
+
+fn mark(edit used: SideTable<NodeId, Bool>, terms: [NodeId]) {
+  for term in terms { used[term] = true }
 }
 
 pub fn Dependencies.list_free(self, term: NodeId) -> List<NodeId> {

@@ -7,8 +7,16 @@ test "a term depends on the quantified variables that it doesn't bind itself" {
   inner = graph.intern(:quantified(:exists, [q], body, []), :bool)
   outer = graph.intern(:quantified(:forall, [p], inner, []), :bool)
 
-  free = Dependencies(graph).free
+  free = Dependencies(graph, [outer]).free
   expect free[body].overlaps(free[p]) and free[body].overlaps(free[q])
   expect free[inner].overlaps(free[p]) and not free[inner].overlaps(free[q])
   expect free[outer] is :empty and free[never_bound] is :empty
+}
+
+test "a quantifier that isn't in the script makes no term depend on its variable" {
+  var graph = Graph()
+  p = graph.intern(:variable("p"), :bool)
+  negated = graph.intern(:application(:operator(:negation), [p]), :bool)
+  _ = graph.intern(:quantified(:exists, [p], negated, []), :bool)
+  expect Dependencies(graph, [negated]).free[negated] is :empty
 }

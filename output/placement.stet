@@ -63,7 +63,7 @@ pub fn place(graph: Graph, formulas: [NodeId]) -> Layout {
   claim result.homes_are_right(graph) and result.passes_bound_variables(graph)
 
   copies = SideTable<NodeId, List<PlacedId>>.filled(graph.nodes, [])
-  var placer = Placer { graph, dependencies: Dependencies(graph), copies }
+  var placer = Placer { graph, dependencies: Dependencies(graph, formulas), copies }
   for at, formula in formulas {
     invariant every done in formulas[..at] { placer.layout.has_root(done) }
     invariant every id: PlacedId, _ in placer.layout.terms { placer.is_waiting(id) }

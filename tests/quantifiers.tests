@@ -77,6 +77,16 @@ test "a function shares a term whose variable is only bound by some other quanti
   ]
 }
 
+test "parameters are in the order that they were first bound, even by a discarded quantifier" {
+  var smt = Builder()
+  (a, b) = (smt.variable("a", :int), smt.variable("b", :int))
+  (j, k) = (smt.variable("j", :int), smt.variable("k", :int))
+  _ = smt.exists([b], smt.bool(true))
+  nested = smt.forall([j], smt.exists([k], smt.distinct([a, b, j, k])))
+  smt.assert(smt.xor(smt.forall([a, b], nested), smt.exists([a, b], nested)))
+  expect smt.script().text.contains("(define-fun $1 ((b_1 Int) (a_2 Int)) Bool ")
+}
+
 // Each level quantifies the one below it twice, and the lowest uses every variable.
 fn doubling_tower(height: Size) -> smtlib.Script {
   var smt = Builder()

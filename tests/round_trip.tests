@@ -168,8 +168,7 @@ fn Session.add_quantifier(edit self) {
   }
 }
 
-// Quantified variables are numbered in order, so this moves the later ones to other branches of a
-// NumberSet.
+// A quantifier that's never asserted has to leave no trace in the script.
 fn Session.add_unused_quantifier(edit self) {
   unused = List.filled_by(@rng.below(200), number => @smt.variable("unused {number}", :int))
   _ = @smt.forall(unused, @smt.bool(true))
