@@ -9,6 +9,7 @@ import ./support/timing
 
 table Workload         | size: Size | most_gigabytes: Int | hash: u64 {
   discarded_quantifier | 100_000    | 1                   | 2_816_269_385_502_748_324
+  each_used_twice      | 60_000     | 1                   | 3_672_573_215_564_757_715
 }
 
 fn build(workload: Workload) -> Builder {
@@ -20,6 +21,12 @@ fn build(workload: Workload) -> Builder {
       sum = smt.add(xs)
       _ = smt.exists(xs, smt.less(sum, smt.int(0)))
       for formula in shapes.share(edit smt, :one_used_often, sum, size) { smt.assert(formula) }
+    }
+    :each_used_twice => {
+      xs = shapes.variables(edit smt, size, :int)
+      sum = smt.add(xs)
+      smt.assert(smt.exists(xs, smt.less(sum, smt.int(0))))
+      for formula in shapes.share(edit smt, :many_used_twice, sum, size) { smt.assert(formula) }
     }
   }
 
