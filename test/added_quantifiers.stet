@@ -7,16 +7,23 @@ import tasks
 import ./support/shapes { Binders, Core, Sharing }
 import ./support/timing
 
+// What becomes of the added quantifiers.
+type Use = discarded | asserted_apart
+
 const input_count = 20_000
 const most_memory = 400_000_000
 
-fn build(core: Core, sharing: Sharing, added: Binders?) -> Builder {
+fn build(core: Core, sharing: Sharing, added: (Binders, Use)?) -> Builder {
   var smt = Builder()
   inputs = shapes.variables(edit smt, input_count, :int)
   term = shapes.combine(edit smt, core, inputs)
   formula = smt.and(shapes.share(edit smt, sharing, term, input_count))
-  if added is some(binders) {
-    _ = shapes.bind(edit smt, binders, inputs, smt.less(term, smt.int(0)))
+  if added is some((binders, use)) {
+    is_negative = smt.less(term, smt.int(0))
+    match use {
+      :discarded => _ = shapes.bind(edit smt, binders, inputs, is_negative)
+      :asserted_apart => smt.assert(shapes.bind(edit smt, binders, inputs, is_negative))
+    }
   }
 
   smt.assert(formula)
@@ -31,8 +38,13 @@ fn main() -> u8 {
       cpu = (Clock.monotonic() - start) * 5 + 2s
       limits = tasks.Limits { cpu: :total(cpu), memory: most_memory }
       for binders in Binders.all {
-        label = "{core} {sharing} {binders}"
-        if timing.write(label, limits, () => build(core, sharing, binders)) != plain { return 1 }
+        for use in Use.all {
+          if core is :circuit and use is not :discarded { continue }
+
+          label = "{core} {sharing} {binders} {use}"
+          text = timing.write(label, limits, () => build(core, sharing, (binders, use)))
+          if use is :discarded and text != plain { return 1 }
+        }
       }
     }
   }
