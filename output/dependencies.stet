@@ -120,24 +120,8 @@ fn mark(edit used: SideTable<NodeId, Bool>, terms: [NodeId]) {
   for term in terms { used[term] = true }
 }
 
-pub fn Dependencies.list_free(self, term: NodeId) -> List<NodeId> {
-  claim every graph: Graph {
-    if @describes(graph) {
-      every variable: NodeId {
-        result.has(variable) == (graph.is_quantified(variable) and graph.is_free(variable, term))
-      }
-    }
-  }
-
-  prove every graph: Graph {
-    if @describes(graph) and @free.get(term) is some(set) {
-      every value in 0..@quantified.size {
-        set.has(Number { value }) == graph.is_free(@quantified.key_at(value), term)
-      }
-    }
-  }
-
-  @free[term].list().map(number => @quantified.key_at(number))
+pub fn Dependencies.list(self, variables: NumberSet) -> List<NodeId> {
+  variables.list().map(number => @quantified.key_at(number))
 }
 
 // Returns the variables that are free in any of these terms.

@@ -128,7 +128,12 @@ pub fn NumberSet.without(self, other: NumberSet) -> NumberSet {
 
   :branch(a) = self else return :empty
   :branch(b) = other else return self
-  join(a.bits & ~b.bits, a.odd.without(b.odd), a.even.without(b.even))
+  if a == b { return :empty }
+
+  // A branch that loses nothing is kept, so that it's quick to compare with the one that it was.
+  (odd, even) = (a.odd.without(b.odd), a.even.without(b.even))
+  if (a.bits & b.bits) == 0 and odd == a.odd and even == a.even { return self }
+  join(a.bits & ~b.bits, odd, even)
 }
 
 pub spec fn NumberSet.meets(self, other: NumberSet) -> Bool {

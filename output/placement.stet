@@ -189,9 +189,10 @@ fn Placer.bound_variables(self, node: NodeId) -> List<NodeId> {
       == (@graph.is_free(variable, node) and any id in @copies[node] { @is_bound_at(id, variable) })
   }
 
-  @dependencies.list_free(node).filter(variable => @copies[node].any(id => {
-    @scopes.home_of(@dependencies.free[variable], @layout.terms[id].home) is not none
-  }))
+  free = @dependencies.free[node]
+  var unbound = free
+  for id in @copies[node] { unbound = @scopes.unbound(unbound, @layout.terms[id].home) }
+  @dependencies.list(free.without(unbound))
 }
 
 fn Placer.add_function(edit self, node: NodeId, parameters: [NodeId]) -> PlacedId {

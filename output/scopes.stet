@@ -56,6 +56,18 @@ pub fn Scopes.home_of(self, variables: NumberSet, innermost: PlacedId?) -> Place
   }
 }
 
+// Returns those of the variables that a search from this scope would find no binder for. It takes a
+// step for each binder that it finds, and none for a variable that has no binder.
+pub fn Scopes.unbound(self, variables: NumberSet, innermost: PlacedId?) -> NumberSet {
+  var rest = variables, start = innermost
+  while @home_of(rest, start) is some(binder) {
+    rest = rest.without(@opened[binder].binds)
+    start = @opened[binder].home
+  }
+
+  rest
+}
+
 pub fn Scopes.open(edit self, id: PlacedId, binds: NumberSet, home: PlacedId?) {
   proved require not @opened.has(id)
   proved require if home is some(outer) { outer < id and @opened.has(outer) }
