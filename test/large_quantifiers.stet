@@ -10,6 +10,8 @@ import ./support/timing
 table Workload         | size: Size | most_gigabytes: Int | hash: u64 {
   discarded_quantifier | 100_000    | 1                   | 2_816_269_385_502_748_324
   each_used_twice      | 60_000     | 1                   | 3_672_573_215_564_757_715
+  circuit              | 20_000     | 1                   | 15_879_657_597_398_185_877
+  divided_circuit      | 20_000     | 1                   | 16_191_748_407_718_617_911
 }
 
 fn build(workload: Workload) -> Builder {
@@ -27,6 +29,12 @@ fn build(workload: Workload) -> Builder {
       sum = smt.add(xs)
       smt.assert(smt.exists(xs, smt.less(sum, smt.int(0))))
       for formula in shapes.share(edit smt, :many_used_twice, sum, size) { smt.assert(formula) }
+    }
+    :circuit | :divided_circuit => {
+      xs = shapes.variables(edit smt, size, :bool)
+      output = smt.or(shapes.circuit(edit smt, xs, 20))
+      split = if workload is :divided_circuit { size / 2 } else { size }
+      smt.assert(smt.forall(xs[..split], smt.exists(xs[split..], output)))
     }
   }
 
