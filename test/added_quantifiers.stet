@@ -7,8 +7,8 @@ import tasks
 import ./support/shapes { Binders, Core, Sharing }
 import ./support/timing
 
-// What becomes of the added quantifiers.
-type Use = discarded | asserted_apart
+// What becomes of the added quantifiers. The last makes the inputs a function's parameters.
+type Use = discarded | asserted_apart | around_all | around_one_copy
 
 const input_count = 20_000
 const most_memory = 400_000_000
@@ -17,17 +17,26 @@ fn build(core: Core, sharing: Sharing, added: (Binders, Use)?) -> Builder {
   var smt = Builder()
   inputs = shapes.variables(edit smt, input_count, :int)
   term = shapes.combine(edit smt, core, inputs)
-  formula = smt.and(shapes.share(edit smt, sharing, term, input_count))
+  var formula = smt.and(shapes.share(edit smt, sharing, term, input_count))
   if added is some((binders, use)) {
     is_negative = smt.less(term, smt.int(0))
     match use {
       :discarded => _ = shapes.bind(edit smt, binders, inputs, is_negative)
       :asserted_apart => smt.assert(shapes.bind(edit smt, binders, inputs, is_negative))
+      :around_all => formula = shapes.bind(edit smt, binders, inputs, formula)
+      :around_one_copy => smt.assert(shapes.bind(edit smt, binders, inputs, formula))
     }
   }
 
   smt.assert(formula)
   smt
+}
+
+// README.md warns of a circuit whose inputs each have their own binder, and of many calls that each
+// pass many variables.
+fn meets_a_limit(core: Core, sharing: Sharing, binders: Binders, use: Use) -> Bool {
+  (core is :circuit and binders is :one_for_each and use is not :discarded)
+    or (sharing is not :used_once and use is :around_all | :around_one_copy)
 }
 
 fn main() -> u8 {
@@ -39,7 +48,7 @@ fn main() -> u8 {
       limits = tasks.Limits { cpu: :total(cpu), memory: most_memory }
       for binders in Binders.all {
         for use in Use.all {
-          if core is :circuit and use is not :discarded { continue }
+          if meets_a_limit(core, sharing, binders, use) { continue }
 
           label = "{core} {sharing} {binders} {use}"
           text = timing.write(label, limits, () => build(core, sharing, (binders, use)))
