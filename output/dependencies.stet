@@ -120,9 +120,8 @@ fn mark(edit used: SideTable<NodeId, Bool>, terms: [NodeId]) {
   for term in terms { used[term] = true }
 }
 
-pub fn Dependencies.list(self, variables: NumberSet) -> List<NodeId> {
-  variables.list().map(number => @quantified.key_at(number))
-}
+// Lists the bound variables, in the order that a function takes them.
+pub fn Dependencies.variables(self) -> List<NodeId> { @quantified.keys() }
 
 // Returns the variables that are free in any of these terms.
 fn Dependencies.free_in(self, terms: [NodeId], edit unions: Unions) -> NumberSet {

@@ -166,93 +166,6 @@ pub fn NumberSet.overlaps(self, other: NumberSet) -> Bool {
   (a.bits & b.bits) != 0 or a.odd.overlaps(b.odd) or a.even.overlaps(b.even)
 }
 
-// Returns the numbers in increasing order.
-pub fn NumberSet.list(self) -> List<Int> {
-  claim every number: Number {
-    if @has(number) {
-      any value in result { value == number.value }
-    }
-  }
-
-  claim every value in result { @has(Number { value }) }
-
-  var numbers = List<Int>()
-  @collect(0, 1, edit numbers)
-  numbers.sorted()
-}
-
-// The blocks under this branch are `block`, `block + stride`, and so on.
-fn NumberSet.collect(self, block: Int, stride: Int, edit numbers: List<Int>) {
-  claim (old numbers).is_prefix_of(numbers)
-  claim every number: Number {
-    if @has(number) {
-      any value in numbers { value == spread(number, block, stride) }
-    }
-  }
-
-  claim every value in numbers {
-    (old numbers).has(value)
-      or any number: Number { @has(number) and value == spread(number, block, stride) }
-  }
-
-  :branch(root) = self else return
-  for bit in 0..64 {
-    invariant every done in 0..bit {
-      if has_bit(root.bits, done) {
-        any value in numbers { value == 64 * block + done }
-      }
-    }
-
-    invariant every value in numbers {
-      (old numbers).has(value) or has_bit(root.bits, value - 64 * block)
-    }
-
-    if ((root.bits >> bit) & 1) == 1 { numbers.push(64 * block + bit) }
-  }
-
-  prove every bit in 0..64 {
-    if has_bit(root.bits, bit) {
-      @has(Number { value: bit })
-        and spread(Number { value: bit }, block, stride) == 64 * block + bit
-    }
-  }
-
-  prove every number: Number {
-    not @has(number)
-      or spread(number, block, stride)
-        == if number.value < 64 {
-          64 * block + number.value
-        } else if number.value / 64 % 2 == 1 {
-          spread(below(number), block + stride, 2 * stride)
-        } else {
-          spread(below(number), block + 2 * stride, 2 * stride)
-        }
-  }
-
-  prove every number: Number {
-    if root.odd.has(number) {
-      @has(above(number, 1))
-        and spread(above(number, 1), block, stride) == spread(number, block + stride, 2 * stride)
-    }
-  }
-
-  prove every number: Number {
-    if root.even.has(number) {
-      @has(above(number, 2))
-        and spread(above(number, 2), block, stride)
-          == spread(number, block + 2 * stride, 2 * stride)
-    }
-  }
-
-  root.odd.collect(block + stride, 2 * stride, edit numbers)
-  root.even.collect(block + 2 * stride, 2 * stride, edit numbers)
-}
-
-// What a number of such a branch is called in the whole set.
-spec fn spread(number: Number, block: Int, stride: Int) -> Int {
-  64 * (block + stride * (number.value / 64)) + number.value % 64
-}
-
 // A set with no numbers is always `:empty`, so that a caller can match on that.
 fn join(bits: u64, take odd: NumberSet, take even: NumberSet) -> NumberSet {
   // With this, a proof about a caller needn't look into the hash.

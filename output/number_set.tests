@@ -6,6 +6,10 @@ fn set_of(numbers: [SmallNumber]) -> NumberSet {
   set
 }
 
+fn NumberSet.list(self) -> List<Int> {
+  List.filled_by(600, number => number).filter(number => @overlaps(NumberSet.of(number)))
+}
+
 test "a set agrees with a plain list" (added: List<SmallNumber>, removed: List<SmallNumber>) {
   left = set_of(added).without(set_of(removed))
   for number in 0..600 {

@@ -8,6 +8,7 @@ part placement/rules, placement/proofs
 
 import ../terms/graph { Graph, NodeId, quantifier_parts }
 import ./dependencies { Dependencies }
+import ./number_set { NumberSet }
 import ./scopes { Scopes }
 
 pub type PlacedId = index of Layout.terms
@@ -78,6 +79,7 @@ pub fn place(graph: Graph, formulas: [NodeId]) -> Layout {
     if placer.would_multiply(node) { placer.make_function(node) } else { placer.place_copies(node) }
   }
 
+  for variable in placer.dependencies.variables() { placer.pass_to_functions(variable) }
   placer.bind_shared_terms()
   proof mirror_is_acyclic(graph, placer.layout)
   proof finished_homes_are_right(placer)
@@ -146,88 +148,37 @@ fn Placer.would_multiply(self, node: NodeId) -> Bool {
     and @graph.holds_quantifier(body)
 }
 
-// Turns a node's copies into calls of a function, whose body is one more copy.
+// Turns a node's copies into calls of a function, whose body is one more copy. It gets its
+// parameters later, when that body's variables have been placed.
 fn Placer.make_function(edit self, node: NodeId) {
   proved require @is_about_to_place(node) and nests_quantifiers(@graph, node)
   proved require @copies[node].size > 1
 
   claim @has_placed(node)
 
-  parameters = @bound_variables(node)
-
-  // Two copies have different homes, so one is in a scope, which binds a variable of the node.
-  prove @layout.terms[@copies[node][0]].home != @layout.terms[@copies[node][1]].home
-  proof home_binds_a_variable(self, @copies[node][0])
-  proof home_binds_a_variable(self, @copies[node][1])
-  prove parameters.size > 0
-
-  function = @add_function(node, parameters)
-  spec start = self
-  prove every id in @copies[node] { @has_bound_variables_in(id, parameters) }
-  prove every parameter in parameters {
-    any id in @copies[node] { @is_bound_at(id, parameter) }
-  }
-
-  for at in 0..@copies[node].size {
-    invariant @has_finished_first(start, at, node) and identical(@scopes, start.scopes)
-    invariant every id in @copies[node][..at] { @layout.terms[id].form is :call }
-
-    @make_call(@copies[node][at], function, parameters)
-  }
-
+  function = @add_function(node, @bound_variables(node))
+  for at in 0..@copies[node].size { @make_call(@copies[node][at], function) }
   @add_body(function, node)
 }
 
 // Returns the variables of a node that are bound around any of its copies. The rest are the same
 // declared variable in every copy, so a function can share the terms that depend only on those.
-fn Placer.bound_variables(self, node: NodeId) -> List<NodeId> {
-  proved require Int(node) < @graph.nodes.size
-
-  claim are_parameters(@graph, result, node)
-  claim every variable: NodeId {
-    result.has(variable)
-      == (@graph.is_free(variable, node) and any id in @copies[node] { @is_bound_at(id, variable) })
-  }
-
+fn Placer.bound_variables(self, node: NodeId) -> NumberSet {
   free = @dependencies.free[node]
   var unbound = free
   for id in @copies[node] { unbound = @scopes.unbound(unbound, @layout.terms[id].home) }
-  @dependencies.list(free.without(unbound))
+  free.without(unbound)
 }
 
-fn Placer.add_function(edit self, node: NodeId, parameters: [NodeId]) -> PlacedId {
-  proved require @is_about_to_place(node)
-  proved require are_parameters(@graph, parameters, node)
-
-  claim Int(result) == old @layout.terms.size
-  claim @layout.terms
-    == old @layout.terms + [Placed { node, home: none, form: :function(parameters) }]
-  claim @scopes.opened.has(result) and @scopes.answers_as(old @scopes)
-  claim @is_turn_of(node) and every id in @copies[node] { @is_waiting(id) }
-
-  function = @layout.add(Placed { node, home: none, form: :function(parameters) })
-  @scopes.open(function, @dependencies.set_of(parameters), none)
-  proof keeps_turn(old self, self, node)
+fn Placer.add_function(edit self, node: NodeId, binds: NumberSet) -> PlacedId {
+  function = @layout.add(Placed { node, home: none, form: :function([]) })
+  @scopes.open(function, binds, none)
   function
 }
 
-// A call passes the function's own parameters, and so gets them from the binders around it.
-fn Placer.make_call(edit self, id: PlacedId, function: PlacedId, parameters: [NodeId]) {
-  proved require @is_waiting(id) and Int(function) < @layout.terms.size
-  proved require @is_turn_of(@layout.terms[id].node)
-    and nests_quantifiers(@graph, @layout.terms[id].node)
-  proved require @layout.terms[function].node == @layout.terms[id].node
-    and @layout.terms[function].form == :function(parameters)
-  proved require are_parameters(@graph, parameters, @layout.terms[id].node)
-  proved require @has_bound_variables_in(id, parameters)
-
-  claim @has_finished(old self, id) and @layout.terms[id].form is :call
-  claim identical(@scopes, old @scopes)
-
-  arguments = @use_all_from(@layout.terms[id].home, parameters, proof_only(@layout.terms[id].node))
-  @layout.terms[id].operands = [function] + arguments
+fn Placer.make_call(edit self, id: PlacedId, function: PlacedId) {
+  @layout.terms[id].operands = [function]
   @layout.terms[id].form = :call
-  proof finishing_keeps_the_rest(old self, self, id, @layout.terms[id].node)
 }
 
 fn Placer.add_body(edit self, function: PlacedId, node: NodeId) {
@@ -290,6 +241,34 @@ fn Placer.place_operands(edit self, id: PlacedId) {
   }
 
   proof finishing_keeps_the_rest(old self, self, id, node)
+}
+
+// Makes a variable a parameter of each function that's a home of it. The calls then use it too, and
+// that can give it a home in the functions that they're in.
+fn Placer.pass_to_functions(edit self, variable: NodeId) {
+  var at = 0
+  while at < @copies[variable].size {
+    if @layout.terms[@copies[variable][at]].home is some(scope)
+        and @layout.terms[scope].form is :function(_) {
+      @add_parameter(scope, variable)
+    }
+
+    at += 1
+  }
+}
+
+// A call passes the function's own parameters, and so gets them from the binders around it.
+fn Placer.add_parameter(edit self, function: PlacedId, variable: NodeId) {
+  node = @layout.terms[function].node
+  for at in 0..@copies[node].size {
+    id = @copies[node][at]
+    if @layout.terms[id].form is :call {
+      argument = @use_from(@layout.terms[id].home, variable)
+      @layout.terms[id].operands.push(argument)
+    }
+  }
+
+  if edit @layout.terms[function].form is :function(parameters) { parameters.push(variable) }
 }
 
 // Whether a term at the top level is shared depends on the pops, so the schedule decides that.

@@ -367,27 +367,6 @@ proof fn call_passes_variable(placer: Placer, id: PlacedId, variable: NodeId) {
   }
 }
 
-proof fn home_binds_a_variable(placer: Placer, id: PlacedId) {
-  require Int(id) < placer.layout.terms.size
-
-  claim placer.layout.terms[id].home is none or any variable: NodeId {
-    placer.graph.is_free(variable, placer.layout.terms[id].node)
-      and placer.is_bound_at(id, variable)
-  }
-
-  if placer.layout.terms[id].home is some(home) {
-    bound = placer.layout.terms[home].binds(placer.graph)
-    prove placer.graph.depends_on(placer.layout.terms[id].node, bound)
-    prove every variable in bound {
-      if placer.graph.is_free(variable, placer.layout.terms[id].node) {
-        placer.is_bound_at(id, variable)
-      }
-    } by {
-      prove placer.graph.is_free(variable, variable)
-    }
-  }
-}
-
 // A search goes from home to home, and so skips some of the scopes on a path. It finds the same one
 // anyway, as long as it only looks for variables of the term that it starts from.
 proof fn homes_follow_the_path(placer: Placer, path: [PlacedId], inner: NodeId) {
