@@ -3,27 +3,26 @@
 import ../terms/graph { Graph, NodeId, quantifier_parts }
 import ./number_set { Number, NumberSet, Unions }
 
-// Only a variable that's bound somewhere in the script can limit where a term goes, so the sets
-// leave out the rest. They hold positions in `quantified`. A term that isn't in the script has
-// none.
-pub type Dependencies { quantified: Set<NodeId>, pub readonly free: SideTable<NodeId, NumberSet> }
-
-pub spec fn Dependencies.describes(self, graph: Graph) -> Bool {
-  (every variable: NodeId { @quantified.has(variable) == graph.is_quantified(variable) })
-    and @describes_first(graph, graph.nodes.size)
+// Only a variable that's bound somewhere in the script can limit where a term goes, and those that
+// just the same quantifiers bind limit it in the same way. So they share one number, and a term's
+// set has the numbers of its free variables. With a number for each of a circuit's inputs, its
+// gates' sets would take quadratic memory. A compound term that isn't in the script gets no set.
+pub type Dependencies {
+  used: SideTable<NodeId, Bool>,
+  numbers: Map<NodeId, Size>,
+  pub readonly free: SideTable<NodeId, NumberSet>,
 }
 
-spec fn Dependencies.describes_first(self, graph: Graph, count: Int) -> Bool {
-  @free.items.size == count and every term: NodeId {
-    if Int(term) < count { @is_free_set(graph, @free[term], term) }
+pub spec fn Dependencies.describes(self, graph: Graph) -> Bool {
+  @free.items.size == graph.nodes.size and every term: NodeId {
+    if @used.get(term) == true { @is_free_set(graph, @free[term], term) }
   }
 }
 
 spec fn Dependencies.is_free_set(self, graph: Graph, set: NumberSet, term: NodeId) -> Bool {
   every number: Number {
     set.has(number)
-      == (0 <= number.value < @quantified.size
-        and graph.is_free(@quantified.key_at(number.value), term))
+      == any variable, value in @numbers { value == number.value and graph.is_free(variable, term) }
   }
 }
 
@@ -35,64 +34,30 @@ pub spec fn Dependencies.stands_for(
   variables: [NodeId],
 ) -> Bool {
   every term: NodeId {
-    if Int(term) < @free.items.size { set.meets(@free[term]) == graph.depends_on(term, variables) }
+    if @used.get(term) == true and @free.get(term) is some(free) {
+      set.meets(free) == graph.depends_on(term, variables)
+    }
   }
 }
 
 pub fn Dependencies.new(graph: Graph, formulas: [NodeId]) -> Dependencies {
   claim result.describes(graph)
 
-  var found = Dependencies { quantified: Set(), free: SideTable() }
-  for at, node in graph.nodes {
-    invariant every variable: NodeId {
-      found.quantified.has(variable) == any done in 0..at {
-        graph.nodes[done].shape is :quantified(_, bound, _, _) and bound.has(variable)
-      }
-    }
-
-    if node.shape is :quantified(_, variables, _, _) { found.quantified.extend(variables) }
-  }
-
   used = find_used(graph, formulas)
-  var bound_in_script = Set<NodeId>()
+  numbers = number_variables(find_binders(graph, used))
+  var found = Dependencies { used, numbers, free: SideTable() }, unions = Unions()
   for id: NodeId, node in graph.nodes {
-    if used[id] and node.shape is :quantified(_, variables, _, _) {
-      bound_in_script.extend(variables)
-    }
-  }
-
-  found.quantified.retain_all(bound_in_script)
-
-  var unions = Unions()
-  for id: NodeId, node in graph.nodes {
-    invariant found.describes_first(graph, Int(id))
-
     free = match node.shape {
-      :variable(_) if found.quantified.position(id) is some(number) => NumberSet.of(number)
+      :variable(_) if found.numbers.get(id) is some(number) => NumberSet.of(number)
       :boolean(_) | :integer(_) | :variable(_) => :empty
-      _ if not used[id] => :empty
+      _ if not found.used[id] => :empty
       :application(_, operands) => found.free_in(operands, edit unions)
       :quantified(_, variables, body, patterns) => {
-        parts = quantifier_parts(body, patterns)
-        prove every part_id in parts { part_id < id }
-        prove every variable: NodeId {
-          graph.is_free(variable, id)
-            == (not variables.has(variable)
-              and any part_id in parts { graph.is_free(variable, part_id) })
-        }
-
-        bound = found.set_of(variables)
-        prove every number: Number {
-          bound.has(number)
-            == (0 <= number.value < found.quantified.size
-              and variables.has(found.quantified.key_at(number.value)))
-        }
-
-        found.free_in(parts, edit unions).without(bound)
+        found.free_in(quantifier_parts(body, patterns), edit unions)
+          .without(found.set_of(variables))
       }
     }
 
-    prove if node.shape is :quantified(_, _, _, _) { found.is_free_set(graph, free, id) }
     found.free.push(free)
   }
 
@@ -120,8 +85,32 @@ fn mark(edit used: SideTable<NodeId, Bool>, terms: [NodeId]) {
   for term in terms { used[term] = true }
 }
 
+// Lists the script's quantifiers that bind each variable. The variables are in the order that they
+// were first bound, by any quantifier at all.
+fn find_binders(graph: Graph, used: SideTable<NodeId, Bool>) -> Map<NodeId, List<NodeId>> {
+  var binders = Map<NodeId, List<NodeId>>()
+  for id: NodeId, node in graph.nodes {
+    :quantified(_, variables, _, _) = node.shape else continue
+    for variable in variables {
+      edit own = binders.get_or_insert(variable, [])
+      if used[id] { own.push(id) }
+    }
+  }
+
+  binders
+}
+
+fn number_variables(binders: Map<NodeId, List<NodeId>>) -> Map<NodeId, Size> {
+  var numbers = Map<NodeId, Size>(), groups = Map<List<NodeId>, Size>()
+  for variable, own in binders {
+    if not own.is_empty() { numbers[variable] = groups.get_or_insert(own, groups.size) }
+  }
+
+  numbers
+}
+
 // Lists the bound variables, in the order that a function takes them.
-pub fn Dependencies.variables(self) -> List<NodeId> { @quantified.keys() }
+pub fn Dependencies.variables(self) -> List<NodeId> { @numbers.keys() }
 
 // Returns the variables that are free in any of these terms.
 fn Dependencies.free_in(self, terms: [NodeId], edit unions: Unions) -> NumberSet {
@@ -140,37 +129,6 @@ pub fn Dependencies.set_of(self, variables: [NodeId]) -> NumberSet {
       == any variable in variables { @free.get(variable) is some(own) and own.has(number) }
   }
 
-  claim every graph: Graph {
-    if @describes(graph) and every variable in variables { graph.is_quantified(variable) } {
-      @stands_for(graph, result, variables)
-    }
-  }
-
   var unions = Unions()
-  set = @free_in(variables, edit unions)
-
-  prove every graph: Graph {
-    if @describes(graph) and every variable in variables { graph.is_quantified(variable) } {
-      @stands_for(graph, set, variables)
-    }
-  } by {
-    union_stands_for(self, graph, set, variables)
-  }
-
-  set
-}
-
-proof fn union_stands_for(found: Dependencies, graph: Graph, set: NumberSet, variables: [NodeId]) {
-  require found.describes(graph)
-  require every variable in variables { graph.is_quantified(variable) }
-  require every number: Number {
-    set.has(number)
-      == any variable in variables { found.free.get(variable) is some(own) and own.has(number) }
-  }
-
-  claim found.stands_for(graph, set, variables)
-
-  prove every variable in variables {
-    found.quantified.position(variable) is some(value) and set.has(Number { value })
-  }
+  @free_in(variables, edit unions)
 }

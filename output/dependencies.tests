@@ -20,3 +20,14 @@ test "a quantifier that isn't in the script makes no term depend on its variable
   _ = graph.intern(:quantified(:exists, [p], negated, []), :bool)
   expect Dependencies(graph, [negated]).free[negated] is :empty
 }
+
+test "variables share a number just when the same quantifiers bind them" {
+  var graph = Graph()
+  [p, q, r] = ["p", "q", "r"].map(name => graph.intern(:variable(name), :bool)) else panic("three")
+  inner = graph.intern(:quantified(:exists, [r], p, []), :bool)
+  outer = graph.intern(:quantified(:forall, [p, q, r], inner, []), :bool)
+  _ = graph.intern(:quantified(:exists, [q], q, []), :bool)
+
+  free = Dependencies(graph, [outer]).free
+  expect free[p] == free[q] and not free[p].overlaps(free[r])
+}

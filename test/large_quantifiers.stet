@@ -11,6 +11,7 @@ table Workload         | size: Size | most_gigabytes: Int | hash: u64 {
   discarded_quantifier | 100_000    | 1                   | 2_816_269_385_502_748_324
   each_used_twice      | 60_000     | 1                   | 3_672_573_215_564_757_715
   circuit              | 20_000     | 1                   | 15_879_657_597_398_185_877
+  larger_circuit       | 40_000     | 2                   | 12_010_043_670_938_436_372
   divided_circuit      | 20_000     | 1                   | 16_191_748_407_718_617_911
 }
 
@@ -30,7 +31,7 @@ fn build(workload: Workload) -> Builder {
       smt.assert(smt.exists(xs, smt.less(sum, smt.int(0))))
       for formula in shapes.share(edit smt, :many_used_twice, sum, size) { smt.assert(formula) }
     }
-    :circuit | :divided_circuit => {
+    :circuit | :larger_circuit | :divided_circuit => {
       xs = shapes.variables(edit smt, size, :bool)
       output = smt.or(shapes.circuit(edit smt, xs, 20))
       split = if workload is :divided_circuit { size / 2 } else { size }
