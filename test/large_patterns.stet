@@ -4,6 +4,8 @@
 import smtlib { Builder, Sort, Term }
 import tasks
 
+import ./support/timing
+
 type Workload =
   | one_variable
   | newest_memory_first
@@ -54,18 +56,32 @@ fn build(workload: Workload) -> Builder {
   smt
 }
 
-fn main() -> u8 {
-  for workload in Workload.all {
-    start = Clock.monotonic()
+// Each round asserts an axiom with no pattern, and may first try one that leaves j out.
+fn without_patterns(tries_one: Bool) -> Builder {
+  var smt = Builder()
+  (i, j) = (smt.variable("i", :int), smt.variable("j", :int))
+  for memory in memories(edit smt).first_items(50_000) {
+    cell = smt.select(memory, i)
+    body = smt.at_most(cell, smt.select(memory, j))
+    patterns: List<List<Term>> = if tries_one { [[cell]] } else { [] }
+    smt.assert(smt.forall([i, j], body, patterns) catch _ { smt.forall([i, j], body) })
+  }
 
-    // Each takes about a second. Searching the whole memory in every round takes several minutes.
-    limits = tasks.Limits { cpu: :total(60s), memory: 10_000 * rounds }
-    text = tasks.isolated(limits: limits, () => build(workload).script().text)
-    Console.print("{workload}: {text.size.with_commas()} bytes in {Clock.monotonic() - start}")
+  smt
+}
+
+fn main() -> u8 {
+  // Each takes about a second. Searching the whole memory in every round takes several minutes.
+  limits = tasks.Limits { cpu: :total(60s), memory: 10_000 * rounds }
+  for workload in Workload.all {
+    text = timing.write(workload.name, limits, () => build(workload))
     if text.count("(store ") != rounds or text.count(":pattern") != text.count("(forall") {
       return 1
     }
   }
+
+  untried = timing.write("never_tried", limits, () => without_patterns(false))
+  if timing.write("refused", limits, () => without_patterns(true)) != untried { return 1 }
 
   0
 }
