@@ -15,15 +15,16 @@ fn Tree.applications_with(self, names: [Text]) -> Int {
   1 + @operands.sum(operand => operand.applications_with(names))
 }
 
-fn is_allowed(names: [Text], pattern: [Frozen<Tree>]) -> Bool {
-  pattern.size > 0
-    and names.all(name => pattern.any(tree => tree.has_any([name])))
-    and pattern.all(tree => {
-      tree.label is "g" | "select"
-        and tree.has_any(names)
-        and not tree.has_any(["exists"])
-        and tree.applications_with(names) <= 1_000
-    })
+fn first_flaw(names: [Text], pattern: [Frozen<Tree>]) -> smtlib.PatternFlaw? {
+  if pattern.is_empty() { return :empty }
+  for tree in pattern {
+    if tree.label is not "g" | "select" { return :wrong_kind_of_term }
+    if tree.has_any(["exists"]) { return :holds_quantifier }
+    if not tree.has_any(names) { return :term_without_variable }
+    if tree.applications_with(names) > 1_000 { return :too_large }
+  }
+
+  :misses_variable(try names.first_where(name => not pattern.any(tree => tree.has_any([name]))))
 }
 
 const variable_names: List<Text> = ["i", "j", "k", "l"]
@@ -70,8 +71,8 @@ fn try_patterns(seed: Int) -> List<Text> {
       "{problem}"
     }
 
-    expect (answer == "taken")
-      == is_allowed(bound.map(each => each.tree.label), pattern.map(each => each.tree))
+    flaw = first_flaw(bound.map(each => each.tree.label), pattern.map(each => each.tree))
+    expect answer == (flaw.map(found => "the pattern at index 0 {found}") else "taken")
     answers.push(answer)
   }
 
