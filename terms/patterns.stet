@@ -125,6 +125,8 @@ fn Checker.check_term(edit self, term: NodeId) {
     fail Flaw.wrong_kind_of_term
   }
 
+  if @graph.holds_quantifier(term) { fail Flaw.holds_quantifier }
+
   @search(term)
   if @counts[term] == 0 { fail Flaw.term_without_variable }
   if @counts[term] > most_applications { fail Flaw.too_large }
@@ -133,14 +135,15 @@ fn Checker.check_term(edit self, term: NodeId) {
 // Counts a term and all that's in it, each once. This keeps its own stack, since a term can be
 // deeper than the call stack.
 fn Checker.search(edit self, term: NodeId) {
-  claim if succeeds { @counts.has(term) } else { @graph.has_quantifier(term) }
+  proved require not @graph.has_quantifier(term)
+
+  claim @counts.has(term)
 
   var pending: List<NodeId> = [term]
   while pending.pop() is some(id) {
     invariant @is_for(old @graph, old @variables)
     invariant @counts.has(term) or pending.first() == term
-    invariant @graph.has_quantifier(term)
-      or every waiting in pending { not @graph.has_quantifier(waiting) }
+    invariant every waiting in pending { not @graph.has_quantifier(waiting) }
 
     if @counts.has(id) { continue }
 
@@ -160,7 +163,7 @@ fn Checker.search(edit self, term: NodeId) {
         pending.push(id)
         pending.append(operands.reversed())
       }
-      :quantified(_, _, _, _) => fail Flaw.holds_quantifier
+      :quantified(_, _, _, _) => panic("the term holds no quantifier")
     }
   }
 }
