@@ -10,8 +10,8 @@ import ./output/schedule { Command }
 import ./output/symbols
 import ./output/writer
 import ./terms/graph { FunctionId, Graph, NodeId, Pattern, Quantifier, Shape }
+import ./terms/history { History }
 import ./terms/patterns { Checker, Flaw, is_legal, spells }
-import ./terms/searched { Searched }
 import ./terms/sorts { Operator }
 
 // A term's type: `:bool`, `:int`, `:array(index, element)`, or `:declared(name)` for a sort of your
@@ -29,7 +29,7 @@ pub type Function { id: FunctionId, fingerprint: u64 }
 
 pub Function is Equal
 
-// Why a call was refused. A refused call leaves the Builder as it was.
+// Why a call was refused. A refused call has no effect on any later answer.
 pub type Problem =
   | wrong_sorts(Text, List<Sort>)  // An operator or a function, and the sorts that it was given.
   | name_taken(Text, Sort)  // A variable's name, and the sort that it already has.
@@ -100,11 +100,11 @@ pub data DeclaredFunction { name: Text, arguments: List<Sort>, result: Sort, fun
 // checkpoints that have been pushed and not yet popped.
 pub type Builder {
   graph: Graph,
-  searched: Searched = Searched(),
+  history: History = History(),
   commands: List<Command> = [],
   pub readonly depth: Size = 0,
 }
-  claim @searched.suits(@graph)
+  claim @history.suits(@graph)
   claim @depth == schedule.depth_after(@commands)
   claim every end in 0..=@commands.size { schedule.depth_after(@commands[..end]) >= 0 }
   claim every command in @commands {
@@ -113,8 +113,11 @@ pub type Builder {
     }
   }
   claim schedule.asks_in_time(@commands)
-  claim every pub method {
+  claim every pub method except [forall, exists] {
     if fails { identical(self, old self) }
+  }
+  claim every pub method {
+    if fails { @differs_only_in_history(old self) }
   }
   // No call changes or removes an earlier term, function or command.
   claim every pub method {
@@ -487,13 +490,8 @@ fn Builder.check_patterns(edit self, variables: [NodeId], patterns: [List<Term>]
   proved require @graph.are_variables(variables)
 
   claim succeeds == (old self).allows_patterns(variables, patterns)
-  claim if succeeds {
-    are_spelled(@graph, variables, result, patterns)
-  } else {
-    identical(self, old self)
-  }
-
-  claim identical(self, Builder { ..old self, searched: @searched })
+  claim if succeeds { are_spelled(@graph, variables, result, patterns) }
+  claim @differs_only_in_history(old self)
   claim if succeeds {
     every pattern in result {
       every id in pattern.parts() { Int(id) < @graph.nodes.size }
@@ -502,7 +500,25 @@ fn Builder.check_patterns(edit self, variables: [NodeId], patterns: [List<Term>]
 
   if patterns.is_empty() { return [] }
 
-  var checker = Checker(@graph, variables, @searched), checked = List<Pattern>()
+  var checker = Checker(@graph, variables, @history)
+  checked = @spell_patterns(edit checker, proof_only(variables), patterns) catch problem {
+    @history.add_refused(@graph, variables, checker.unbound_applications())
+    fail problem
+  }
+
+  @history.add_accepted(@graph, variables, checker.unbound_applications())
+  checked
+}
+
+fn Builder.spell_patterns(
+  self,
+  edit checker: Checker,
+  variables: ProofOnly<List<NodeId>>,
+  patterns: [List<Term>],
+) -> List<Pattern> {
+  proved require checker.is_for(@graph, variables)
+
+  var checked = List<Pattern>()
   for index, terms in patterns {
     invariant checker.is_for(@graph, variables) and @allows_patterns(variables, patterns[..index])
     invariant are_spelled(@graph, variables, checked, patterns[..index])
@@ -511,7 +527,6 @@ fn Builder.check_patterns(edit self, variables: [NodeId], patterns: [List<Term>]
     checked.push(checker.pattern(ids) catch flaw { fail Problem.bad_pattern(index, flaw) })
   }
 
-  @searched.update(@graph, variables, checker.unbound_applications())
   checked
 }
 
@@ -547,6 +562,10 @@ fn Builder.sorts_of(self, terms: [Term]) -> List<Sort> {
 fn Builder.id_of(self, term: Term) -> NodeId {
   if not @has(term) { fail Problem.foreign_term }
   term.id
+}
+
+spec fn Builder.differs_only_in_history(self, other: Builder) -> Bool {
+  identical(self, Builder { ..other, history: @history })
 }
 
 spec fn Builder.is_good_plan(self, layout: Layout, plan: [Entry]) -> Bool {

@@ -3,7 +3,7 @@
 part patterns/rules, patterns/proofs
 
 import ./graph { Graph, NodeId, Pattern, Token }
-import ./searched { Searched, first_terms_are_unbound }
+import ./history { History, Unbound }
 
 // The most applications that a pattern's term may have which mention the quantifier's variables.
 // Those are written in full, so with no limit a pattern could grow exponentially.
@@ -39,29 +39,27 @@ pub type Checker {
   graph: read Graph,
   variables: [NodeId],
   bound: Set<NodeId>,
-  searched: read Searched,
-  // This many of those terms, from the first on, mention none of the variables.
-  unbound_count: Size,
+  history: read History,
+  unbound: Unbound,
   // For each term that's been searched, how many of its applications mention the variables when
   // it's written in full. The count stops just past the limit.
   counts: Map<NodeId, Size> = Map(),
 }
   claim @graph.are_variables(@variables)
   claim every id: NodeId { @bound.has(id) == @variables.has(id) }
-  claim @searched.starts_without(@graph, @variables, @unbound_count)
+  claim @history.rules_out(@graph, @variables, @unbound)
   claim every id, count in @counts { is_count(@graph, @variables, id, count) }
   claim every method {
     identical(@graph, old @graph) and @variables == old @variables
   }
 
-pub fn Checker.new(graph: Graph, variables: [NodeId], searched: Searched) -> Checker {
-  proved require graph.are_variables(variables) and searched.suits(graph)
+pub fn Checker.new(graph: Graph, variables: [NodeId], history: History) -> Checker {
+  proved require graph.are_variables(variables) and history.suits(graph)
 
   claim result.is_for(graph, variables)
 
-  unbound_count = searched.count_before(variables)
-  proof first_terms_are_unbound(searched, graph, variables, unbound_count)
-  Checker { graph, variables, bound: Set.of(variables), searched, unbound_count }
+  unbound = history.find_unbound(proof_only(graph), variables)
+  Checker { graph, variables, bound: Set.of(variables), history, unbound }
 }
 
 pub spec fn Checker.is_for(self, graph: Graph, variables: [NodeId]) -> Bool {
@@ -148,7 +146,7 @@ fn Checker.search(edit self, term: NodeId) {
     if @counts.has(id) { continue }
 
     match @graph.nodes[id].shape {
-      _ if @searched.has_among_first(@unbound_count, id) => @counts[id] = 0
+      _ if @history.has_among(@unbound, id) => @counts[id] = 0
       :boolean(_) | :integer(_) | :variable(_) => @counts[id] = 0
       :application(_, operands) if operands.all(operand => @counts.has(operand)) => {
         count = @count_application(operands)

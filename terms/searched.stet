@@ -25,6 +25,12 @@ pub fn Searched.has_among_first(self, count: Int, id: NodeId) -> Bool {
   @terms.position(id) is some(at) and at < count
 }
 
+pub fn Searched.has_after_first(self, count: Int, id: NodeId) -> Bool {
+  @terms.position(id) is some(at) and at >= count
+}
+
+pub fn Searched.count(self) -> Size { @terms.size }
+
 // Counts the terms that come before any of these variables.
 pub fn Searched.count_before(self, variables: [NodeId]) -> Size {
   claim result <= @terms.size and every id in variables { not @has_among_first(result, id) }
@@ -37,42 +43,52 @@ pub fn Searched.count_before(self, variables: [NodeId]) -> Size {
   count
 }
 
-// Adds the applications that a quantifier's search found. It first drops that quantifier's
-// variables and all that follows them, since they're likely to be bound again, and would hide
-// what's added.
-pub fn Searched.update(edit self, graph: Graph, variables: [NodeId], applications: [NodeId]) {
-  proved require @suits(graph)
+// Keeps just the first terms.
+pub fn Searched.truncate(edit self, graph: ProofOnly<Graph>, count: Size) {
+  proved require @suits(graph) and count <= @terms.size
 
   claim @suits(graph)
 
-  for at in reverse @count_before(variables)..@terms.size {
+  for at in reverse count..@terms.size {
     invariant @suits(graph) and @terms.size == at
 
     @terms.swap_remove(@terms.key_at(at))
   }
-
-  for id in applications {
-    if not @terms.has(id) { @add(graph, id) }
-  }
 }
 
-fn Searched.add(edit self, graph: Graph, id: NodeId) {
+// Adds some applications that hold no quantifier, and all that's in them. This keeps its own stack,
+// since a term can be deeper than the call stack.
+pub fn Searched.add_all(edit self, graph: Graph, applications: [NodeId]) {
   proved require @suits(graph)
 
   claim @suits(graph)
 
-  :application(_, operands) = graph.nodes[id].shape else panic("only applications are given")
-  for at, operand in operands {
-    invariant @suits(graph) and every done in operands[..at] { @terms.has(done) }
+  var pending = applications.reversed()
+  while pending.pop() is some(id) {
+    invariant @suits(graph)
 
-    if graph.nodes[operand].shape.is_compound() and not @terms.has(operand) {
-      panic("a search finds a term's operands first")
+    if @terms.has(id) { continue }
+
+    :application(_, operands) = graph.nodes[id].shape else panic("there's no quantifier here")
+    missing =
+      operands.filter(each => graph.nodes[each].shape.is_compound() and not @terms.has(each))
+    if not missing.is_empty() {
+      pending.push(id)
+      pending.append(missing.reversed())
+      continue
     }
 
-    @terms.add(operand)
-  }
+    for at, operand in operands {
+      invariant @suits(graph) and every done in operands[..at] { @terms.has(done) }
+      invariant every each in operands {
+        @terms.has(each) or not graph.nodes[each].shape.is_compound()
+      }
 
-  @terms.add(id)
+      @terms.add(operand)
+    }
+
+    @terms.add(id)
+  }
 }
 
 // Whether the first terms have no quantifier, and none of these variables.
