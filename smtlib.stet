@@ -502,7 +502,7 @@ fn Builder.check_patterns(edit self, variables: [NodeId], patterns: [List<Term>]
 
   var checker = Checker(@graph, variables, @history)
   checked = @spell_patterns(edit checker, proof_only(variables), patterns) catch problem {
-    @history.add_refused(@graph, variables, checker.unbound_applications())
+    @history.add_refused(@graph, variables, checker.unbound_applications(), checker.excess)
     fail problem
   }
 

@@ -2,6 +2,7 @@
 // quicker, and never changes their answers.
 
 import ./graph { Graph, NodeId }
+import ./oversized { Excess, Oversized }
 import ./searched { Searched, first_terms_are_unbound }
 
 // Refused patterns are kept apart. Otherwise a variable that was free in one could make the Builder
@@ -11,13 +12,14 @@ pub type History {
   refused: Searched = Searched(),
   // How many operands refused calls have read again, less the terms that were dropped to stop that.
   repeated_work: Size = 0,
+  pub readonly oversized: Oversized = Oversized(),
 }
 
 // How many terms of each kind, from the first on, are known to mention none of some variables.
 pub type Unbound { accepted: Size, refused: Size }
 
 pub spec fn History.suits(self, graph: Graph) -> Bool {
-  @accepted.suits(graph) and @refused.suits(graph)
+  @accepted.suits(graph) and @refused.suits(graph) and @oversized.suits(graph)
 }
 
 pub spec fn History.rules_out(self, graph: Graph, variables: [NodeId], unbound: Unbound) -> Bool {
@@ -59,8 +61,14 @@ pub fn History.add_accepted(edit self, graph: Graph, variables: [NodeId], applic
 
 // The same for a call that was refused. This drops the variables only once they've caused as much
 // work as dropping them could, so that a cheap refusal can't make the next one search it all again.
-pub fn History.add_refused(edit self, graph: Graph, variables: [NodeId], applications: [NodeId]) {
-  proved require @suits(graph)
+pub fn History.add_refused(
+  edit self,
+  graph: Graph,
+  variables: [NodeId],
+  applications: [NodeId],
+  excess: Excess?,
+) {
+  proved require @suits(graph) and if excess is some(found) { found.suits(graph) }
 
   claim @suits(graph)
 
@@ -78,4 +86,5 @@ pub fn History.add_refused(edit self, graph: Graph, variables: [NodeId], applica
   }
 
   @refused.add_all(graph, applications)
+  if excess is some(found) { @oversized.add(found) }
 }

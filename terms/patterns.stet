@@ -4,6 +4,7 @@ part patterns/rules, patterns/proofs
 
 import ./graph { Graph, NodeId, Pattern, Token }
 import ./history { History, Unbound }
+import ./oversized { Excess }
 
 // The most applications that a pattern's term may have which mention the quantifier's variables.
 // Those are written in full, so with no limit a pattern could grow exponentially.
@@ -42,13 +43,16 @@ pub type Checker {
   history: read History,
   unbound: Unbound,
   // For each term that's been searched, how many of its applications mention the variables when
-  // it's written in full. The count stops just past the limit.
+  // it's written in full.
   counts: Map<NodeId, Size> = Map(),
+  // What a search that passed the limit found.
+  pub readonly excess: Excess? = none,
 }
   claim @graph.are_variables(@variables)
   claim every id: NodeId { @bound.has(id) == @variables.has(id) }
   claim @history.rules_out(@graph, @variables, @unbound)
   claim every id, count in @counts { is_count(@graph, @variables, id, count) }
+  claim if @excess is some(found) { found.suits(@graph) }
   claim every method {
     identical(@graph, old @graph) and @variables == old @variables
   }
@@ -125,45 +129,82 @@ fn Checker.check_term(edit self, term: NodeId) {
 
   if @graph.holds_quantifier(term) { fail Flaw.holds_quantifier }
 
-  @search(term)
+  @excess = @search(term)
+  if @excess is not none { fail Flaw.too_large }
   if @counts[term] == 0 { fail Flaw.term_without_variable }
-  if @counts[term] > most_applications { fail Flaw.too_large }
 }
 
-// Counts a term and all that's in it, each once. This keeps its own stack, since a term can be
-// deeper than the call stack.
-fn Checker.search(edit self, term: NodeId) {
+// A term on a search's stack. An open one is waiting for its operands, so it holds all above it.
+data Visit { id: NodeId, is_open: Bool = false }
+
+// Counts a term and all that's in it, each once, or stops at the first part that's too large. This
+// keeps its own stack, since a term can be deeper than the call stack.
+fn Checker.search(edit self, term: NodeId) -> Excess? {
   proved require not @graph.has_quantifier(term)
 
-  claim @counts.has(term)
+  claim if result is some(excess) {
+    excess.suits(@graph) and is_too_large(@graph, @variables, term)
+  } else {
+    @counts.has(term)
+  }
 
-  var pending: List<NodeId> = [term]
-  while pending.pop() is some(id) {
-    invariant @is_for(old @graph, old @variables)
-    invariant @counts.has(term) or pending.first() == term
-    invariant every waiting in pending { not @graph.has_quantifier(waiting) }
-
+  var pending: List<Visit> = [Visit { id: term }], tried_causes = Set<Int>()
+  while pending.pop() is some(Visit { id, .. }) {
     if @counts.has(id) { continue }
+    if @recall_cause(id, edit tried_causes) is some(cause) { return excess_of(id, pending, cause) }
 
     match @graph.nodes[id].shape {
       _ if @history.has_among(@unbound, id) => @counts[id] = 0
       :boolean(_) | :integer(_) | :variable(_) => @counts[id] = 0
       :application(_, operands) if operands.all(operand => @counts.has(operand)) => {
         count = @count_application(operands)
-        prove @graph.depends_on(id, @variables)
-          == operands.any(operand => @graph.depends_on(operand, @variables))
         proof total_is_a_sum(@graph, @variables, operands, id)
-        prove not @graph.has_quantifier(id)
-        prove is_count(@graph, @variables, id, count)
+        if count > most_applications { return excess_of(id, pending, @variables_in(id)) }
+
         @counts[id] = count
       }
       :application(_, operands) => {
-        pending.push(id)
-        pending.append(operands.reversed())
+        pending.push(Visit { id, is_open: true })
+        for operand in reverse operands { pending.push(Visit { id: operand }) }
       }
       :quantified(_, _, _, _) => panic("the term holds no quantifier")
     }
   }
+
+  none
+}
+
+// The terms around one that's too large are too large as well.
+fn excess_of(term: NodeId, pending: [Visit], variables: [NodeId]) -> Excess {
+  around = pending.filter(visit => visit.is_open).map(visit => visit.id)
+  Excess { terms: around + [term], variables }
+}
+
+// Returns the variables that made a term too large before, if they're all bound again. A long list
+// of them may be the cause for many terms, so each list is read just once.
+fn Checker.recall_cause(self, term: NodeId, edit tried: Set<Int>) -> List<NodeId>? {
+  cause = try @history.oversized.cause_of.get(term)
+  variables = @history.oversized.causes.key_at(cause)
+  if tried.add(cause) and variables.all(id => @bound.has(id)) { variables } else { none }
+}
+
+// Lists just those of the variables that a term mentions, since the next quantifier may not have
+// the others. The term's operands have to have been counted.
+fn Checker.variables_in(self, term: NodeId) -> List<NodeId> {
+  var inside = Set.of([term]), at = 0
+  while at < inside.size {
+    if @graph.nodes[inside.key_at(at)].shape is :application(_, operands) {
+      inside.extend(operands.filter(id => @mentions_variables(id)))
+    }
+
+    at += 1
+  }
+
+  @variables.filter(id => inside.has(id))
+}
+
+fn Checker.mentions_variables(self, counted: NodeId) -> Bool {
+  @counts[counted] > 0 or @bound.has(counted)
 }
 
 fn Checker.count_application(self, operands: [NodeId]) -> Size {
@@ -176,11 +217,9 @@ fn Checker.count_application(self, operands: [NodeId]) -> Size {
       0
     }
 
-  prove every id in operands {
-    @graph.depends_on(id, @variables) == (@counts[id] > 0 or @bound.has(id))
-  }
+  prove every id in operands { @graph.depends_on(id, @variables) == @mentions_variables(id) }
 
-  if not operands.any(id => @counts[id] > 0 or @bound.has(id)) { return 0 }
+  if not operands.any(id => @mentions_variables(id)) { return 0 }
 
   var inside = 0
   for at, id in operands {

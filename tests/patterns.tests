@@ -147,6 +147,17 @@ test "an application counts each time that it's written" {
   expect smt.forall([i], body, [[too_large]]) fails :bad_pattern(0, :too_large)
 }
 
+test "a term that was too large for one variable is taken for another" {
+  var smt = Builder()
+  (i, j, _) = variables(edit smt)
+  body = p(edit smt, i)
+  term = g(edit smt, doubled(edit smt, i, 9), doubled(edit smt, j, 9))
+  for _ in 0..2 {
+    expect smt.forall([i, j], body, [[term]]) fails :bad_pattern(0, :too_large)
+    for variable in [i, j] { expect refusal(edit smt, [variable], body, [[term]]) is none }
+  }
+}
+
 test "a part that doesn't mention the variables doesn't count, and is shared" {
   var smt = Builder()
   (i, _, k) = variables(edit smt)

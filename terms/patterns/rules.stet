@@ -16,7 +16,11 @@ spec fn is_legal_term(graph: Graph, variables: [NodeId], term: NodeId) -> Bool {
     and node.shape is :application(:function(_) | :operator(:select), _)
     and graph.depends_on(term, variables)
     and not graph.has_quantifier(term)
-    and full_count(graph, variables, term) <= 1_000
+    and not is_too_large(graph, variables, term)
+}
+
+pub spec fn is_too_large(graph: Graph, variables: [NodeId], term: NodeId) -> Bool {
+  full_count(graph, variables, term) > 1_000
 }
 
 // How many applications mention the variables, when a term is written out in full.

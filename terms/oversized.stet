@@ -1,0 +1,37 @@
+// Remembers the terms that were too large for a pattern. One may be very deep, with a bound
+// variable only at the bottom, and finding that again for each term that's built on it would take
+// quadratic time.
+
+import ./graph { Graph, NodeId }
+import ./patterns { is_too_large }
+
+// Some terms that are too large for any quantifier which binds all of these variables.
+pub data Excess { terms: List<NodeId>, variables: List<NodeId> }
+
+// A term's *cause* is the position in `causes` of the variables that make it too large.
+pub type Oversized {
+  pub readonly causes: Set<List<NodeId>> = Set(),
+  pub readonly cause_of: Map<NodeId, Int> = Map(),
+}
+
+pub spec fn Excess.suits(self, graph: Graph) -> Bool {
+  every term in @terms { is_too_large(graph, @variables, term) }
+}
+
+pub spec fn Oversized.suits(self, graph: Graph) -> Bool {
+  every term, cause in @cause_of {
+    0 <= cause < @causes.size and is_too_large(graph, @causes.key_at(cause), term)
+  }
+}
+
+pub fn Oversized.new() -> Oversized { Oversized {} }
+
+pub fn Oversized.add(edit self, excess: Excess) {
+  claim every graph: Graph {
+    if (old self).suits(graph) and excess.suits(graph) { @suits(graph) }
+  }
+
+  @causes.add(excess.variables)
+  cause = @causes.position(excess.variables) else panic("it was just added")
+  for term in excess.terms { @cause_of[term] = cause }
+}
