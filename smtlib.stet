@@ -11,6 +11,7 @@ import ./output/symbols
 import ./output/writer
 import ./terms/graph { FunctionId, Graph, NodeId, Pattern, Quantifier, Shape }
 import ./terms/history { History }
+import ./terms/oversized { terms_stay_too_large }
 import ./terms/patterns { Checker, Flaw, is_legal, spells }
 import ./terms/sorts { Operator }
 
@@ -160,6 +161,7 @@ pub fn Builder.function(edit self, name: Str, arguments: [Sort], sort: Sort) -> 
 
   if arguments.is_empty() { fail Problem.no_arguments(name) }
   id = @graph.find_function(name) else @graph.add_function(name, arguments, sort)
+  proof terms_stay_too_large(@history.oversized, old @graph, @graph)
   found = @graph.functions[id]
   if found.arguments != arguments or found.result != sort {
     fail Problem.signature_taken(name, found.arguments, found.result)
@@ -518,6 +520,14 @@ fn Builder.spell_patterns(
 ) -> List<Pattern> {
   proved require checker.is_for(@graph, variables)
 
+  claim checker.is_for(@graph, variables) and succeeds == @allows_patterns(variables, patterns)
+  claim if succeeds { are_spelled(@graph, variables, result, patterns) }
+  claim if succeeds {
+    every pattern in result {
+      every id in pattern.parts() { Int(id) < @graph.nodes.size }
+    }
+  }
+
   var checked = List<Pattern>()
   for index, terms in patterns {
     invariant checker.is_for(@graph, variables) and @allows_patterns(variables, patterns[..index])
@@ -536,6 +546,7 @@ fn Builder.intern(edit self, take shape: Shape, take sort: Sort) -> Term {
   )
 
   id = @graph.intern(shape, sort)
+  proof terms_stay_too_large(@history.oversized, old @graph, @graph)
   @term_at(id)
 }
 

@@ -26,6 +26,10 @@ pub spec fn NumberSet.has(self, number: Number) -> Bool {
   }
 }
 
+pub spec fn NumberSet.is_just(self, number: Number) -> Bool {
+  @has(number) and every other: Number { other == number or not @has(other) }
+}
+
 spec fn has_bit(bits: u64, bit: Int) -> Bool { 0 <= bit < 64 and ((bits >> bit) & 1) == 1 }
 
 // What a number of a branch is called in the side that holds it.

@@ -4,7 +4,7 @@
 // none, the term belongs at the top level, where any assertion can share it. A node gets one copy
 // for each home, since `x + 1` under one binder of x isn't the same value as under another.
 
-part placement/rules, placement/proofs
+part placement/rules, placement/proofs, placement/parameter_proofs
 
 import ../terms/graph { Graph, NodeId, quantifier_parts }
 import ./dependencies { Dependencies }
@@ -45,7 +45,7 @@ type Placer {
   claim scopes_agree(@graph, @dependencies, @scopes, @layout.terms)
   claim @layout.ids_agree()
   claim @layout.copies_agree(@copies)
-  claim every method { @extends(old self) }
+  claim every method except [pass_to_functions, add_parameter] { @extends(old self) }
   claim every method except [bind_shared_terms] {
     if (old @layout).has_no_lets() { @layout.has_no_lets() }
   }
@@ -79,8 +79,17 @@ pub fn place(graph: Graph, formulas: [NodeId]) -> Layout {
     if placer.would_multiply(node) { placer.make_function(node) } else { placer.place_copies(node) }
   }
 
-  for variable in placer.dependencies.variables() { placer.pass_to_functions(variable) }
+  variables = placer.dependencies.variables()
+  for at, variable in variables {
+    invariant every formula in formulas { placer.layout.has_root(formula) }
+    invariant placer.are_all_finished()
+      and every done in variables[..at] { placer.layout.has_passed(done) }
+
+    placer.pass_to_functions(variable)
+  }
+
   placer.bind_shared_terms()
+  proof functions_have_their_parameters(placer)
   proof mirror_is_acyclic(graph, placer.layout)
   proof finished_homes_are_right(placer)
   proof finished_calls_pass_bound_variables(placer)
@@ -90,12 +99,13 @@ pub fn place(graph: Graph, formulas: [NodeId]) -> Layout {
 
 // Returns the copy of a node that a use inside this scope refers to.
 fn Placer.use_from(edit self, scope: PlacedId?, node: NodeId) -> PlacedId {
-  proved require if scope is some(id) { @scopes.opened.has(id) }
+  proved require @can_use(scope, node)
 
   claim @layout.is_copy(result, node) and @is_placed_from(scope, result)
-  claim @only_adds_to(old self, Int(node) + 1)
+  claim @only_adds_to(old self, Int(node) + 1) and (old @copies)[node].is_prefix_of(@copies[node])
 
   home = @scopes.home_of(@dependencies.free[node], scope)
+  proof home_can_use(self, scope, node)
   @layout.ids.get((node, home)) else @add_copy(node, home)
 }
 
@@ -105,8 +115,7 @@ fn Placer.use_all_from(
   nodes: [NodeId],
   user: ProofOnly<NodeId>,
 ) -> List<PlacedId> {
-  proved require if scope is some(id) { @scopes.opened.has(id) }
-  proved require every node in nodes { node < user }
+  proved require every node in nodes { node < user and @can_use(scope, node) }
 
   claim @layout.are_copies(result, nodes) and every id in result { @is_placed_from(scope, id) }
   claim @only_adds_to(old self, Int(user))
@@ -119,7 +128,7 @@ fn Placer.use_all_from(
 }
 
 fn Placer.add_copy(edit self, node: NodeId, home: PlacedId?) -> PlacedId {
-  proved require not @layout.ids.has((node, home)) and Int(node) < @graph.nodes.size
+  proved require not @layout.ids.has((node, home)) and @can_use(home, node)
   proved require if home is some(scope) {
     @scopes.opened.get(scope) is some(binder) and binder.binds.meets(@dependencies.free[node])
   }
@@ -156,29 +165,95 @@ fn Placer.make_function(edit self, node: NodeId) {
 
   claim @has_placed(node)
 
-  function = @add_function(node, @bound_variables(node))
-  for at in 0..@copies[node].size { @make_call(@copies[node][at], function) }
+  function = @add_function(node)
+  spec start = self
+  for at in 0..@copies[node].size {
+    invariant @has_finished_first(start, at, node) and identical(@scopes, start.scopes)
+    invariant every id in @copies[node][..at] { @layout.terms[id].form is :call }
+
+    prove start.has_bound_variables_in(@copies[node][at], function)
+    @make_call(@copies[node][at], function)
+  }
+
+  proof calls_bind_what_copies_did(start, self, function, node)
   @add_body(function, node)
 }
 
 // Returns the variables of a node that are bound around any of its copies. The rest are the same
 // declared variable in every copy, so a function can share the terms that depend only on those.
 fn Placer.bound_variables(self, node: NodeId) -> NumberSet {
+  proved require @dependencies.covers(@graph, node)
+
+  claim every variable: NodeId {
+    if @graph.is_free(variable, node) {
+      @dependencies.holds(result, variable)
+        == any id in @copies[node] { @is_bound_at(id, variable) }
+    }
+  }
+
+  proof free_variables_are_single(self, node)
   free = @dependencies.free[node]
   var unbound = free
-  for id in @copies[node] { unbound = @scopes.unbound(unbound, @layout.terms[id].home) }
+  for at, id in @copies[node] {
+    invariant every variable: NodeId {
+      if @graph.is_free(variable, node) and @dependencies.number_of(variable) is some(number) {
+        unbound.has(number)
+          == every done in @copies[node][..at] { not @is_bound_at(done, variable) }
+      }
+    }
+
+    unbound = @scopes.unbound(unbound, @layout.terms[id].home)
+  }
+
   free.without(unbound)
 }
 
-fn Placer.add_function(edit self, node: NodeId, binds: NumberSet) -> PlacedId {
+fn Placer.add_function(edit self, node: NodeId) -> PlacedId {
+  proved require @is_about_to_place(node) and @copies[node].size > 1
+
+  claim Int(result) == old @layout.terms.size
+  claim @layout.terms == old @layout.terms + [Placed { node, home: none, form: :function([]) }]
+  claim @scopes.opened.get(result) is some(scope) and scope.binds.meets(@dependencies.free[node])
+  claim @is_turn_of(node) and every id in @copies[node] { @is_waiting(id) }
+  claim every id in @copies[node] { @has_bound_variables_in(id, result) }
+  claim @takes_only_bound_variables(result, node)
+
+  binds = @bound_variables(node)
+
+  // Two copies have different homes, so one is in a scope, which binds a variable of the node.
+  prove @layout.terms[@copies[node][0]].home != @layout.terms[@copies[node][1]].home
+  proof home_binds_a_variable(self, @copies[node][0])
+  proof home_binds_a_variable(self, @copies[node][1])
+  proof dependencies.meeting_finds_a_variable(@dependencies, @graph, binds, node)
+  prove binds.meets(@dependencies.free[node])
+
   function = @layout.add(Placed { node, home: none, form: :function([]) })
   @scopes.open(function, binds, none)
+  proof keeps_turn(old self, self, node)
+  proof function_takes_what_it_binds(self, function)
+  prove every id in @copies[node] {
+    every variable: NodeId {
+      @is_bound_at(id, variable) == (old self).is_bound_at(id, variable)
+    }
+  }
+
   function
 }
 
 fn Placer.make_call(edit self, id: PlacedId, function: PlacedId) {
+  proved require @is_waiting(id) and Int(function) < @layout.terms.size
+  proved require @is_turn_of(@layout.terms[id].node)
+    and nests_quantifiers(@graph, @layout.terms[id].node)
+  proved require @layout.terms[function].node == @layout.terms[id].node
+    and @layout.terms[function].form is :function([])
+  proved require @has_bound_variables_in(id, function)
+
+  claim @has_finished(old self, id) and @layout.terms[id].form is :call
+  claim identical(@scopes, old @scopes)
+
   @layout.terms[id].operands = [function]
   @layout.terms[id].form = :call
+  proof finishing_keeps_the_rest(old self, self, id, @layout.terms[id].node)
 }
 
 fn Placer.add_body(edit self, function: PlacedId, node: NodeId) {
@@ -186,9 +261,8 @@ fn Placer.add_body(edit self, function: PlacedId, node: NodeId) {
   proved require @layout.terms.get(Int(function)) is some(placed)
     and placed.node == node
     and placed.home is none
-    and placed.form is :function(parameters)
-    and are_parameters(@graph, parameters, node)
-    and @are_bound_at_calls(node, parameters)
+    and placed.form is :function([])
+    and @are_bound_at_calls(node, function)
   proved require @scopes.opened.get(function) is some(scope)
     and scope.binds.meets(@dependencies.free[node])
   proved require every id: PlacedId, placed in @layout.terms {
@@ -231,11 +305,15 @@ fn Placer.place_operands(edit self, id: PlacedId) {
   match @graph.nodes[node].shape {
     :boolean(_) | :integer(_) | :variable(_) => {}
     :application(_, operands) => {
+      proof parts_can_be_used(self, id)
       @layout.terms[id].operands = @use_all_from(home, operands, proof_only(node))
     }
     :quantified(_, variables, body, patterns) => {
-      @scopes.open(id, @dependencies.set_of(variables), home)
+      binds = @dependencies.set_of(variables)
+      proof dependencies.union_stands_for(@dependencies, @graph, node, variables, binds)
+      @scopes.open(id, binds, home)
       parts = quantifier_parts(body, patterns)
+      proof parts_can_be_used(self, id)
       @layout.terms[id].operands = @use_all_from(id, parts, proof_only(node))
     }
   }
@@ -246,8 +324,17 @@ fn Placer.place_operands(edit self, id: PlacedId) {
 // Makes a variable a parameter of each function that's a home of it. The calls then use it too, and
 // that can give it a home in the functions that they're in.
 fn Placer.pass_to_functions(edit self, variable: NodeId) {
+  proved require @are_all_finished() and @graph.is_free(variable, variable)
+
+  claim @are_all_finished() and @only_passes(old self, variable) and @layout.has_passed(variable)
+
   var at = 0
   while at < @copies[variable].size {
+    invariant @are_all_finished() and @only_passes(old self, variable)
+    invariant if (old @layout).has_no_lets() { @layout.has_no_lets() }
+    invariant 0 <= at <= @copies[variable].size
+      and every id in @copies[variable][..at] { @layout.is_passed(id) }
+
     if @layout.terms[@copies[variable][at]].home is some(scope)
         and @layout.terms[scope].form is :function(_) {
       @add_parameter(scope, variable)
@@ -257,18 +344,38 @@ fn Placer.pass_to_functions(edit self, variable: NodeId) {
   }
 }
 
-// A call passes the function's own parameters, and so gets them from the binders around it.
 fn Placer.add_parameter(edit self, function: PlacedId, variable: NodeId) {
-  node = @layout.terms[function].node
+  proved require @are_all_finished() and @takes(function, variable)
+  proved require @layout.terms[function].form is :function(_)
+
+  claim @are_all_finished() and @only_passes(old self, variable)
+  claim @layout.terms[function].binds(@graph).has(variable)
+  claim (old @copies)[variable].is_prefix_of(@copies[variable])
+
+  @add_arguments(@layout.terms[function].node, variable)
+  spec middle = self
+  if edit @layout.terms[function].form is :function(parameters) { parameters.push(variable) }
+  proof passing_keeps_all_finished(old self, middle, self, function, variable)
+}
+
+// A call passes the function's own parameters, and so gets them from the binders around it.
+fn Placer.add_arguments(edit self, node: NodeId, variable: NodeId) {
+  proved require @graph.is_free(variable, node) and variable != node
+
+  claim @has_added_arguments(old self, (old @copies)[node], variable)
+  claim (old @copies)[variable].is_prefix_of(@copies[variable])
+
   for at in 0..@copies[node].size {
+    invariant @has_added_arguments(old self, (old @copies)[node][..at], variable)
+    invariant (old @copies)[variable].is_prefix_of(@copies[variable])
+    invariant if (old @layout).has_no_lets() { @layout.has_no_lets() }
+
     id = @copies[node][at]
     if @layout.terms[id].form is :call {
       argument = @use_from(@layout.terms[id].home, variable)
       @layout.terms[id].operands.push(argument)
     }
   }
-
-  if edit @layout.terms[function].form is :function(parameters) { parameters.push(variable) }
 }
 
 // Whether a term at the top level is shared depends on the pops, so the schedule decides that.
@@ -276,6 +383,7 @@ fn Placer.bind_shared_terms(edit self) {
   proved require @are_all_finished() and @layout.has_no_lets()
 
   claim @are_all_finished() and @layout.lets_are_right(@graph)
+  claim @layout.only_lets_differ(old @layout)
 
   use_counts = @layout.count_uses()
   for node: NodeId, each in reverse @graph.nodes {

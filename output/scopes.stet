@@ -59,13 +59,39 @@ pub fn Scopes.home_of(self, variables: NumberSet, innermost: PlacedId?) -> Place
 // Returns those of the variables that a search from this scope would find no binder for. It takes a
 // step for each binder that it finds, and none for a variable that has no binder.
 pub fn Scopes.unbound(self, variables: NumberSet, innermost: PlacedId?) -> NumberSet {
+  claim every single: NumberSet {
+    every number: Number {
+      if single.is_just(number) {
+        result.has(number) == (variables.has(number) and search(@opened, single, innermost) is none)
+      }
+    }
+  }
+
   var rest = variables, start = innermost
-  while @home_of(rest, start) is some(binder) {
+  loop {
+    invariant every single: NumberSet {
+      every number: Number {
+        if single.is_just(number) {
+          (rest.has(number) and search(@opened, single, start) is none)
+            == (variables.has(number) and search(@opened, single, innermost) is none)
+        }
+      }
+    }
+
+    prove every single: NumberSet {
+      every number: Number {
+        if single.is_just(number) and rest.has(number) {
+          search(@opened, single, search(@opened, rest, start)) == search(@opened, single, start)
+        }
+      }
+    } by {
+      search_can_resume(self, single, rest, start)
+    }
+
+    binder = @home_of(rest, start) else return rest
     rest = rest.without(@opened[binder].binds)
     start = @opened[binder].home
   }
-
-  rest
 }
 
 pub fn Scopes.open(edit self, id: PlacedId, binds: NumberSet, home: PlacedId?) {

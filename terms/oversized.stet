@@ -3,7 +3,7 @@
 // quadratic time.
 
 import ./graph { Graph, NodeId }
-import ./patterns { is_too_large }
+import ./patterns { count_grows, is_too_large }
 
 // Some terms that are too large for any quantifier which binds all of these variables.
 pub data Excess { terms: List<NodeId>, variables: List<NodeId> }
@@ -34,4 +34,16 @@ pub fn Oversized.add(edit self, excess: Excess) {
   @causes.add(excess.variables)
   cause = @causes.position(excess.variables) else panic("it was just added")
   for term in excess.terms { @cause_of[term] = cause }
+}
+
+pub proof fn terms_stay_too_large(found: Oversized, graph: Graph, later: Graph) {
+  require found.suits(graph) and graph.nodes.is_prefix_of(later.nodes)
+
+  claim found.suits(later)
+
+  prove every term, cause in found.cause_of {
+    is_too_large(later, found.causes.key_at(cause), term)
+  } by {
+    count_grows(graph, found.causes.key_at(cause), later, found.causes.key_at(cause), term)
+  }
 }

@@ -50,7 +50,7 @@ pub type Checker {
 }
   claim @graph.are_variables(@variables)
   claim every id: NodeId { @bound.has(id) == @variables.has(id) }
-  claim @history.rules_out(@graph, @variables, @unbound)
+  claim @history.suits(@graph) and @history.rules_out(@graph, @variables, @unbound)
   claim every id, count in @counts { is_count(@graph, @variables, id, count) }
   claim if @excess is some(found) { found.suits(@graph) }
   claim every method {
@@ -150,6 +150,20 @@ fn Checker.search(edit self, term: NodeId) -> Excess? {
 
   var pending: List<Visit> = [Visit { id: term }], tried_causes = Set<Int>()
   while pending.pop() is some(Visit { id, .. }) {
+    invariant @is_for(old @graph, old @variables) and are_nested(@graph, pending)
+    invariant if pending.first() is some(first) {
+      first.id == term and (first.is_open or pending.size == 1)
+    } else {
+      @counts.has(term)
+    }
+
+    invariant every waiting in pending { not @graph.has_quantifier(waiting.id) }
+
+    prove every visit in pending {
+      if visit.is_open { is_within(@graph, id, visit.id) }
+    }
+
+    prove is_within(@graph, id, term)
     if @counts.has(id) { continue }
     if @recall_cause(id, edit tried_causes) is some(cause) { return excess_of(id, pending, cause) }
 
@@ -158,14 +172,17 @@ fn Checker.search(edit self, term: NodeId) -> Excess? {
       :boolean(_) | :integer(_) | :variable(_) => @counts[id] = 0
       :application(_, operands) if operands.all(operand => @counts.has(operand)) => {
         count = @count_application(operands)
+        prove @graph.depends_on(id, @variables)
+          == operands.any(operand => @graph.depends_on(operand, @variables))
         proof total_is_a_sum(@graph, @variables, operands, id)
+        prove count == min(full_count(@graph, @variables, id), most_applications + 1)
         if count > most_applications { return excess_of(id, pending, @variables_in(id)) }
 
         @counts[id] = count
       }
       :application(_, operands) => {
-        pending.push(Visit { id, is_open: true })
-        for operand in reverse operands { pending.push(Visit { id: operand }) }
+        proof operands_are_within(@graph, id, operands)
+        open(id, operands, edit pending)
       }
       :quantified(_, _, _, _) => panic("the term holds no quantifier")
     }
@@ -174,8 +191,23 @@ fn Checker.search(edit self, term: NodeId) -> Excess? {
   none
 }
 
+fn open(id: NodeId, operands: [NodeId], edit pending: List<Visit>) {
+  claim pending
+    == old pending
+      + [Visit { id, is_open: true }]
+      + operands.reversed().map(operand => Visit { id: operand })
+
+  pending.push(Visit { id, is_open: true })
+  for operand in reverse operands { pending.push(Visit { id: operand }) }
+}
+
 // The terms around one that's too large are too large as well.
 fn excess_of(term: NodeId, pending: [Visit], variables: [NodeId]) -> Excess {
+  claim result.variables == variables
+  claim every id in result.terms {
+    id == term or any visit in pending { visit.is_open and visit.id == id }
+  }
+
   around = pending.filter(visit => visit.is_open).map(visit => visit.id)
   Excess { terms: around + [term], variables }
 }
@@ -183,27 +215,59 @@ fn excess_of(term: NodeId, pending: [Visit], variables: [NodeId]) -> Excess {
 // Returns the variables that made a term too large before, if they're all bound again. A long list
 // of them may be the cause for many terms, so each list is read just once.
 fn Checker.recall_cause(self, term: NodeId, edit tried: Set<Int>) -> List<NodeId>? {
+  claim if result is some(few) {
+    is_too_large(@graph, few, term) and is_too_large(@graph, @variables, term)
+  }
+
   cause = try @history.oversized.cause_of.get(term)
   variables = @history.oversized.causes.key_at(cause)
-  if tried.add(cause) and variables.all(id => @bound.has(id)) { variables } else { none }
+  if not (tried.add(cause) and variables.all(id => @bound.has(id))) { return none }
+
+  proof count_grows(@graph, variables, @graph, @variables, term)
+  variables
 }
 
 // Lists just those of the variables that a term mentions, since the next quantifier may not have
 // the others. The term's operands have to have been counted.
 fn Checker.variables_in(self, term: NodeId) -> List<NodeId> {
+  proved require not @graph.has_quantifier(term)
+
+  claim full_count(@graph, @variables, term) <= full_count(@graph, result, term) by {
+    count_grows(@graph, @variables, @graph, result, term)
+  }
+
   var inside = Set.of([term]), at = 0
   while at < inside.size {
+    invariant 0 <= at and inside.has(term) and has_operands(@graph, @variables, inside, at)
+
     if @graph.nodes[inside.key_at(at)].shape is :application(_, operands) {
-      inside.extend(operands.filter(id => @mentions_variables(id)))
+      spec before = inside
+      for done, id in operands {
+        invariant before.keys().is_prefix_of(inside.keys()) and inside.has(term)
+        invariant has_operands(@graph, @variables, inside, at)
+        invariant every operand in operands[..done] {
+          if @graph.depends_on(operand, @variables) { inside.has(operand) }
+        }
+
+        if @mentions_variables(id) { inside.add(id) }
+      }
     }
 
     at += 1
+  }
+
+  prove every variable in @variables {
+    if @graph.is_free(variable, term) { inside.has(variable) }
+  } by {
+    variable_is_found(@graph, @variables, inside, term, variable)
   }
 
   @variables.filter(id => inside.has(id))
 }
 
 fn Checker.mentions_variables(self, counted: NodeId) -> Bool {
+  claim result == @graph.depends_on(counted, @variables)
+
   @counts[counted] > 0 or @bound.has(counted)
 }
 
@@ -216,8 +280,6 @@ fn Checker.count_application(self, operands: [NodeId]) -> Size {
     } else {
       0
     }
-
-  prove every id in operands { @graph.depends_on(id, @variables) == @mentions_variables(id) }
 
   if not operands.any(id => @mentions_variables(id)) { return 0 }
 

@@ -6,17 +6,66 @@ part of placement
 spec fn scopes_agree(graph: Graph, found: Dependencies, all: Scopes, terms: [Placed]) -> Bool {
   (every at, placed in terms {
     Int(placed.node) < found.free.items.size
+      and found.covers(graph, placed.node)
       and if placed.home is some(home) {
         Int(home) < at
           and all.opened.get(home) is some(binder)
           and binder.binds.meets(found.free[placed.node])
+          and terms[Int(home)].has_variables_for(graph, placed.node)
       }
   })
     and every id, scope in all.opened {
       Int(id) < terms.size
         and scope.home == terms[Int(id)].home
-        and found.stands_for(graph, scope.binds, terms[Int(id)].binds(graph))
+        and (terms[Int(id)].form is :function(_)
+          or found.stands_for(scope.binds, terms[Int(id)].binds(graph)))
     }
+}
+
+// Whether each variable of a node is free in this scope, or else bound by its quantifier. A
+// function binds numbers that other variables may have too, and this shows that those never turn up
+// in it.
+spec fn Placed.has_variables_for(self, graph: Graph, node: NodeId) -> Bool {
+  every variable: NodeId {
+    if graph.is_free(variable, node) {
+      graph.is_free(variable, @node) or (@form is :plain and @binds(graph).has(variable))
+    }
+  }
+}
+
+spec fn Placer.can_use(self, scope: PlacedId?, node: NodeId) -> Bool {
+  @dependencies.covers(@graph, node)
+    and if scope is some(id) {
+      @scopes.opened.has(id)
+        and @layout.terms.get(Int(id)) is some(placed)
+        and placed.has_variables_for(@graph, node)
+    }
+}
+
+proof fn home_can_use(placer: Placer, scope: PlacedId?, node: NodeId) {
+  require placer.can_use(scope, node)
+  decreases if scope is some(id) { Int(id) + 1 } else { 0 }
+
+  claim placer.can_use(placer.search(scope, node), node)
+
+  if scope is some(id)
+      and placer.scopes.opened.get(id) is some(opened)
+      and not opened.binds.meets(placer.dependencies.free[node]) {
+    dependencies.meeting_finds_a_variable(placer.dependencies, placer.graph, opened.binds, node)
+    prove has_variables_of(placer.graph, placer.layout.terms[id].node, node)
+    home_can_use(placer, opened.home, node)
+  }
+}
+
+proof fn parts_can_be_used(placer: Placer, id: PlacedId) {
+  require placer.layout.terms.get(Int(id)) is some(placed)
+    and placed.form is :plain
+    and placer.scopes.opened.has(id)
+      == (placer.graph.nodes[placed.node].shape is :quantified(_, _, _, _))
+
+  claim every part_id in placer.graph.nodes[placer.layout.terms[id].node].shape.parts() {
+    placer.can_use(placer.scope_inside(id), part_id)
+  }
 }
 
 // `ids` finds each copy, and nothing else.
@@ -67,8 +116,16 @@ spec fn Placer.is_finished(self, id: PlacedId) -> Bool {
     and (every operand in placed.operands { @is_placed_from(@scope_inside(id), operand) })
     and match placed.form {
       :plain => not nests_quantifiers(@graph, placed.node) or @copies[placed.node].last() == id
-      :function(parameters) => @are_bound_at_calls(placed.node, parameters)
-      :call => @has_bound_variables_in(id, @layout.parameters_for(id))
+      :function(parameters) => {
+        @scopes.opened.has(id)
+          and nests_quantifiers(@graph, placed.node)
+          and (every body in placed.operands {
+            @layout.terms.get(Int(body)) is some(inside) and inside.home == id
+          })
+          and @are_bound_at_calls(placed.node, id)
+          and every parameter in parameters { @takes(id, parameter) }
+      }
+      :call => placed.operands.first() is some(function) and @has_bound_variables_in(id, function)
     }
 }
 
@@ -76,19 +133,29 @@ spec fn Placer.is_bound_at(self, id: PlacedId, variable: NodeId) -> Bool {
   @layout.terms.get(Int(id)) is some(placed) and @search(placed.home, variable) is not none
 }
 
-spec fn Placer.has_bound_variables_in(self, id: PlacedId, parameters: [NodeId]) -> Bool {
+// Whether a function has a variable as a parameter, or is yet to get it.
+spec fn Placer.takes(self, function: PlacedId, variable: NodeId) -> Bool {
+  @layout.terms.get(Int(function)) is some(placed)
+    and @scopes.opened.has(function)
+    and @graph.is_free(variable, placed.node)
+    and @search(function, variable) is not none
+}
+
+spec fn Placer.has_bound_variables_in(self, id: PlacedId, function: PlacedId) -> Bool {
   placed = @layout.terms.get(Int(id)) else return false
   every variable: NodeId {
     if @graph.is_free(variable, placed.node) and @is_bound_at(id, variable) {
-      parameters.has(variable)
+      @takes(function, variable)
     }
   }
 }
 
-spec fn Placer.are_bound_at_calls(self, node: NodeId, parameters: [NodeId]) -> Bool {
-  every parameter in parameters {
-    any id: PlacedId {
-      @layout.is_copy(id, node) and @layout.terms[id].form is :call and @is_bound_at(id, parameter)
+spec fn Placer.are_bound_at_calls(self, node: NodeId, function: PlacedId) -> Bool {
+  every variable: NodeId {
+    if @takes(function, variable) {
+      any id: PlacedId {
+        @layout.is_copy(id, node) and @layout.terms[id].form is :call and @is_bound_at(id, variable)
+      }
     }
   }
 }
@@ -291,7 +358,7 @@ proof fn lets_change_nothing_else(earlier: Placer, now: Placer) {
 }
 
 proof fn finished_homes_are_right(placer: Placer) {
-  require placer.are_all_finished()
+  require placer.are_all_finished() and placer.has_all_parameters()
 
   claim placer.layout.homes_are_right(placer.graph)
 
@@ -308,7 +375,7 @@ proof fn finished_homes_are_right(placer: Placer) {
 }
 
 proof fn finished_calls_pass_bound_variables(placer: Placer) {
-  require placer.are_all_finished()
+  require placer.are_all_finished() and placer.has_all_parameters()
 
   claim placer.layout.passes_bound_variables(placer.graph)
 
@@ -328,7 +395,7 @@ proof fn finished_calls_pass_bound_variables(placer: Placer) {
 }
 
 proof fn finished_functions_need_their_parameters(placer: Placer) {
-  require placer.are_all_finished()
+  require placer.are_all_finished() and placer.has_all_parameters()
 
   claim placer.layout.needs_every_parameter()
 
@@ -340,7 +407,13 @@ proof fn finished_functions_need_their_parameters(placer: Placer) {
       }
     }
   } by {
-    prove placer.is_finished(function) and placer.graph.is_free(parameter, placed.node)
+    prove placer.is_finished(function) and placer.takes(function, parameter)
+    prove any id: PlacedId {
+      layout.is_copy(id, placed.node)
+        and layout.terms[id].form is :call
+        and placer.is_bound_at(id, parameter)
+    }
+
     prove every id: PlacedId {
       if layout.is_copy(id, placed.node)
           and layout.terms[id].form is :call
@@ -355,6 +428,7 @@ proof fn finished_functions_need_their_parameters(placer: Placer) {
 
 proof fn call_passes_variable(placer: Placer, id: PlacedId, variable: NodeId) {
   require placer.is_finished(id) and placer.layout.terms[id].form is :call
+  require placer.has_all_parameters()
   require placer.graph.is_free(variable, placer.layout.terms[id].node)
     and placer.is_bound_at(id, variable)
 
@@ -367,12 +441,66 @@ proof fn call_passes_variable(placer: Placer, id: PlacedId, variable: NodeId) {
   }
 }
 
+proof fn home_binds_a_variable(placer: Placer, id: PlacedId) {
+  require Int(id) < placer.layout.terms.size
+
+  claim placer.layout.terms[id].home is none or any variable: NodeId {
+    placer.graph.is_free(variable, placer.layout.terms[id].node)
+      and placer.is_bound_at(id, variable)
+  }
+
+  if placer.layout.terms[id].home is some(home) {
+    (found, node, binds) =
+      (placer.dependencies, placer.layout.terms[id].node, placer.scopes.opened[home].binds)
+    dependencies.meeting_finds_a_variable(found, placer.graph, binds, node)
+    prove every variable: NodeId {
+      if placer.graph.is_free(variable, node) and found.holds(binds, variable) {
+        placer.is_bound_at(id, variable)
+      }
+    } by {
+      dependencies.variable_has_its_number(found, placer.graph, variable)
+    }
+  }
+}
+
+proof fn search_resumes_at_home(placer: Placer, scope: PlacedId?, id: PlacedId, inner: NodeId) {
+  require placer.is_placed_from(scope, id) and placer.layout.terms[id].form is not :function(_)
+  require placer.dependencies.covers(placer.graph, inner)
+    and has_variables_of(placer.graph, placer.layout.terms[id].node, inner)
+
+  claim placer.search(placer.layout.terms[id].home, inner) == placer.search(scope, inner)
+
+  (found, node) = (placer.dependencies, placer.layout.terms[id].node)
+  dependencies.fewer_variables_have_fewer_numbers(found, placer.graph, inner, node)
+  scopes.search_can_resume(placer.scopes, found.free[inner], found.free[node], scope)
+}
+
+proof fn scope_meets_its_dependents(placer: Placer, id: PlacedId, inner: NodeId) {
+  require placer.has_all_parameters() and placer.is_finished(id) and placer.scopes.opened.has(id)
+  require placer.dependencies.covers(placer.graph, inner)
+  require placer.layout.terms[id].form is not :function(_)
+    or has_variables_of(placer.graph, placer.layout.terms[id].node, inner)
+
+  claim placer.scopes.opened[id].binds.meets(placer.dependencies.free[inner])
+    == placer.graph.depends_on(inner, placer.layout.terms[id].binds(placer.graph))
+
+  (found, binds) = (placer.dependencies, placer.scopes.opened[id].binds)
+  dependencies.meeting_finds_a_variable(found, placer.graph, binds, inner)
+  if placer.layout.terms[id].form is :function(_) { function_takes_what_it_binds(placer, id) }
+  prove every variable: NodeId {
+    if placer.graph.is_free(variable, inner) {
+      found.holds(binds, variable) == placer.layout.terms[id].binds(placer.graph).has(variable)
+    }
+  }
+}
+
 // A search goes from home to home, and so skips some of the scopes on a path. It finds the same one
 // anyway, as long as it only looks for variables of the term that it starts from.
 proof fn homes_follow_the_path(placer: Placer, path: [PlacedId], inner: NodeId) {
   require placer.are_all_finished()
     and placer.layout.is_path(path)
-    and Int(inner) < placer.graph.nodes.size
+    and placer.has_all_parameters()
+    and placer.dependencies.covers(placer.graph, inner)
   require has_variables_of(placer.graph, placer.layout.terms[path[path.size - 1]].node, inner)
   decreases path.size
 
@@ -383,12 +511,8 @@ proof fn homes_follow_the_path(placer: Placer, path: [PlacedId], inner: NodeId) 
     (user, id) = (path[path.size - 2], path[path.size - 1])
     (layout, free) = (placer.layout, placer.dependencies.free)
     prove placer.is_finished(user) and placer.is_placed_from(placer.scope_inside(user), id)
-    scopes.search_can_resume(
-      placer.scopes,
-      free[inner],
-      free[layout.terms[id].node],
-      placer.scope_inside(user),
-    )
+    search_resumes_at_home(placer, placer.scope_inside(user), id, inner)
+    if placer.scopes.opened.has(user) { scope_meets_its_dependents(placer, user, inner) }
     if placer.graph.depends_on(inner, layout.terms[user].binds(placer.graph)) {
       prove placer.scopes.opened.get(user) is some(scope) and scope.binds.meets(free[inner])
       prove placer.search(placer.scope_inside(user), inner) == user

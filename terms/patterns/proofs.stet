@@ -5,7 +5,135 @@ part of patterns
 spec fn is_count(graph: Graph, variables: [NodeId], term: NodeId, count: Int) -> Bool {
   Int(term) < graph.nodes.size
     and not graph.has_quantifier(term)
-    and count == min(full_count(graph, variables, term), most_applications + 1)
+    and count == full_count(graph, variables, term)
+    and count <= most_applications
+}
+
+// Whether each term on a search's stack is no larger than the open ones below it.
+spec fn are_nested(graph: Graph, pending: [Visit]) -> Bool {
+  every at, visit in pending {
+    every below in 0..at {
+      if pending[below].is_open { is_within(graph, visit.id, pending[below].id) }
+    }
+  }
+}
+
+spec fn is_within(graph: Graph, inner: NodeId, outer: NodeId) -> Bool {
+  every variables: List<NodeId> {
+    full_count(graph, variables, inner) <= full_count(graph, variables, outer)
+  }
+}
+
+proof fn operands_are_within(graph: Graph, term: NodeId, operands: [NodeId]) {
+  require graph.nodes.get(Int(term)) is some(node)
+    and node.shape is :application(_, own)
+    and own == operands
+
+  claim every operand in operands { is_within(graph, operand, term) }
+
+  prove every variables: List<NodeId> {
+    every operand in operands {
+      full_count(graph, variables, operand) <= full_count(graph, variables, term)
+    }
+  } by {
+    total_is_a_sum(graph, variables, operands, term)
+    prove if graph.depends_on(operand, variables) { graph.depends_on(term, variables) }
+  }
+}
+
+// A count can only go up when a graph has grown, or when more of a term's variables are bound.
+pub proof fn count_grows(graph: Graph, few: [NodeId], later: Graph, many: [NodeId], term: NodeId) {
+  require graph.nodes.is_prefix_of(later.nodes)
+  require every variable in few {
+    if graph.is_free(variable, term) { many.has(variable) }
+  }
+
+  decreases (Int(term), 1, 0)
+
+  claim full_count(graph, few, term) <= full_count(later, many, term)
+
+  if graph.nodes.get(Int(term)) is some(node) and node.shape is :application(_, operands) {
+    prove every variable in few {
+      if graph.is_free(variable, term) { later.is_free(variable, term) }
+    } by {
+      stays_free(graph, later, variable, term)
+    }
+
+    total_grows(graph, few, later, many, operands, term)
+  }
+}
+
+proof fn total_grows(
+  graph: Graph,
+  few: [NodeId],
+  later: Graph,
+  many: [NodeId],
+  operands: [NodeId],
+  user: NodeId,
+) {
+  require graph.nodes.is_prefix_of(later.nodes)
+  require every variable in few {
+    every id in operands {
+      if graph.is_free(variable, id) { many.has(variable) }
+    }
+  }
+
+  decreases (Int(user), 0, operands.size)
+
+  claim total_count(graph, few, operands, user) <= total_count(later, many, operands, user)
+
+  if operands.last() is some(last) and last < user {
+    count_grows(graph, few, later, many, last)
+    total_grows(graph, few, later, many, operands[..operands.size - 1], user)
+  }
+}
+
+proof fn stays_free(graph: Graph, later: Graph, variable: NodeId, term: NodeId) {
+  require graph.nodes.is_prefix_of(later.nodes) and graph.is_free(variable, term)
+  decreases Int(term)
+
+  claim later.is_free(variable, term)
+
+  prove every id in graph.nodes[term].shape.parts() {
+    if graph.is_free(variable, id) { later.is_free(variable, id) }
+  } by {
+    stays_free(graph, later, variable, id)
+  }
+}
+
+// Whether a set has each operand that mentions the variables, for its first terms.
+spec fn has_operands(graph: Graph, variables: [NodeId], terms: Set<NodeId>, count: Int) -> Bool {
+  every id: NodeId {
+    if terms.position(id) is some(at)
+        and at < count
+        and graph.nodes.get(Int(id)) is some(node)
+        and node.shape is :application(_, operands) {
+      every operand in operands {
+        if graph.depends_on(operand, variables) { terms.has(operand) }
+      }
+    }
+  }
+}
+
+proof fn variable_is_found(
+  graph: Graph,
+  variables: [NodeId],
+  terms: Set<NodeId>,
+  term: NodeId,
+  variable: NodeId,
+) {
+  require has_operands(graph, variables, terms, terms.size)
+    and terms.has(term)
+    and not graph.has_quantifier(term)
+  require variables.has(variable) and graph.is_free(variable, term)
+  decreases Int(term)
+
+  claim terms.has(variable)
+
+  if graph.nodes[term].shape is :application(_, operands)
+      and operands.first_where(id => graph.is_free(variable, id)) is some(operand) {
+    variable_is_found(graph, variables, terms, operand, variable)
+  }
 }
 
 proof fn total_is_a_sum(graph: Graph, variables: [NodeId], operands: [NodeId], user: NodeId) {

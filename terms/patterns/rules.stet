@@ -24,7 +24,7 @@ pub spec fn is_too_large(graph: Graph, variables: [NodeId], term: NodeId) -> Boo
 }
 
 // How many applications mention the variables, when a term is written out in full.
-spec fn full_count(graph: Graph, variables: [NodeId], term: NodeId) -> Int {
+pub spec fn full_count(graph: Graph, variables: [NodeId], term: NodeId) -> Int {
   decreases (Int(term), 1, 0)
 
   claim result >= 0

@@ -1,0 +1,96 @@
+// Defines the terms that the claims about dependencies use.
+
+part of dependencies
+
+pub spec fn Dependencies.describes(self, graph: Graph) -> Bool {
+  @describes_first(graph, graph.nodes.size)
+}
+
+spec fn Dependencies.describes_first(self, graph: Graph, count: Int) -> Bool {
+  @free.items.size == count
+    and @used.items.size == graph.nodes.size
+    and has_parts_from(graph, @used, 0)
+    and numbers_suit(graph, @used, @numbers)
+    and every term: NodeId {
+      if Int(term) < count and @covers(graph, term) { @is_free_set(graph, @free[term], term) }
+    }
+}
+
+// Whether a term's set is worked out.
+pub spec fn Dependencies.covers(self, graph: Graph, term: NodeId) -> Bool {
+  graph.nodes.get(Int(term)) is some(node)
+    and (@used.get(term) == true or node.shape is :variable(_))
+}
+
+// Whether the parts of each used term, from `first` on, are used too.
+spec fn has_parts_from(graph: Graph, used: SideTable<NodeId, Bool>, first: Int) -> Bool {
+  every id: NodeId, node in graph.nodes {
+    if Int(id) >= first and used.get(id) == true {
+      every part_id in node.shape.parts() { used.get(part_id) == true }
+    }
+  }
+}
+
+// Whether each variable that the script binds has a number, and a quantifier that binds it also
+// binds all the others with that number.
+spec fn numbers_suit(
+  graph: Graph,
+  used: SideTable<NodeId, Bool>,
+  numbers: Map<NodeId, Size>,
+) -> Bool {
+  (every variable, _ in numbers {
+    graph.is_free(variable, variable) and graph.is_quantified(variable)
+  })
+    and every id: NodeId {
+      every variable: NodeId {
+        if is_binder(graph, used, id, variable) {
+          numbers.has(variable) and every other, number in numbers {
+            if numbers.get(variable) == number { is_binder(graph, used, id, other) }
+          }
+        }
+      }
+    }
+}
+
+spec fn is_binder(
+  graph: Graph,
+  used: SideTable<NodeId, Bool>,
+  id: NodeId,
+  variable: NodeId,
+) -> Bool {
+  used.get(id) == true
+    and graph.nodes.get(Int(id)) is some(node)
+    and node.shape is :quantified(_, bound, _, _)
+    and bound.has(variable)
+}
+
+spec fn Dependencies.is_free_set(self, graph: Graph, set: NumberSet, term: NodeId) -> Bool {
+  (every variable, value in @numbers {
+    if graph.is_free(variable, term) { set.has(Number { value }) }
+  })
+    and every number: Number {
+      if set.has(number) {
+        any variable, value in @numbers { value == number.value and graph.is_free(variable, term) }
+      }
+    }
+}
+
+pub spec fn Dependencies.number_of(self, variable: NodeId) -> Number? {
+  Number { value: try @numbers.get(variable) }
+}
+
+// Whether a set has a variable's number.
+pub spec fn Dependencies.holds(self, set: NumberSet, variable: NodeId) -> Bool {
+  @number_of(variable) is some(number) and set.has(number)
+}
+
+pub spec fn Dependencies.is_union(self, set: NumberSet, terms: [NodeId]) -> Bool {
+  every number: Number {
+    set.has(number) == any term in terms { @free.get(term) is some(own) and own.has(number) }
+  }
+}
+
+// Whether a set has the numbers of these variables, and of no others.
+pub spec fn Dependencies.stands_for(self, set: NumberSet, variables: [NodeId]) -> Bool {
+  every variable: NodeId { @holds(set, variable) == variables.has(variable) }
+}
