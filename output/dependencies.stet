@@ -55,7 +55,6 @@ fn find_used(graph: Graph, formulas: [NodeId]) -> SideTable<NodeId, Bool> {
   mark(edit used, formulas)
   for id: NodeId, node in reverse graph.nodes {
     invariant used.items.size == graph.nodes.size and has_parts_from(graph, used, Int(id))
-    invariant every formula in formulas { used.get(formula) == true }
 
     if not used[id] { continue }
 
@@ -85,8 +84,6 @@ fn find_binders(graph: Graph, used: SideTable<NodeId, Bool>) -> Map<NodeId, List
 
   var binders = Map<NodeId, List<NodeId>>()
   for id: NodeId, node in graph.nodes {
-    invariant lists_binders(graph, used, binders, Int(id), [])
-
     :quantified(_, variables, _, _) = node.shape else continue
     for at, variable in variables {
       invariant lists_binders(graph, used, binders, Int(id), variables[..at])

@@ -74,8 +74,6 @@ pub fn place(graph: Graph, formulas: [NodeId]) -> Layout {
 
   // A node comes after its operands, so in this order all of a node's uses are known by its turn.
   for node: NodeId, _ in reverse graph.nodes {
-    invariant every formula in formulas { placer.layout.has_root(formula) }
-
     if placer.would_multiply(node) { placer.make_function(node) } else { placer.place_copies(node) }
   }
 
@@ -355,6 +353,9 @@ fn Placer.add_parameter(edit self, function: PlacedId, variable: NodeId) {
   @add_arguments(@layout.terms[function].node, variable)
   spec middle = self
   if edit @layout.terms[function].form is :function(parameters) { parameters.push(variable) }
+
+  // Without this step, the proof needs the longer search.
+  prove @only_passes(old self, variable)
   proof passing_keeps_all_finished(old self, middle, self, function, variable)
 }
 

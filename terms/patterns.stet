@@ -238,8 +238,6 @@ fn Checker.variables_in(self, term: NodeId) -> List<NodeId> {
 
   var inside = Set.of([term]), at = 0
   while at < inside.size {
-    invariant 0 <= at and inside.has(term) and has_operands(@graph, @variables, inside, at)
-
     if @graph.nodes[inside.key_at(at)].shape is :application(_, operands) {
       spec before = inside
       for done, id in operands {

@@ -31,8 +31,6 @@ pub proof fn variable_has_its_number(found: Dependencies, graph: Graph, variable
   }
 
   claim if found.number_of(variable) is some(number) { found.free[variable].is_just(number) }
-
-  prove found.is_free_set(graph, found.free[variable], variable)
 }
 
 pub proof fn union_stands_for(
@@ -58,8 +56,6 @@ pub proof fn union_stands_for(
     every number: Number {
       found.free[variable].has(number) == (found.number_of(variable) == number)
     }
-  } by {
-    variable_has_its_number(found, graph, variable)
   }
 }
 
@@ -105,8 +101,6 @@ pub proof fn meeting_finds_a_variable(
 
   claim set.meets(found.free[term])
     == any variable: NodeId { graph.is_free(variable, term) and found.holds(set, variable) }
-
-  prove found.is_free_set(graph, found.free[term], term)
 }
 
 pub proof fn fewer_variables_have_fewer_numbers(
@@ -123,7 +117,4 @@ pub proof fn fewer_variables_have_fewer_numbers(
   claim every number: Number {
     if found.free[few].has(number) { found.free[many].has(number) }
   }
-
-  prove found.is_free_set(graph, found.free[few], few)
-    and found.is_free_set(graph, found.free[many], many)
 }

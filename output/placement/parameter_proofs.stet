@@ -8,12 +8,6 @@ proof fn free_variables_are_single(placer: Placer, node: NodeId) {
   claim every variable: NodeId {
     if placer.graph.is_free(variable, node) { placer.is_single(variable, node) }
   }
-
-  prove every variable: NodeId {
-    if placer.graph.is_free(variable, node) { placer.is_single(variable, node) }
-  } by {
-    dependencies.variable_has_its_number(placer.dependencies, placer.graph, variable)
-  }
 }
 
 // Whether a variable's set is one of the node's numbers, unless it's never bound.
@@ -35,15 +29,6 @@ proof fn function_takes_what_it_binds(placer: Placer, function: PlacedId) {
     placer.takes(function, variable)
       == (placer.graph.is_free(variable, placer.layout.terms[function].node)
         and placer.dependencies.holds(placer.scopes.opened[function].binds, variable))
-  }
-
-  (found, binds) = (placer.dependencies, placer.scopes.opened[function].binds)
-  prove every variable: NodeId {
-    if placer.graph.is_free(variable, placer.layout.terms[function].node) {
-      binds.meets(found.free[variable]) == found.holds(binds, variable)
-    }
-  } by {
-    dependencies.variable_has_its_number(found, placer.graph, variable)
   }
 }
 
@@ -67,10 +52,6 @@ proof fn calls_bind_what_copies_did(
   require every id in earlier.copies[node] { now.layout.terms[id].form is :call }
 
   claim now.are_bound_at_calls(node, function)
-
-  prove every variable: NodeId {
-    now.takes(function, variable) == earlier.takes(function, variable)
-  }
 
   prove every id in earlier.copies[node] {
     now.layout.is_copy(id, node) and every variable: NodeId {
@@ -189,10 +170,6 @@ proof fn passing_keeps_all_finished(
   prove every id: PlacedId, _ in earlier.layout.terms { now.is_finished(id) } by {
     passing_keeps_one_finished(earlier, middle, now, function, variable, id)
   }
-
-  prove every id: PlacedId, _ in now.layout.terms {
-    Int(id) < earlier.layout.terms.size or now.is_finished(id)
-  }
 }
 
 proof fn passing_keeps_one_finished(
@@ -256,7 +233,6 @@ proof fn calls_still_bind(earlier: Placer, now: Placer, variable: NodeId, functi
   claim now.are_bound_at_calls(earlier.layout.terms[function].node, function)
 
   node = earlier.layout.terms[function].node
-  prove every other: NodeId { now.takes(function, other) == earlier.takes(function, other) }
   prove every id: PlacedId {
     every other: NodeId {
       if earlier.layout.is_copy(id, node)
@@ -298,7 +274,6 @@ proof fn functions_have_their_parameters(placer: Placer) {
       }
     }
   } by {
-    prove placer.is_finished(id)
     variable_is_reached(placer, id, variable)
   }
 }

@@ -52,7 +52,6 @@ proof fn home_can_use(placer: Placer, scope: PlacedId?, node: NodeId) {
       and placer.scopes.opened.get(id) is some(opened)
       and not opened.binds.meets(placer.dependencies.free[node]) {
     dependencies.meeting_finds_a_variable(placer.dependencies, placer.graph, opened.binds, node)
-    prove has_variables_of(placer.graph, placer.layout.terms[id].node, node)
     home_can_use(placer, opened.home, node)
   }
 }
@@ -408,11 +407,6 @@ proof fn finished_functions_need_their_parameters(placer: Placer) {
     }
   } by {
     prove placer.is_finished(function) and placer.takes(function, parameter)
-    prove any id: PlacedId {
-      layout.is_copy(id, placed.node)
-        and layout.terms[id].form is :call
-        and placer.is_bound_at(id, parameter)
-    }
 
     prove every id: PlacedId {
       if layout.is_copy(id, placed.node)
@@ -453,13 +447,6 @@ proof fn home_binds_a_variable(placer: Placer, id: PlacedId) {
     (found, node, binds) =
       (placer.dependencies, placer.layout.terms[id].node, placer.scopes.opened[home].binds)
     dependencies.meeting_finds_a_variable(found, placer.graph, binds, node)
-    prove every variable: NodeId {
-      if placer.graph.is_free(variable, node) and found.holds(binds, variable) {
-        placer.is_bound_at(id, variable)
-      }
-    } by {
-      dependencies.variable_has_its_number(found, placer.graph, variable)
-    }
   }
 }
 
@@ -471,7 +458,6 @@ proof fn search_resumes_at_home(placer: Placer, scope: PlacedId?, id: PlacedId, 
   claim placer.search(placer.layout.terms[id].home, inner) == placer.search(scope, inner)
 
   (found, node) = (placer.dependencies, placer.layout.terms[id].node)
-  dependencies.fewer_variables_have_fewer_numbers(found, placer.graph, inner, node)
   scopes.search_can_resume(placer.scopes, found.free[inner], found.free[node], scope)
 }
 
@@ -509,15 +495,10 @@ proof fn homes_follow_the_path(placer: Placer, path: [PlacedId], inner: NodeId) 
 
   if path.size > 1 {
     (user, id) = (path[path.size - 2], path[path.size - 1])
-    (layout, free) = (placer.layout, placer.dependencies.free)
-    prove placer.is_finished(user) and placer.is_placed_from(placer.scope_inside(user), id)
+    layout = placer.layout
     search_resumes_at_home(placer, placer.scope_inside(user), id, inner)
     if placer.scopes.opened.has(user) { scope_meets_its_dependents(placer, user, inner) }
-    if placer.graph.depends_on(inner, layout.terms[user].binds(placer.graph)) {
-      prove placer.scopes.opened.get(user) is some(scope) and scope.binds.meets(free[inner])
-      prove placer.search(placer.scope_inside(user), inner) == user
-      prove layout.innermost_binder(placer.graph, path[..path.size - 1], inner) == user
-    } else {
+    if not placer.graph.depends_on(inner, layout.terms[user].binds(placer.graph)) {
       prove every variable: NodeId {
         if placer.graph.is_free(variable, inner) {
           placer.graph.is_free(variable, layout.terms[user].node)

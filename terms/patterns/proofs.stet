@@ -37,7 +37,6 @@ proof fn operands_are_within(graph: Graph, term: NodeId, operands: [NodeId]) {
     }
   } by {
     total_is_a_sum(graph, variables, operands, term)
-    prove if graph.depends_on(operand, variables) { graph.depends_on(term, variables) }
   }
 }
 
