@@ -382,7 +382,8 @@ fn Builder.has_model(self) -> Bool {
 }
 
 // Writes the commands so far as a whole script. It's left to the solver to check that the formulas
-// are within the logic.
+// are within the logic. A later script needn't begin with this one, and may use its symbols for
+// other things.
 pub fn Builder.script(self, logic: Logic = "ALL") -> Script {
   // The writer is given a plan of these commands that keeps the rules of sharing and scope. That
   // its text follows the plan is only tested.

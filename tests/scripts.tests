@@ -100,3 +100,15 @@ test "a logic's name has only letters, digits and underscores" {
 }
 
 test "a logic's name can't hold a command" { expect Logic.of(each("", "ALL) (exit", "1")) is none }
+
+test "a later script stands alone, and has its own symbols" {
+  var smt = Builder()
+  (alpha, beta) = (smt.variable("α", :bool), smt.variable("β", :bool))
+  quantified = smt.forall([alpha], alpha)
+  smt.assert(smt.and([quantified, beta]))
+  first = smt.script()
+  smt.assert(quantified)
+  second = smt.script()
+  expect first.variables["v___1"].term == beta and second.variables["v___1"].term == alpha
+  expect not second.text.starts_with(first.text)
+}
