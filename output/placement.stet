@@ -354,8 +354,8 @@ fn Placer.add_parameter(edit self, function: PlacedId, variable: NodeId) {
   spec middle = self
   if edit @layout.terms[function].form is :function(parameters) { parameters.push(variable) }
 
-  // Without this step, the proof needs the longer search.
-  prove @only_passes(old self, variable)
+  // An importer proves this function again, and its search needs this step.
+  proof adding_only_passes(old self, middle, self, function, variable)
   proof passing_keeps_all_finished(old self, middle, self, function, variable)
 }
 

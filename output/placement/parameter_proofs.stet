@@ -83,8 +83,8 @@ spec fn Placer.only_passes(self, earlier: Placer, variable: NodeId) -> Bool {
   identical(@graph, earlier.graph)
     and identical(@dependencies, earlier.dependencies)
     and earlier.layout.terms.size <= @layout.terms.size
-    and every at, now in @layout.terms {
-      if earlier.layout.terms.get(at) is some(was) {
+    and every id: PlacedId, now in @layout.terms {
+      if earlier.layout.terms.get(Int(id)) is some(was) {
         now.node == was.node and now.home == was.home and now.form.includes(was.form)
       } else {
         now.node == variable
@@ -137,7 +137,6 @@ spec fn Placer.has_added_parameter(
   was = earlier.layout.terms.get(Int(function)) else return false
   calls = earlier.copies.get(was.node) else return false
   middle.has_added_arguments(earlier, calls, variable)
-    and @only_passes(earlier, variable)
     and identical(@graph, middle.graph)
     and identical(@dependencies, middle.dependencies)
     and identical(@scopes, middle.scopes)
@@ -153,6 +152,18 @@ spec fn Placer.has_added_parameter(
         and now.operands == then.operands
         and (id == function or now.form == then.form)
     }
+}
+
+proof fn adding_only_passes(
+  earlier: Placer,
+  middle: Placer,
+  now: Placer,
+  function: PlacedId,
+  variable: NodeId,
+) {
+  require now.has_added_parameter(earlier, middle, function, variable)
+
+  claim now.only_passes(earlier, variable)
 }
 
 proof fn passing_keeps_all_finished(
@@ -215,6 +226,7 @@ proof fn passing_keeps_one_finished(
   }
 
   prove now.layout.mirrors_node(now.graph, placed) by { cases was.form }
+  adding_only_passes(earlier, middle, now, function, variable)
   if was.form is :function(_) { calls_still_bind(earlier, now, variable, id) }
   prove now.scope_inside(id) == earlier.scope_inside(id)
   prove every operand in was.operands { now.is_placed_from(now.scope_inside(id), operand) }
