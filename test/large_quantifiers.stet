@@ -4,6 +4,7 @@
 import smtlib { Builder }
 import tasks
 
+import ./support/answers
 import ./support/shapes
 import ./support/timing
 
@@ -47,7 +48,7 @@ fn main() -> u8 {
     // Each takes a second or two. In quadratic time it takes minutes.
     limits = tasks.Limits { cpu: :total(30s), memory: workload.most_gigabytes * 1_000_000_000 }
     text = timing.write(workload.name, limits, () => build(workload))
-    if timing.hash(text) != workload.hash { return 1 }
+    if answers.hash(text) != workload.hash { return 1 }
   }
 
   0

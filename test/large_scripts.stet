@@ -4,6 +4,7 @@
 import smtlib { Builder }
 import tasks
 
+import ./support/answers
 import ./support/shapes
 import ./support/timing
 
@@ -67,7 +68,7 @@ fn build(workload: Workload) -> Builder {
 fn main() -> u8 {
   for workload in Workload.all {
     text = timing.write(workload.name, tasks.Limits {}, () => build(workload))
-    if text.size / 1_000 != workload.kilobytes or timing.hash(text) != workload.hash { return 1 }
+    if text.size / 1_000 != workload.kilobytes or answers.hash(text) != workload.hash { return 1 }
   }
 
   0

@@ -5,6 +5,7 @@
 import smtlib { Builder, Term }
 import tasks
 
+import ./support/answers { try_patterns }
 import ./support/timing
 
 table Reason             | message: Str {
@@ -53,12 +54,6 @@ fn memories(edit smt: Builder, reason: Reason?, i: Term) -> List<Term> {
     .last_items(rounds)
 }
 
-// Returns why a quantifier was refused, or "taken".
-fn answer(edit smt: Builder, variables: [Term], patterns: [List<Term>]) -> Text {
-  _ = smt.forall(variables, smt.bool(true), patterns) catch problem { return "{problem}" }
-  "taken"
-}
-
 // With no reason, the patterns are legal.
 fn build(reason: Reason?, setting: Setting) -> Builder {
   var smt = Builder(), other = Builder()
@@ -80,7 +75,7 @@ fn build(reason: Reason?, setting: Setting) -> Builder {
       else => [[term]]
     }
 
-    given = answer(edit smt, [x, i], patterns)
+    given = try_patterns(edit smt, [x, i], patterns) else "taken"
     if not given.contains(reason?.message else "taken") { panic("the answer was wrong") }
     if setting is :among_other_patterns { take_and_refuse(edit smt, k, k) }
   }
@@ -90,8 +85,8 @@ fn build(reason: Reason?, setting: Setting) -> Builder {
 
 fn take_and_refuse(edit smt: Builder, variable: Term, operand: Term) {
   term = f(edit smt, variable, operand)
-  _ = answer(edit smt, [variable], [[term], []])
-  _ = answer(edit smt, [variable], [[term]])
+  _ = try_patterns(edit smt, [variable], [[term], []])
+  _ = try_patterns(edit smt, [variable], [[term]])
 }
 
 // Has legal patterns over the memory, and small ones that bind j. The bad patterns between them
@@ -102,11 +97,11 @@ fn legal_among_refused() -> Builder {
   small = f(edit smt, j, j)
   for memory in memories(edit smt, none, i) {
     cell = smt.select(memory, i)
-    _ = answer(edit smt, [i], [[small]])
-    _ = answer(edit smt, [i], [[cell], []])
-    _ = answer(edit smt, [i], [[cell]])
-    _ = answer(edit smt, [j], [[small]])
-    _ = answer(edit smt, [smt.variable("address0", :int)], [[small]])
+    _ = try_patterns(edit smt, [i], [[small]])
+    _ = try_patterns(edit smt, [i], [[cell], []])
+    _ = try_patterns(edit smt, [i], [[cell]])
+    _ = try_patterns(edit smt, [j], [[small]])
+    _ = try_patterns(edit smt, [smt.variable("address0", :int)], [[small]])
   }
 
   smt

@@ -2,26 +2,23 @@
 // a few. So a function takes only some of the variables that a binder around its calls has.
 
 import random
-import siphash
-import smtlib { Builder, Term }
+import smtlib { Builder }
 
+import ../test/support/answers
 import ./reader
-
-data Sample { term: Term, text: Text }
+import ./samples { Sample, terms_of, text_of }
 
 fn variable(edit smt: Builder, name: Str) -> Sample {
-  Sample { term: smt.variable(name, :bool), text: name }
+  Sample { term: smt.variable(name, :bool), sort: :bool, text: name }
 }
 
-fn joined(samples: [Sample]) -> Text { samples.map(sample => sample.text).join(" ") }
-
 fn either(edit smt: Builder, operands: [Sample]) -> Sample {
-  Sample { term: smt.or(operands.map(operand => operand.term)), text: "(or {joined(operands)})" }
+  Sample { term: smt.or(terms_of(operands)), sort: :bool, text: "(or {text_of(operands)})" }
 }
 
 fn for_all(edit smt: Builder, bound: [Sample], body: Sample) -> Sample {
-  term = smt.forall(bound.map(each => each.term), body.term)
-  Sample { term, text: "(forall ({joined(bound)}) {body.text})" }
+  term = smt.forall(terms_of(bound), body.term)
+  Sample { term, sort: :bool, text: "(forall ({text_of(bound)}) {body.text})" }
 }
 
 // Returns the script's text.
@@ -69,5 +66,5 @@ test "300 scripts with many bound variables keep their exact text" {
     line.cut_text(")) Bool (").0.contains(") (") and line.contains("($")
   }) > 300
 
-  expect siphash.siphash13([0; 16], 0, texts.join("")) == 10_726_831_130_048_374_233
+  expect answers.hash(texts.join("")) == 10_726_831_130_048_374_233
 }

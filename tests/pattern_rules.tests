@@ -4,7 +4,10 @@
 import random
 import smtlib { Builder, Term }
 
-data Tree { label: Text, operands: List<Frozen<Tree>> = [] }
+import ../test/support/answers { try_patterns }
+
+// A term, and how it was built. The rules here look only at the labels and the operands.
+data Tree { term: Term, label: Text, operands: List<Frozen<Tree>> = [] }
 
 fn Tree.has_any(self, labels: [Text]) -> Bool {
   labels.has(@label) or @operands.any(operand => operand.has_any(labels))
@@ -29,9 +32,7 @@ fn first_flaw(names: [Text], pattern: [Frozen<Tree>]) -> smtlib.PatternFlaw? {
 
 const variable_names: List<Text> = ["i", "j", "k", "l"]
 
-data Sample { term: Term, tree: Frozen<Tree> }
-
-fn combine(edit smt: Builder, choice: Int, a: Sample, b: Sample) -> Sample {
+fn combine(edit smt: Builder, choice: Int, a: Frozen<Tree>, b: Frozen<Tree>) -> Frozen<Tree> {
   (label, term) = match choice {
     0 => {
       condition = smt.exists([smt.variable("n", :int)], smt.bool(true))
@@ -40,50 +41,45 @@ fn combine(edit smt: Builder, choice: Int, a: Sample, b: Sample) -> Sample {
     1..=5 => ("+", smt.add([a.term, b.term]))
     6..=10 => {
       cell = smt.select(smt.variable("a", :array(:int, :int)), a.term)
-      return Sample { term: cell, tree: Frozen.of(Tree { label: "select", operands: [a.tree] }) }
+      return Frozen.of(Tree { term: cell, label: "select", operands: [a] })
     }
     else => ("g", smt.apply(smt.function("g", [:int, :int], :int), [a.term, b.term]))
   }
 
-  Sample { term, tree: Frozen.of(Tree { label, operands: [a.tree, b.tree] }) }
+  Frozen.of(Tree { term, label, operands: [a, b] })
 }
 
 // Returns the message of each refusal, and "taken" for each pattern that wasn't refused.
-fn try_patterns(seed: Int) -> List<Text> {
-  var smt = Builder(), rng = random.new(seed), answers = List<Text>()
-  variables = variable_names.map(label => {
-    Sample { term: smt.variable(label, :int), tree: Frozen.of(Tree { label }) }
-  })
+fn try_random_patterns(seed: Int) -> List<Text> {
+  var smt = Builder(), rng = random.new(seed), messages = List<Text>()
+  variables =
+    variable_names.map(label => Frozen.of(Tree { term: smt.variable(label, :int), label }))
 
   var samples = copy variables
   for _ in 0..100 {
     recent = samples.last_items(if rng.chance(0.8) { 2 } else { samples.size })
     operands = rng.sample(if rng.chance(0.05) { variables[..] } else { recent }, 2)
     sample = combine(edit smt, rng.below(40), operands[0], operands[rng.below(2)])
-    if sample.tree.applications_with(variable_names) < 3_000 { samples.push(sample) }
+    if sample.applications_with(variable_names) < 3_000 { samples.push(sample) }
 
     bound = rng.sample(variables, 1 + rng.below(2))
     pattern = rng.sample(samples.last_items(8), 1 + rng.below(2))
-    answer = {
-      _ = smt.forall(bound.map(each => each.term), smt.bool(true), [pattern.map(each => each.term)])
-      copy "taken"
-    } catch problem {
-      "{problem}"
-    }
+    (bound_terms, terms) = (bound.map(tree => tree.term), pattern.map(tree => tree.term))
+    answer = try_patterns(edit smt, bound_terms, [terms]) else "taken"
 
-    flaw = first_flaw(bound.map(each => each.tree.label), pattern.map(each => each.tree))
+    flaw = first_flaw(bound.map(tree => tree.label), pattern)
     expect answer == (flaw.map(found => "the pattern at index 0 {found}") else "taken")
-    answers.push(answer)
+    messages.push(answer)
   }
 
-  answers
+  messages
 }
 
-test "a pattern is taken just when the rules allow it" (seed: Int) { _ = try_patterns(seed) }
+test "a pattern is taken just when the rules allow it" (seed: Int) { _ = try_random_patterns(seed) }
 
 test "random patterns meet each rule" {
-  answers = List.filled_by(50, try_patterns).flat_map(each => each)
+  messages = List.filled_by(50, try_random_patterns).flat_map(each => each)
   for word in ["taken", "doesn't mention", "neither", "none of", "quantifier", "over 1,000"] {
-    expect answers.count(answer => answer.contains(word)) > 20
+    expect messages.count(answer => answer.contains(word)) > 20
   }
 }

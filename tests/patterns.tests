@@ -1,5 +1,7 @@
 import smtlib { Builder, Term }
 
+import ../test/support/answers { refusal }
+
 // These apply the three functions that the tests use.
 fn f(edit smt: Builder, a: Term) -> Term { smt.apply(smt.function("f", [:int], :int), [a]) }
 fn p(edit smt: Builder, a: Term) -> Term { smt.apply(smt.function("p", [:int], :bool), [a]) }
@@ -103,15 +105,11 @@ test "a bad pattern is refused with its reason, and changes nothing" {
 
   var untouched = copy smt
   for (pattern, flaw) in cases {
-    expect refusal(edit smt, [i, j], body, [[gij], pattern]) == "the pattern at index 1 {flaw}"
+    expect refusal(() => smt.forall([i, j], body, [[gij], pattern]))
+      == "the pattern at index 1 {flaw}"
   }
 
   expect smt.forall([i, j], body) == untouched.forall([i, j], body)
-}
-
-fn refusal(edit smt: Builder, bound: [Term], body: Term, patterns: [List<Term>]) -> Text? {
-  _ = smt.forall(bound, body, patterns) catch problem { return "{problem}" }
-  none
 }
 
 test "a quantifier with no variables can't have a pattern" {
@@ -154,7 +152,7 @@ test "a term that was too large for one variable is taken for another" {
   term = g(edit smt, doubled(edit smt, i, 9), doubled(edit smt, j, 9))
   for _ in 0..2 {
     expect smt.forall([i, j], body, [[term]]) fails :bad_pattern(0, :too_large)
-    for variable in [i, j] { expect refusal(edit smt, [variable], body, [[term]]) is none }
+    for variable in [i, j] { expect smt.forall([variable], body, [[term]]) succeeds }
   }
 }
 

@@ -1,11 +1,15 @@
 // Builds random scripts twice, with the package and as plain text with no sharing, and expects the
 // package's script to read back as that text.
+//
+// Many scripts read back the same, so a hash also pins the exact text of some. It catches a change
+// in their symbols, their layout or the order of their declarations, `let`s or parameters.
 
 import random
-import siphash
 import smtlib { Builder, Sort, Term, Variable }
 
+import ../test/support/answers
 import ./reader
+import ./samples { Sample, terms_of, text_of }
 
 const int_array = Sort.array(:int, :int)
 
@@ -14,8 +18,6 @@ const longest_text = 1_500
 
 // Each session adds variables with some of these names to its fixed ones.
 const extra_names: List<Text> = ["", "é", "a.b", "2nd", "x) (exit"]
-
-data Sample { term: Term, sort: Sort, text: Text }
 
 type Session {
   rng: random.Rng,
@@ -131,8 +133,8 @@ fn Session.add_array_access(edit self) {
 fn Session.apply(edit self, arguments: [Sample], sort: Sort) -> Sample {
   given = arguments.map(argument => argument.sort)
   name = (given + [sort]).map(each => "{@sorts.find(each) else panic("a listed sort")}").join(">")
-  term = @smt.apply(@smt.function(name, given, sort), arguments.map(argument => argument.term))
-  text = "({name} {arguments.map(argument => argument.text).join(" ")})"
+  term = @smt.apply(@smt.function(name, given, sort), terms_of(arguments))
+  text = "({name} {text_of(arguments)})"
   @keep(term, sort, text)
   Sample { term, sort, text }
 }
@@ -151,15 +153,13 @@ fn Session.pattern_for(edit self, variables: [Sample]) -> List<Sample> {
 // There are few variables, so each is often bound several times over, and free as well.
 fn Session.add_quantifier(edit self) {
   variables = @rng.sample(@variables, 1 + @rng.below(3))
-  terms = variables.map(variable => variable.term)
+  terms = terms_of(variables)
   pattern_count = if @has_own_theory { @rng.below(3) } else { 0 }
-  samples = List.filled_by(pattern_count, _ => @pattern_for(variables))
-  patterns = samples.map(pattern => pattern.map(sample => sample.term))
+  chosen = List.filled_by(pattern_count, _ => @pattern_for(variables))
+  patterns = chosen.map(terms_of)
   body = @pick(:bool)
-  var rest = "({variables.map(variable => variable.text).join(" ")}) {body.text}"
-  for pattern in samples {
-    rest.add(" :pattern ({pattern.map(sample => sample.text).join(" ")})")
-  }
+  var rest = "({text_of(variables)}) {body.text}"
+  for pattern in chosen { rest.add(" :pattern ({text_of(pattern)})") }
 
   if @rng.chance(0.5) {
     @keep(@smt.forall(terms, body.term, patterns), :bool, "(forall {rest})")
@@ -168,7 +168,8 @@ fn Session.add_quantifier(edit self) {
   }
 }
 
-// A quantifier that's never asserted has to leave no trace in the script.
+// A quantifier that's never asserted adds nothing to the script or its maps. One can still reorder
+// a function's parameters, as quantifiers.tests shows, but this one has variables of its own.
 fn Session.add_unused_quantifier(edit self) {
   unused = List.filled_by(@rng.below(200), number => @smt.variable("unused {number}", :int))
   _ = @smt.forall(unused, @smt.bool(true))
@@ -189,7 +190,7 @@ fn Session.ask_for_model(edit self) {
 
 fn Session.ask_for_values(edit self) {
   asked = List.filled_by(@rng.below(5), _ => @pick(@pick_sort()))
-  terms = asked.map(sample => sample.term)
+  terms = terms_of(asked)
   if not @has_model() {
     expect @smt.get_value(terms) fails :value_without_check
   } else if asked.is_empty() {
@@ -198,7 +199,7 @@ fn Session.ask_for_values(edit self) {
     expect @smt.get_value(terms) fails :value_of_quantifier(found) and found == index
   } else {
     @smt.get_value(terms)
-    @commands.push("get-value ({asked.map(sample => sample.text).join(" ")})")
+    @commands.push("get-value ({text_of(asked)})")
   }
 }
 
@@ -271,8 +272,7 @@ test "300 long scripts read back as the formulas that were built" {
   expect texts.count(text => text.contains("(Array (Array")) > 50
   expect texts.count(text => text.contains("(Array Int (Array")) > 10
 
-  // A program that declares no sort or function, and gives no pattern, keeps its exact script.
-  expect siphash.siphash13([0; 16], 0, texts.join("")) == 11_634_759_472_285_470_742
+  expect answers.hash(texts.join("")) == 11_634_759_472_285_470_742
 }
 
 test "300 long scripts with their own sorts, functions and patterns read back too" {
@@ -288,8 +288,7 @@ test "300 long scripts with their own sorts, functions and patterns read back to
   expect lines.count(line => line.split_text(":pattern").get(1) is some(rest) and rest.has('$'))
     > 100
 
-  // A program that asks for no values keeps its exact script.
-  expect siphash.siphash13([0; 16], 0, texts.join("")) == 10_829_168_176_203_775_576
+  expect answers.hash(texts.join("")) == 10_829_168_176_203_775_576
 }
 
 test "300 long scripts that ask for values read back too" {

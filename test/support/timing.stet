@@ -1,6 +1,5 @@
 // Builds and writes a large formula, within limits on time and memory.
 
-import siphash
 import smtlib { Builder }
 import tasks
 
@@ -22,6 +21,3 @@ pub fn write(
   Console.print("{label}: {text.size.with_commas()} bytes in {Clock.monotonic() - start}")
   text
 }
-
-// A test pins a large script by this.
-pub fn hash(text: Str) -> u64 { siphash.siphash13([0; 16], 0, text) }
