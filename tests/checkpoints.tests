@@ -47,6 +47,27 @@ test "a name is used in inner scopes, and not after its own is popped" {
   ]
 }
 
+test "a function is defined again after a pop, and may be given a declared variable" {
+  var smt = Builder()
+  (i, j, k) = (smt.variable("i", :int), smt.variable("j", :int), smt.variable("k", :int))
+  p = smt.forall([j], smt.exists([k], smt.distinct([i, j, k])))
+  smt.push()
+  smt.assert(smt.forall([i], p))
+  smt.pop()
+  smt.assert(p)
+  body = "(forall ((j_2 Int)) (exists ((k_3 Int)) (distinct i_1 j_2 k_3)))"
+  expect smt.script().text.lines() == [
+    "(set-logic ALL)",
+    "(push 1)",
+    "(define-fun $1 ((i_1 Int)) Bool {body})",
+    "(assert (forall ((i_1 Int)) ($1 i_1)))",
+    "(pop 1)",
+    "(define-fun $2 ((i_1 Int)) Bool {body})",
+    "(declare-fun i_1 () Int)",
+    "(assert ($2 i_1))",
+  ]
+}
+
 test "a pop needs a push" {
   var smt = Builder()
   smt.push()

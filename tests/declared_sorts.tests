@@ -1,5 +1,6 @@
 import smtlib { Builder, Sort, Variable }
 
+import ../test/support/answers { refusal }
 import ./reader
 
 const ref = Sort.declared("Ref")
@@ -71,4 +72,15 @@ test "a declared sort differs from every other, even if it's named Int" {
   expect smt.equal(x, smt.variable("r", ref)) fails :wrong_sorts("=", _)
   expect smt.variable("Int", :int) fails :name_taken("Int", :declared("Int"))
   expect smt.equal(x, smt.variable("y", :declared("Int"))) succeeds
+}
+
+test "a message puts a declared sort's name in double quotes" {
+  var smt = Builder()
+  x = smt.variable("x", :declared("Int"))
+  expect refusal(() => smt.add([x, smt.int(1)])) == "`+` can't be applied to \"Int\", Int"
+  expect refusal(() => smt.variable("x", :int)) == "the variable `x` already has the sort \"Int\""
+
+  _ = smt.function("f", [:array(:int, ref), :int], ref)
+  expect refusal(() => smt.function("f", [:int], :int))
+    == "the function `f` already takes (Array Int \"Ref\"), Int to \"Ref\""
 }

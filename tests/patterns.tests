@@ -1,6 +1,6 @@
 import smtlib { Builder, Term }
 
-import ../test/support/answers { refusal }
+import ../test/support/answers { refusal, try_patterns }
 
 // These apply the three functions that the tests use.
 fn f(edit smt: Builder, a: Term) -> Term { smt.apply(smt.function("f", [:int], :int), [a]) }
@@ -112,6 +112,26 @@ test "a bad pattern is refused with its reason, and changes nothing" {
   expect smt.forall([i, j], body) == untouched.forall([i, j], body)
 }
 
+test "a call with several faults is refused for the one that's checked first" {
+  var smt = Builder()
+  (i, j, _) = variables(edit smt)
+  (fi, sum) = (f(edit smt, i), smt.add([i, j]))
+  b = smt.less(fi, f(edit smt, j))
+  c = smt.ite(smt.exists([j], b), i, i)
+  expect refusal(() => smt.forall([sum], fi, [[]])) == "`forall` can't be applied to Int"
+  expect refusal(() => smt.forall([sum], b, [[]])) == "a quantifier can only bind variables"
+  expect refusal(() => smt.forall([i, j], b, [[fi], []]))
+    == "the pattern at index 0 doesn't mention the bound variable `j`"
+  expect refusal(() => smt.forall([i], b, [[c]]))
+    == "the pattern at index 0 has a term that neither applies a declared function "
+      + "nor reads an array"
+  expect refusal(() => smt.forall([i], b, [[f(edit smt, c)]]))
+    == "the pattern at index 0 holds a quantifier"
+  expect refusal(() => smt.get_value([]))
+    == "values can only be asked for straight after a check, or a request for a model or values"
+  expect smt.script().text == "(set-logic ALL)\n"
+}
+
 test "a quantifier with no variables can't have a pattern" {
   var smt = Builder()
   body = p(edit smt, smt.variable("i", :int))
@@ -154,6 +174,26 @@ test "a term that was too large for one variable is taken for another" {
     expect smt.forall([i, j], body, [[term]]) fails :bad_pattern(0, :too_large)
     for variable in [i, j] { expect smt.forall([variable], body, [[term]]) succeeds }
   }
+}
+
+test "one large term gets the right answer for each of several variables in turn" {
+  var smt = Builder()
+  (i, j, k) = variables(edit smt)
+  term = g(edit smt, doubled(edit smt, i, 10), j)
+  start = "the pattern at index 0 has a term"
+  too_large = "{start} with over 1,000 applications that mention the bound variables"
+  expect try_patterns(edit smt, [i], [[term]]) == too_large
+  expect try_patterns(edit smt, [i, j], [[term]]) == too_large
+  expect try_patterns(edit smt, [k], [[term]])
+    == "{start} that mentions none of the bound variables"
+  accepted = smt.forall([j], smt.bool(true), [[term]])
+  expect try_patterns(edit smt, [i], [[term]]) == too_large
+
+  smt.assert(accepted)
+  text = smt.script().text
+  expect text.lines().size == 13
+  expect text.lines()[12]
+    == "(assert (forall ((j_3 Int)) (! true :pattern ((g_2 (g_2 $9 $9) j_3)))))"
 }
 
 test "a part that doesn't mention the variables doesn't count, and is shared" {

@@ -87,6 +87,24 @@ test "parameters are in the order that they were first bound, even by a discarde
   expect smt.script().text.contains("(define-fun $1 ((b_1 Int) (a_2 Int)) Bool ")
 }
 
+test "a function may call another" {
+  var smt = Builder()
+  (a, b) = (smt.variable("a", :bool), smt.variable("b", :bool))
+  (j, k) = (smt.variable("j", :bool), smt.variable("k", :bool))
+  p = smt.forall([j], smt.exists([k], smt.or([a, b, j, k])))
+  q = smt.xor(smt.forall([a], p), smt.exists([a], p))
+  smt.assert(smt.xor(smt.forall([b], q), smt.exists([b], q)))
+  expect smt.script().text.lines() == [
+    "(set-logic ALL)",
+    "(define-fun $1 ((a_1 Bool) (b_2 Bool)) Bool "
+      + "(forall ((j_3 Bool)) (exists ((k_4 Bool)) (or a_1 b_2 j_3 k_4))))",
+    "(define-fun $2 ((b_2 Bool)) Bool (forall ((a_1 Bool)) ($1 a_1 b_2)))",
+    "(define-fun $3 ((b_2 Bool)) Bool (exists ((a_1 Bool)) ($1 a_1 b_2)))",
+    "(assert (xor (forall ((b_2 Bool)) (xor ($2 b_2) ($3 b_2))) "
+      + "(exists ((b_2 Bool)) (xor ($2 b_2) ($3 b_2)))))",
+  ]
+}
+
 // Each level quantifies the one below it twice, and the lowest uses every variable.
 fn doubling_tower(height: Size) -> smtlib.Script {
   var smt = Builder()

@@ -35,6 +35,28 @@ test "a request may have repeats, literals and terms that were built after the c
   expect last_lines(smt, 2) == ["(check-sat)", "(get-value ((+ x_1 1) x_1 x_1 (- 3) true))"]
 }
 
+test "a request may start with a negative literal or a name, in a checkpoint that stays open" {
+  var smt = Builder()
+  minus_three = smt.int(-3)
+  product = smt.multiply([minus_three, smt.variable("x", :int)])
+  smt.push()
+  smt.assert(smt.less(product, minus_three))
+  smt.check_sat()
+  smt.get_value([minus_three, product])
+  smt.get_value([product])
+  expect smt.script().text.lines() == [
+    "(set-option :produce-models true)",
+    "(set-logic ALL)",
+    "(push 1)",
+    "(declare-fun x_1 () Int)",
+    "(define-fun $1 () Int (* (- 3) x_1))",
+    "(assert (< $1 (- 3)))",
+    "(check-sat)",
+    "(get-value ((- 3) $1))",
+    "(get-value ($1))",
+  ]
+}
+
 test "a request may have terms of any sorts" {
   var smt = Builder()
   ref = Sort.declared("Ref")
