@@ -5,6 +5,9 @@ import random
 import smtlib { Builder, Term }
 import tasks
 
+import ./support/shapes { Binders }
+import ./support/timing
+
 type Workload =
   | deep_sharing
   | many_checkpoints
@@ -17,7 +20,6 @@ type Workload =
 
 // The order in which the histories use the variables, compared with the order that binds them.
 type Order = in_turn | a_range_each | shuffled
-type Binders = one_for_all | one_for_each
 
 // How the memory after each round is asked for.
 type Requests = all_at_once | after_one_check | after_a_check_each
@@ -65,17 +67,6 @@ fn reorder(variables: [Term], order: Order, history_count: Size) -> List<Term> {
   }
 }
 
-fn bind(edit smt: Builder, binders: Binders, variables: [Term], body: Term) -> Term {
-  match binders {
-    :one_for_all => smt.forall(variables, body)
-    :one_for_each => {
-      var formula = body
-      for variable in reverse variables { formula = smt.exists([variable], formula) }
-      formula
-    }
-  }
-}
-
 // Each memory holds all the earlier ones, and no assertion mentions any of them.
 fn ask_for_memories(edit smt: Builder, requests: Requests, addresses: [Term]) {
   var memory = smt.variable("memory", :array(:int, :int))
@@ -94,7 +85,7 @@ fn ask_for_memories(edit smt: Builder, requests: Requests, addresses: [Term]) {
 
 fn build(workload: Workload) -> Builder {
   var smt = Builder()
-  xs = List.filled_by(rounds, number => smt.variable("x{number}", :int))
+  xs = shapes.variables(edit smt, rounds, :int)
   match workload {
     :deep_sharing => smt.assert(about_increments(edit smt, xs))
     :many_checkpoints => for x in xs {
@@ -108,7 +99,7 @@ fn build(workload: Workload) -> Builder {
     :wide_quantifier => smt.assert(smt.forall(xs, about_increments(edit smt, xs)))
     :nested_quantifiers => {
       body = about_increments(edit smt, xs)
-      smt.assert(bind(edit smt, :one_for_each, xs, body))
+      smt.assert(shapes.bind(edit smt, :one_for_each, xs.reversed(), body))
     }
     :many_calls => {
       (y, z) = (smt.variable("y", :int), smt.variable("z", :int))
@@ -120,7 +111,8 @@ fn build(workload: Workload) -> Builder {
     }
     :histories(count, order, binders) => {
       body = about_histories(edit smt, count, reorder(xs, order, count))
-      smt.assert(bind(edit smt, binders, xs, body))
+      innermost_first = if binders is :one_for_each { xs.reversed() } else { xs }
+      smt.assert(shapes.bind(edit smt, binders, innermost_first, body))
     }
     :values(requests) => ask_for_memories(edit smt, requests, xs)
   }
@@ -139,7 +131,9 @@ fn workloads() -> List<Workload> {
     :histories(2, :in_turn, :one_for_all),
   ]
   for order in Order.all {
-    for binders in Binders.all { all.push(:histories(4, order, binders)) }
+    for binders in [Binders.one_for_all, Binders.one_for_each] {
+      all.push(:histories(4, order, binders))
+    }
   }
 
   for requests in Requests.all { all.push(:values(requests)) }
@@ -153,10 +147,8 @@ fn most_memory_per_round(workload: Workload) -> Int {
 
 fn main() -> u8 {
   for workload in workloads() {
-    start = Clock.monotonic()
     limits = tasks.Limits { memory: most_memory_per_round(workload) * rounds }
-    text = tasks.isolated(limits: limits, () => build(workload).script().text)
-    Console.print("{workload}: {text.size.with_commas()} bytes in {Clock.monotonic() - start}")
+    text = timing.write("{workload}", limits, () => build(workload))
     if text.size > most_bytes_per_round * rounds { return 1 }
     if ["(store ", "(select ", "(+ "].any(head => text.count(head) != rounds) { return 1 }
   }

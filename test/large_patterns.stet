@@ -4,6 +4,8 @@
 import smtlib { Builder, Sort, Term }
 import tasks
 
+import ./support/memories
+import ./support/shapes
 import ./support/timing
 
 type Workload =
@@ -15,15 +17,6 @@ type Workload =
 
 const rounds = 100_000
 
-// The memory after each round. Each is made from the one before, so it holds them all.
-fn memories(edit smt: Builder) -> List<Term> {
-  var memory = smt.variable("memory", :array(:int, :int))
-  List.filled_by(rounds, round => {
-    memory = smt.store(memory, smt.variable("address{round}", :int), smt.int(round))
-    memory
-  })
-}
-
 fn axiom(edit smt: Builder, variable: Term, cell: Term) -> Term {
   smt.forall([variable], smt.at_least(cell, smt.int(0)), [[cell]])
 }
@@ -31,8 +24,8 @@ fn axiom(edit smt: Builder, variable: Term, cell: Term) -> Term {
 fn build(workload: Workload) -> Builder {
   var smt = Builder()
   (i, j) = (smt.variable("i", :int), smt.variable("j", :int))
-  xs = List.filled_by(rounds, round => smt.variable("x{round}", :int))
-  var states = memories(edit smt)
+  xs = shapes.variables(edit smt, rounds, :int)
+  var states = memories.grow(edit smt, memories.initial(edit smt), rounds)
   if workload is :newest_memory_first { states.reverse() }
 
   for round, memory in states {
@@ -56,20 +49,6 @@ fn build(workload: Workload) -> Builder {
   smt
 }
 
-// Each round asserts an axiom with no pattern, and may first try one that leaves j out.
-fn without_patterns(tries_one: Bool) -> Builder {
-  var smt = Builder()
-  (i, j) = (smt.variable("i", :int), smt.variable("j", :int))
-  for memory in memories(edit smt).first_items(50_000) {
-    cell = smt.select(memory, i)
-    body = smt.at_most(cell, smt.select(memory, j))
-    patterns: List<List<Term>> = if tries_one { [[cell]] } else { [] }
-    smt.assert(smt.forall([i, j], body, patterns) catch _ { smt.forall([i, j], body) })
-  }
-
-  smt
-}
-
 fn main() -> u8 {
   // Each takes about a second. Searching the whole memory in every round takes several minutes.
   limits = tasks.Limits { cpu: :total(60s), memory: 10_000 * rounds }
@@ -79,9 +58,6 @@ fn main() -> u8 {
       return 1
     }
   }
-
-  untried = timing.write("never_tried", limits, () => without_patterns(false))
-  if timing.write("refused", limits, () => without_patterns(true)) != untried { return 1 }
 
   0
 }

@@ -5,6 +5,7 @@ import smtlib { Builder }
 import tasks
 
 import ./support/answers
+import ./support/memories
 import ./support/shapes
 import ./support/timing
 
@@ -23,9 +24,9 @@ fn build(workload: Workload) -> Builder {
   zero = smt.int(0)
   match workload {
     :checkpoint_loop | :loop_with_names => {
-      var memory = smt.variable("m", :array(:int, :int))
+      var memory = memories.initial(edit smt)
       for round in 0..rounds {
-        memory = smt.store(memory, smt.variable("a{round}", :int), smt.int(round))
+        memory = memories.next(edit smt, memory, round)
         if workload is :loop_with_names {
           named = smt.variable("m{round}", :array(:int, :int))
           smt.assert(smt.equal(named, memory))

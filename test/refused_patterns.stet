@@ -1,11 +1,13 @@
 // Tries a bad pattern over each state of a growing memory, for every reason that one is refused and
 // in several settings. It fails unless each is refused for that reason, and that costs within a few
-// times what as many legal patterns do.
+// times what as many legal patterns do, and leaves the script as it would have been.
 
 import smtlib { Builder, Term }
 import tasks
 
 import ./support/answers { try_patterns }
+import ./support/memories
+import ./support/shapes
 import ./support/timing
 
 table Reason             | message: Str {
@@ -34,7 +36,7 @@ fn f(edit smt: Builder, a: Term, b: Term) -> Term {
 }
 
 // The memory after each round. For some reasons, it's the memory that makes a pattern bad.
-fn memories(edit smt: Builder, reason: Reason?, i: Term) -> List<Term> {
+fn memories_for(edit smt: Builder, reason: Reason?, i: Term) -> List<Term> {
   (k, zero) = (smt.variable("k", :int), smt.int(0))
   first = match reason {
     some(:holds_quantifier) => smt.ite(smt.exists([k], smt.less(k, zero)), k, zero)
@@ -44,22 +46,17 @@ fn memories(edit smt: Builder, reason: Reason?, i: Term) -> List<Term> {
     else => zero
   }
 
-  var memory = smt.store(smt.variable("memory", :array(:int, :int)), k, first)
-  List
-    .filled_by(1_000 + rounds, round => {
-      value = if reason == :variable_at_each_level { i } else { zero }
-      memory = smt.store(memory, smt.variable("address{round}", :int), value)
-      memory
-    })
-    .last_items(rounds)
+  start = smt.store(memories.initial(edit smt), k, first)
+  value = if reason == :variable_at_each_level { i } else { zero }
+  memories.grow(edit smt, start, 1_000 + rounds, value).last_items(rounds)
 }
 
 // With no reason, the patterns are legal.
 fn build(reason: Reason?, setting: Setting) -> Builder {
   var smt = Builder(), other = Builder()
   (i, j, k) = (smt.variable("i", :int), smt.variable("j", :int), smt.variable("k", :int))
-  xs = List.filled_by(rounds, round => smt.variable("x{round}", :int))
-  var states = memories(edit smt, reason, i)
+  xs = shapes.variables(edit smt, rounds, :int)
+  var states = memories_for(edit smt, reason, i)
   if setting is :newest_memory_first { states.reverse() }
   if setting is :variables_were_free { take_and_refuse(edit smt, k, f(edit smt, i, j)) }
 
@@ -95,19 +92,34 @@ fn legal_among_refused() -> Builder {
   var smt = Builder()
   (i, j) = (smt.variable("i", :int), smt.variable("j", :int))
   small = f(edit smt, j, j)
-  for memory in memories(edit smt, none, i) {
+  for memory in memories_for(edit smt, none, i) {
     cell = smt.select(memory, i)
     _ = try_patterns(edit smt, [i], [[small]])
     _ = try_patterns(edit smt, [i], [[cell], []])
     _ = try_patterns(edit smt, [i], [[cell]])
     _ = try_patterns(edit smt, [j], [[small]])
-    _ = try_patterns(edit smt, [smt.variable("address0", :int)], [[small]])
+    _ = try_patterns(edit smt, [memories.address(edit smt, 0)], [[small]])
   }
 
   smt
 }
 
-fn main() {
+// Each round asserts an axiom with no pattern, and may first try one that leaves j out.
+fn without_patterns(tries_one: Bool) -> Builder {
+  var smt = Builder()
+  (i, j) = (smt.variable("i", :int), smt.variable("j", :int))
+  states = memories.grow(edit smt, memories.initial(edit smt), 100_000)
+  for memory in states.first_items(50_000) {
+    cell = smt.select(memory, i)
+    body = smt.at_most(cell, smt.select(memory, j))
+    patterns: List<List<Term>> = if tries_one { [[cell]] } else { [] }
+    smt.assert(smt.forall([i, j], body, patterns) catch _ { smt.forall([i, j], body) })
+  }
+
+  smt
+}
+
+fn main() -> u8 {
   start = Clock.monotonic()
   _ = timing.write("legal", tasks.Limits {}, () => build(none, :plain))
   limits = tasks.Limits { cpu: :total((Clock.monotonic() - start) * 10 + 2s), memory: 200_000_000 }
@@ -117,4 +129,11 @@ fn main() {
       _ = timing.write("{reason} {setting}", limits, () => build(reason, setting))
     }
   }
+
+  // Each of these takes about a second. Searching the whole memory in every round takes minutes.
+  script_limits = tasks.Limits { cpu: :total(60s), memory: 1_000_000_000 }
+  untried = timing.write("never_tried", script_limits, () => without_patterns(false))
+  if timing.write("refused", script_limits, () => without_patterns(true)) != untried { return 1 }
+
+  0
 }

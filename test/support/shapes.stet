@@ -42,6 +42,7 @@ pub fn combine(edit smt: Builder, core: Core, inputs: [Term]) -> Term {
   }
 }
 
+// Puts quantifiers around a body, starting with the innermost.
 pub fn bind(edit smt: Builder, binders: Binders, inputs: [Term], body: Term) -> Term {
   var formula = body, rng = random.new(2)
   order = if binders is :a_few_at_random { rng.sample(inputs, inputs.size) } else { copy inputs }
