@@ -1,5 +1,6 @@
-// Times formulas whose quantifiers bind many variables, and fails if one takes far more time or
-// memory than its size calls for, or if its script has changed.
+// Times formulas that were once reported as slow, just as they were reported. It fails if one takes
+// far more time or memory than its size calls for, or if its script has changed. The next such
+// formula gets a row here when it's fixed.
 
 import smtlib { Builder }
 import tasks

@@ -1,5 +1,6 @@
 // Times large formulas of several shapes, and fails if a script or the memory that it takes isn't
-// linear in its formula's size, or if it doesn't write each round's terms exactly once.
+// linear in its formula's size, or if it doesn't write each round's terms exactly once. A new way
+// to use a term, such as a new command, gets a workload here.
 
 import random
 import smtlib { Builder, Term }

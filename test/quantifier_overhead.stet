@@ -1,5 +1,6 @@
 // Adds quantifiers over the inputs of a large formula, for every mix of its shape and theirs. It
-// fails unless that costs within a few times what the formula does without them.
+// fails unless that costs within a few times what the formula does without them. A new shape goes
+// in support/shapes.stet, and is then tried in every mix.
 
 import smtlib { Builder }
 import tasks
