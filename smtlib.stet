@@ -10,8 +10,8 @@ import ./output/schedule { Command }
 import ./output/symbols
 import ./output/writer
 import ./terms/graph { FunctionId, Graph, NodeId, Pattern, Quantifier, Shape }
-import ./terms/history { History }
-import ./terms/oversized { terms_stay_too_large }
+import ./terms/patterns/history { History }
+import ./terms/patterns/oversized { terms_stay_too_large }
 import ./terms/patterns { Checker, Flaw, is_legal, spells }
 import ./terms/sorts { Operator }
 

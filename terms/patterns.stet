@@ -3,8 +3,9 @@
 part patterns/rules, patterns/proofs
 
 import ./graph { Graph, NodeId, Pattern, Token }
-import ./history { History, Unbound }
-import ./oversized { Excess }
+import ./patterns/history { History, Unbound }
+import ./patterns/oversized { Excess }
+import ./patterns/sizes { count_grows, full_count, is_too_large, total_is_a_sum }
 
 // The most applications that a pattern's term may have which mention the quantifier's variables.
 // Those are written in full, so with no limit a pattern could grow exponentially.

@@ -40,66 +40,6 @@ proof fn operands_are_within(graph: Graph, term: NodeId, operands: [NodeId]) {
   }
 }
 
-// A count can only go up when a graph has grown, or when more of a term's variables are bound.
-pub proof fn count_grows(graph: Graph, few: [NodeId], later: Graph, many: [NodeId], term: NodeId) {
-  require graph.nodes.is_prefix_of(later.nodes)
-  require every variable in few {
-    if graph.is_free(variable, term) { many.has(variable) }
-  }
-
-  decreases (Int(term), 1, 0)
-
-  claim full_count(graph, few, term) <= full_count(later, many, term)
-
-  if graph.nodes.get(Int(term)) is some(node) and node.shape is :application(_, operands) {
-    prove every variable in few {
-      if graph.is_free(variable, term) { later.is_free(variable, term) }
-    } by {
-      stays_free(graph, later, variable, term)
-    }
-
-    total_grows(graph, few, later, many, operands, term)
-  }
-}
-
-proof fn total_grows(
-  graph: Graph,
-  few: [NodeId],
-  later: Graph,
-  many: [NodeId],
-  operands: [NodeId],
-  user: NodeId,
-) {
-  require graph.nodes.is_prefix_of(later.nodes)
-  require every variable in few {
-    every id in operands {
-      if graph.is_free(variable, id) { many.has(variable) }
-    }
-  }
-
-  decreases (Int(user), 0, operands.size)
-
-  claim total_count(graph, few, operands, user) <= total_count(later, many, operands, user)
-
-  if operands.last() is some(last) and last < user {
-    count_grows(graph, few, later, many, last)
-    total_grows(graph, few, later, many, operands[..operands.size - 1], user)
-  }
-}
-
-proof fn stays_free(graph: Graph, later: Graph, variable: NodeId, term: NodeId) {
-  require graph.nodes.is_prefix_of(later.nodes) and graph.is_free(variable, term)
-  decreases Int(term)
-
-  claim later.is_free(variable, term)
-
-  prove every id in graph.nodes[term].shape.parts() {
-    if graph.is_free(variable, id) { later.is_free(variable, id) }
-  } by {
-    stays_free(graph, later, variable, id)
-  }
-}
-
 // Whether a set has each operand that mentions the variables, for its first terms.
 spec fn has_operands(graph: Graph, variables: [NodeId], terms: Set<NodeId>, count: Int) -> Bool {
   every id: NodeId {
@@ -132,18 +72,6 @@ proof fn variable_is_found(
   if graph.nodes[term].shape is :application(_, operands)
       and operands.first_where(id => graph.is_free(variable, id)) is some(operand) {
     variable_is_found(graph, variables, terms, operand, variable)
-  }
-}
-
-proof fn total_is_a_sum(graph: Graph, variables: [NodeId], operands: [NodeId], user: NodeId) {
-  require every id in operands { id < user }
-  decreases operands.size
-
-  claim total_count(graph, variables, operands, user)
-    == operands.sum(id => full_count(graph, variables, id))
-
-  if operands.size > 0 {
-    total_is_a_sum(graph, variables, operands[..operands.size - 1], user)
   }
 }
 

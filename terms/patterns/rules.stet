@@ -19,34 +19,6 @@ spec fn is_legal_term(graph: Graph, variables: [NodeId], term: NodeId) -> Bool {
     and not is_too_large(graph, variables, term)
 }
 
-pub spec fn is_too_large(graph: Graph, variables: [NodeId], term: NodeId) -> Bool {
-  full_count(graph, variables, term) > 1_000
-}
-
-// How many applications mention the variables, when a term is written out in full.
-pub spec fn full_count(graph: Graph, variables: [NodeId], term: NodeId) -> Int {
-  decreases (Int(term), 1, 0)
-
-  claim result >= 0
-
-  node = graph.nodes.get(Int(term)) else return 0
-  :application(_, operands) = node.shape else return 0
-  if not graph.depends_on(term, variables) { return 0 }
-  1 + total_count(graph, variables, operands, term)
-}
-
-// Operands always come before the term that uses them, and testing that shows that this ends.
-spec fn total_count(graph: Graph, variables: [NodeId], operands: [NodeId], user: NodeId) -> Int {
-  decreases (Int(user), 0, operands.size)
-
-  claim result >= 0
-
-  last = operands.last() else return 0
-  if last >= user { return 0 }
-  total_count(graph, variables, operands[..operands.size - 1], user)
-    + full_count(graph, variables, last)
-}
-
 // Whether a pattern has these terms, and writes them one after another.
 pub spec fn spells(graph: Graph, variables: [NodeId], pattern: Pattern, terms: [NodeId]) -> Bool {
   pattern.terms == terms

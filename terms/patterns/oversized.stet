@@ -2,8 +2,8 @@
 // variable only at the bottom, and finding that again for each term that's built on it would take
 // quadratic time.
 
-import ./graph { Graph, NodeId }
-import ./patterns { count_grows, is_too_large }
+import ../graph { Graph, NodeId }
+import ./sizes { count_grows, is_too_large }
 
 // Some terms that are too large for any quantifier which binds all of these variables.
 pub data Excess { terms: List<NodeId>, variables: List<NodeId> }

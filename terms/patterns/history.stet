@@ -1,7 +1,15 @@
 // What a Builder has learned from the patterns that it has checked. It only makes later checks
 // quicker, and never changes their answers.
+//
+// To check a pattern, patterns.stet searches each of its terms, and counts the applications that
+// mention the quantifier's variables. Many patterns may share one large term, so the search asks
+// here before it goes into a term. Two kinds of answer can save it the trouble:
+// - The term mentions none of the variables, so it counts for nothing. searched.stet knows that.
+// - The term was too large, for variables that are bound again now. oversized.stet knows that.
+//
+// Once a quantifier has been accepted or refused, the Builder adds what its search found.
 
-import ./graph { Graph, NodeId }
+import ../graph { Graph, NodeId }
 import ./oversized { Excess, Oversized }
 import ./searched { Searched, first_terms_are_unbound }
 

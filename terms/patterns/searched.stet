@@ -1,7 +1,7 @@
 // Remembers the terms that earlier patterns were made of. Many patterns may share one large term,
 // such as the state of a memory, and searching it again for each would take quadratic time.
 
-import ./graph { Graph, NodeId }
+import ../graph { Graph, NodeId }
 
 pub type Searched { terms: Set<NodeId> }
 
