@@ -505,11 +505,11 @@ fn Builder.check_patterns(edit self, variables: [NodeId], patterns: [List<Term>]
 
   var checker = Checker(@graph, variables, @history)
   checked = @spell_patterns(edit checker, proof_only(variables), patterns) catch problem {
-    @history.add_refused(@graph, variables, checker.unbound_applications(), checker.excess)
+    @history.add_refused(@graph, variables, checker.independent_applications(), checker.excess)
     fail problem
   }
 
-  @history.add_accepted(@graph, variables, checker.unbound_applications())
+  @history.add_accepted(@graph, variables, checker.independent_applications())
   checked
 }
 

@@ -3,7 +3,7 @@
 part patterns/rules, patterns/proofs
 
 import ./graph { Graph, NodeId, Pattern, Token }
-import ./patterns/history { History, Unbound }
+import ./patterns/history { Cutoffs, History }
 import ./patterns/oversized { Excess }
 import ./patterns/sizes { count_grows, full_count, is_too_large, total_is_a_sum }
 
@@ -42,7 +42,7 @@ pub type Checker {
   variables: [NodeId],
   bound: Set<NodeId>,
   history: read History,
-  unbound: Unbound,
+  cutoffs: Cutoffs,
   // For each term that's been searched, how many of its applications mention the variables when
   // it's written in full.
   counts: Map<NodeId, Size> = Map(),
@@ -51,7 +51,7 @@ pub type Checker {
 }
   claim @graph.are_variables(@variables)
   claim every id: NodeId { @bound.has(id) == @variables.has(id) }
-  claim @history.suits(@graph) and @history.rules_out(@graph, @variables, @unbound)
+  claim @history.suits(@graph) and @history.rules_out(@graph, @variables, @cutoffs)
   claim every id, count in @counts { is_count(@graph, @variables, id, count) }
   claim if @excess is some(found) { found.suits(@graph) }
   claim every method {
@@ -63,8 +63,8 @@ pub fn Checker.new(graph: Graph, variables: [NodeId], history: History) -> Check
 
   claim result.is_for(graph, variables)
 
-  unbound = history.find_unbound(proof_only(graph), variables)
-  Checker { graph, variables, bound: Set.of(variables), history, unbound }
+  cutoffs = history.find_cutoffs(proof_only(graph), variables)
+  Checker { graph, variables, bound: Set.of(variables), history, cutoffs }
 }
 
 pub spec fn Checker.is_for(self, graph: Graph, variables: [NodeId]) -> Bool {
@@ -72,7 +72,7 @@ pub spec fn Checker.is_for(self, graph: Graph, variables: [NodeId]) -> Bool {
 }
 
 // Returns the applications that were found to mention none of the variables, innermost first.
-pub fn Checker.unbound_applications(self) -> List<NodeId> {
+pub fn Checker.independent_applications(self) -> List<NodeId> {
   @counts.filter((id, count) => count == 0 and @graph.nodes[id].shape.is_compound()).keys()
 }
 
@@ -169,7 +169,7 @@ fn Checker.search(edit self, term: NodeId) -> Excess? {
     if @recall_cause(id, edit tried_causes) is some(cause) { return excess_of(id, pending, cause) }
 
     match @graph.nodes[id].shape {
-      _ if @history.has_among(@unbound, id) => @counts[id] = 0
+      _ if @history.has_before(@cutoffs, id) => @counts[id] = 0
       :boolean(_) | :integer(_) | :variable(_) => @counts[id] = 0
       :application(_, operands) if operands.all(operand => @counts.has(operand)) => {
         count = @count_application(operands)

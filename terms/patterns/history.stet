@@ -11,53 +11,53 @@
 
 import ../graph { Graph, NodeId }
 import ./oversized { Excess, Oversized }
-import ./searched { Searched, first_terms_are_unbound }
+import ./searched { Searched, first_terms_lack_variables }
 
 // Refused patterns are kept apart. Otherwise a variable that was free in one could make the Builder
 // forget the terms of the accepted ones, as soon as it was bound.
 pub type History {
   accepted: Searched = Searched(),
   refused: Searched = Searched(),
-  // How many operands refused calls have read again, less the terms that were dropped to stop that.
-  repeated_work: Size = 0,
+  // How many of the terms in `refused` may still be dropped. `add_refused` says why.
+  drop_allowance: Size = 0,
   pub readonly oversized: Oversized = Oversized(),
 }
 
-// How many terms of each kind, from the first on, are known to mention none of some variables.
-pub type Unbound { accepted: Size, refused: Size }
+// Where the first of a quantifier's variables is, in each of the two lists of searched terms. The
+// terms before that mention none of them. Those from there on may, so the list is no help for them.
+pub type Cutoffs { accepted: Size, refused: Size }
 
 pub spec fn History.suits(self, graph: Graph) -> Bool {
   @accepted.suits(graph) and @refused.suits(graph) and @oversized.suits(graph)
 }
 
-pub spec fn History.rules_out(self, graph: Graph, variables: [NodeId], unbound: Unbound) -> Bool {
-  every id: NodeId {
-    if @has_among(unbound, id) {
-      not graph.has_quantifier(id) and not graph.depends_on(id, variables)
-    }
-  }
+pub spec fn History.rules_out(self, graph: Graph, variables: [NodeId], cutoffs: Cutoffs) -> Bool {
+  @accepted.starts_without(graph, variables, cutoffs.accepted)
+    and @refused.starts_without(graph, variables, cutoffs.refused)
 }
 
 pub fn History.new() -> History { History {} }
 
-pub fn History.find_unbound(self, graph: ProofOnly<Graph>, variables: [NodeId]) -> Unbound {
+pub fn History.find_cutoffs(self, graph: ProofOnly<Graph>, variables: [NodeId]) -> Cutoffs {
   proved require @suits(graph)
 
   claim @rules_out(graph, variables, result)
 
   accepted = @accepted.count_before(variables)
   refused = @refused.count_before(variables)
-  proof first_terms_are_unbound(@accepted, graph, variables, accepted)
-  proof first_terms_are_unbound(@refused, graph, variables, refused)
-  Unbound { accepted, refused }
+  proof first_terms_lack_variables(@accepted, graph, variables, accepted)
+  proof first_terms_lack_variables(@refused, graph, variables, refused)
+  Cutoffs { accepted, refused }
 }
 
-pub fn History.has_among(self, unbound: Unbound, id: NodeId) -> Bool {
-  @accepted.has_among_first(unbound.accepted, id) or @refused.has_among_first(unbound.refused, id)
+// Whether a term is known to mention none of the variables that these cutoffs were found for.
+pub fn History.has_before(self, cutoffs: Cutoffs, id: NodeId) -> Bool {
+  @accepted.has_among_first(cutoffs.accepted, id) or @refused.has_among_first(cutoffs.refused, id)
 }
 
 // Adds the applications that were found to mention none of a quantifier's variables. It first drops
-// those variables, since they're likely to be bound again, and would hide what's added.
+// the terms from the cutoff on. The same variables are likely to be bound again, and whatever is
+// added after one of them would then be no help.
 pub fn History.add_accepted(edit self, graph: Graph, variables: [NodeId], applications: [NodeId]) {
   proved require @suits(graph)
 
@@ -67,8 +67,15 @@ pub fn History.add_accepted(edit self, graph: Graph, variables: [NodeId], applic
   @accepted.add_all(graph, applications)
 }
 
-// The same for a call that was refused. This drops the variables only once they've caused as much
-// work as dropping them could, so that a cheap refusal can't make the next one search it all again.
+// The same for a call that was refused, except that it doesn't always drop the terms from the
+// cutoff on. Either choice can be slow:
+// - If it always did, a tiny pattern that binds an early variable would throw away a large term,
+//   which the next pattern would have to search again.
+// - If it never did, a large term after the cutoff would be searched again by every pattern that
+//   binds these variables.
+//
+// So each operand that's read again for the second reason allows one term to be dropped, and the
+// terms go when that covers them all. Dropping then wastes about as much as keeping already has.
 pub fn History.add_refused(
   edit self,
   graph: Graph,
@@ -80,17 +87,18 @@ pub fn History.add_refused(
 
   claim @suits(graph)
 
-  kept = @refused.count_before(variables)
+  cutoff = @refused.count_before(variables)
   for id in applications {
-    if @refused.has_after_first(kept, id) and graph.nodes[id].shape is :application(_, operands) {
-      @repeated_work += operands.size
+    was_searched_again = @refused.has_after_first(cutoff, id)
+    if was_searched_again and graph.nodes[id].shape is :application(_, operands) {
+      @drop_allowance += operands.size
     }
   }
 
-  hidden = @refused.count() - kept
-  if @repeated_work >= hidden {
-    @repeated_work -= hidden
-    @refused.truncate(proof_only(graph), kept)
+  count_to_drop = @refused.count() - cutoff
+  if @drop_allowance >= count_to_drop {
+    @drop_allowance -= count_to_drop
+    @refused.truncate(proof_only(graph), cutoff)
   }
 
   @refused.add_all(graph, applications)

@@ -3,6 +3,7 @@
 
 import ../graph { Graph, NodeId }
 
+// A list of terms, in which each comes after all that it mentions.
 pub type Searched { terms: Set<NodeId> }
 
 // No term here is a quantifier, and each comes after its operands. So none holds a quantifier, and
@@ -100,7 +101,7 @@ pub spec fn Searched.starts_without(self, graph: Graph, variables: [NodeId], cou
   }
 }
 
-pub proof fn first_terms_are_unbound(
+pub proof fn first_terms_lack_variables(
   searched: Searched,
   graph: Graph,
   variables: [NodeId],
@@ -113,6 +114,6 @@ pub proof fn first_terms_are_unbound(
   claim searched.starts_without(graph, variables, count)
 
   if count > 0 {
-    first_terms_are_unbound(searched, graph, variables, count - 1)
+    first_terms_lack_variables(searched, graph, variables, count - 1)
   }
 }
