@@ -503,41 +503,25 @@ fn Builder.check_patterns(edit self, variables: [NodeId], patterns: [List<Term>]
 
   if patterns.is_empty() { return [] }
 
-  var checker = Checker(@graph, variables, @history)
-  checked = @spell_patterns(edit checker, proof_only(variables), patterns) catch problem {
-    @history.add_refused(@graph, variables, checker.independent_applications(), checker.excess)
-    fail problem
-  }
-
-  @history.add_accepted(@graph, variables, checker.independent_applications())
-  checked
-}
-
-fn Builder.spell_patterns(
-  self,
-  edit checker: Checker,
-  variables: ProofOnly<List<NodeId>>,
-  patterns: [List<Term>],
-) -> List<Pattern> {
-  proved require checker.is_for(@graph, variables)
-
-  claim checker.is_for(@graph, variables) and succeeds == @allows_patterns(variables, patterns)
-  claim if succeeds { are_spelled(@graph, variables, result, patterns) }
-  claim if succeeds {
-    every pattern in result {
-      every id in pattern.parts() { Int(id) < @graph.nodes.size }
-    }
-  }
-
-  var checked = List<Pattern>()
+  var checker = Checker(@graph, variables, @history), checked = List<Pattern>()
   for index, terms in patterns {
     invariant checker.is_for(@graph, variables) and @allows_patterns(variables, patterns[..index])
     invariant are_spelled(@graph, variables, checked, patterns[..index])
 
-    ids = terms.map(term => @id_of(term))
-    checked.push(checker.pattern(ids) catch flaw { fail Problem.bad_pattern(index, flaw) })
+    ids = terms.map(term => @id_of(term)) catch problem {
+      @history.add_refused(@graph, variables, checker.independent_applications(), none)
+      fail problem
+    }
+
+    pattern = checker.pattern(ids) catch refusal {
+      @history.add_refused(@graph, variables, checker.independent_applications(), refusal.excess)
+      fail Problem.bad_pattern(index, refusal.flaw)
+    }
+
+    checked.push(pattern)
   }
 
+  @history.add_accepted(@graph, variables, checker.independent_applications())
   checked
 }
 

@@ -36,6 +36,10 @@ pub Flaw is Shown {
   }
 }
 
+// Why a pattern was refused. If a term was too large, `excess` has what's worth remembering of
+// that.
+pub data Refusal { flaw: Flaw, excess: Excess? = none }
+
 // Makes the patterns of one quantifier.
 pub type Checker {
   graph: read Graph,
@@ -46,14 +50,11 @@ pub type Checker {
   // For each term that's been searched, how many of its applications mention the variables when
   // it's written in full.
   counts: Map<NodeId, Size> = Map(),
-  // What a search that passed the limit found.
-  pub readonly excess: Excess? = none,
 }
   claim @graph.are_variables(@variables)
   claim every id: NodeId { @bound.has(id) == @variables.has(id) }
   claim @history.suits(@graph) and @history.rules_out(@graph, @variables, @cutoffs)
   claim every id, count in @counts { is_count(@graph, @variables, id, count) }
-  claim if @excess is some(found) { found.suits(@graph) }
   claim every method {
     identical(@graph, old @graph) and @variables == old @variables
   }
@@ -76,9 +77,10 @@ pub fn Checker.independent_applications(self) -> List<NodeId> {
   @counts.filter((id, count) => count == 0 and @graph.nodes[id].shape.is_compound()).keys()
 }
 
-pub fn Checker.pattern(edit self, terms: [NodeId]) -> Pattern fails Flaw {
+pub fn Checker.pattern(edit self, terms: [NodeId]) -> Pattern fails Refusal {
   claim succeeds == is_legal(@graph, @variables, terms)
   claim if succeeds { spells(@graph, @variables, result, terms) }
+  claim if fails Refusal { excess: some(excess), .. } { excess.suits(@graph) }
 
   // A quantifier is placed by its patterns' parts, so those have to stand for the whole terms.
   claim if succeeds { keeps_variables(@graph, @variables, terms, result.tokens) }
@@ -86,7 +88,7 @@ pub fn Checker.pattern(edit self, terms: [NodeId]) -> Pattern fails Flaw {
     every id in result.parts() { Int(id) < @graph.nodes.size }
   }
 
-  if terms.is_empty() { fail Flaw.empty }
+  if terms.is_empty() { fail Refusal { flaw: :empty } }
 
   var pattern = Pattern { terms, tokens: [] }
   for at, term in terms {
@@ -115,7 +117,7 @@ pub fn Checker.pattern(edit self, terms: [NodeId]) -> Pattern fails Flaw {
 
   if @variables.first_where(id => not parts.has(id)) is some(missing) {
     :variable(name) = @graph.nodes[missing].shape else panic("only a variable is bound")
-    fail Flaw.misses_variable(name)
+    fail Refusal { flaw: :misses_variable(name) }
   }
 
   pattern
@@ -123,16 +125,16 @@ pub fn Checker.pattern(edit self, terms: [NodeId]) -> Pattern fails Flaw {
 
 fn Checker.check_term(edit self, term: NodeId) {
   claim succeeds == is_legal_term(@graph, @variables, term)
+  claim if fails Refusal { excess: some(excess), .. } { excess.suits(@graph) }
 
   if @graph.nodes[term].shape is not :application(:function(_) | :operator(:select), _) {
-    fail Flaw.wrong_kind_of_term
+    fail Refusal { flaw: :wrong_kind_of_term }
   }
 
-  if @graph.holds_quantifier(term) { fail Flaw.holds_quantifier }
+  if @graph.holds_quantifier(term) { fail Refusal { flaw: :holds_quantifier } }
 
-  @excess = @search(term)
-  if @excess is not none { fail Flaw.too_large }
-  if @counts[term] == 0 { fail Flaw.term_without_variable }
+  if @search(term) is some(excess) { fail Refusal { flaw: :too_large, excess } }
+  if @counts[term] == 0 { fail Refusal { flaw: :term_without_variable } }
 }
 
 // A term on a search's stack. An open one is waiting for its operands, so it holds all above it.
@@ -166,26 +168,15 @@ fn Checker.search(edit self, term: NodeId) -> Excess? {
 
     prove is_within(@graph, id, term)
     if @counts.has(id) { continue }
-    if @recall_cause(id, edit tried_causes) is some(cause) { return excess_of(id, pending, cause) }
 
-    match @graph.nodes[id].shape {
-      _ if @history.has_before(@cutoffs, id) => @counts[id] = 0
-      :boolean(_) | :integer(_) | :variable(_) => @counts[id] = 0
-      :application(_, operands) if operands.all(operand => @counts.has(operand)) => {
-        count = @count_application(operands)
-        prove @graph.depends_on(id, @variables)
-          == operands.any(operand => @graph.depends_on(operand, @variables))
-        proof total_is_a_sum(@graph, @variables, operands, id)
-        prove count == min(full_count(@graph, @variables, id), most_applications + 1)
-        if count > most_applications { return excess_of(id, pending, @variables_in(id)) }
-
-        @counts[id] = count
-      }
-      :application(_, operands) => {
+    match @recall(id, edit tried_causes) else @measure(id) {
+      some(:fits(count)) => @counts[id] = count
+      some(:too_large(cause)) => return excess_of(id, pending, cause)
+      none => {
+        :application(_, operands) = @graph.nodes[id].shape else panic("it waits for its operands")
         proof operands_are_within(@graph, id, operands)
         open(id, operands, edit pending)
       }
-      :quantified(_, _, _, _) => panic("the term holds no quantifier")
     }
   }
 
@@ -213,19 +204,36 @@ fn excess_of(term: NodeId, pending: [Visit], variables: [NodeId]) -> Excess {
   Excess { terms: around + [term], variables }
 }
 
-// Returns the variables that made a term too large before, if they're all bound again. A long list
-// of them may be the cause for many terms, so each list is read just once.
-fn Checker.recall_cause(self, term: NodeId, edit tried: Set<Int>) -> List<NodeId>? {
-  claim if result is some(few) {
-    is_too_large(@graph, few, term) and is_too_large(@graph, @variables, term)
+// A term's count, or else some of the variables, which are enough to make it too large.
+type Measure = fits(Size) | too_large(List<NodeId>)
+
+// Returns what earlier patterns showed of a term, if that holds for these variables too.
+fn Checker.recall(self, term: NodeId, edit tried_causes: Set<Int>) -> Measure? {
+  claim if result is some(found) { found.is_right(@graph, @variables, term) }
+
+  if @history.oversized.find_cause(term, @bound, edit tried_causes) is some(cause) {
+    proof count_grows(@graph, cause, @graph, @variables, term)
+    return :too_large(cause)
   }
 
-  cause = try @history.oversized.cause_of.get(term)
-  variables = @history.oversized.causes.key_at(cause)
-  if not (tried.add(cause) and variables.all(id => @bound.has(id))) { return none }
+  if @history.has_before(@cutoffs, term) { :fits(0) } else { none }
+}
 
-  proof count_grows(@graph, variables, @graph, @variables, term)
-  variables
+// Counts a term from its operands' counts. Returns none if one of those isn't known yet.
+fn Checker.measure(self, term: NodeId) -> Measure? {
+  proved require not @graph.has_quantifier(term)
+
+  claim if result is some(found) { found.is_right(@graph, @variables, term) }
+
+  :application(_, operands) = @graph.nodes[term].shape else return :fits(0)
+  if not operands.all(operand => @counts.has(operand)) { return none }
+
+  count = @count_application(operands)
+  prove @graph.depends_on(term, @variables)
+    == operands.any(operand => @graph.depends_on(operand, @variables))
+  proof total_is_a_sum(@graph, @variables, operands, term)
+  prove count == min(full_count(@graph, @variables, term), most_applications + 1)
+  if count > most_applications { :too_large(@variables_in(term)) } else { :fits(count) }
 }
 
 // Lists just those of the variables that a term mentions, since the next quantifier may not have

@@ -9,10 +9,7 @@ import ./sizes { count_grows, is_too_large }
 pub data Excess { terms: List<NodeId>, variables: List<NodeId> }
 
 // A term's *cause* is the position in `causes` of the variables that make it too large.
-pub type Oversized {
-  pub readonly causes: Set<List<NodeId>> = Set(),
-  pub readonly cause_of: Map<NodeId, Int> = Map(),
-}
+pub type Oversized { causes: Set<List<NodeId>> = Set(), cause_of: Map<NodeId, Int> = Map() }
 
 pub spec fn Excess.suits(self, graph: Graph) -> Bool {
   every term in @terms { is_too_large(graph, @variables, term) }
@@ -34,6 +31,20 @@ pub fn Oversized.add(edit self, excess: Excess) {
   @causes.add(excess.variables)
   cause = @causes.position(excess.variables) else panic("it was just added")
   for term in excess.terms { @cause_of[term] = cause }
+}
+
+// Returns the variables that made a term too large before, if they're all bound again. A long list
+// of them may be the cause for many terms, so a search reads each list just once, and notes that in
+// `tried`.
+pub fn Oversized.find_cause(
+  self,
+  term: NodeId,
+  bound: Set<NodeId>,
+  edit tried: Set<Int>,
+) -> List<NodeId>? {
+  cause = try @cause_of.get(term)
+  variables = @causes.key_at(cause)
+  if tried.add(cause) and variables.all(id => bound.has(id)) { variables } else { none }
 }
 
 pub proof fn terms_stay_too_large(found: Oversized, graph: Graph, later: Graph) {

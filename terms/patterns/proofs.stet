@@ -9,6 +9,13 @@ spec fn is_count(graph: Graph, variables: [NodeId], term: NodeId, count: Int) ->
     and count <= most_applications
 }
 
+spec fn Measure.is_right(self, graph: Graph, variables: [NodeId], term: NodeId) -> Bool {
+  match self {
+    :fits(count) => is_count(graph, variables, term, count)
+    :too_large(cause) => is_too_large(graph, cause, term) and is_too_large(graph, variables, term)
+  }
+}
+
 // Whether each term on a search's stack is no larger than the open ones below it.
 spec fn are_nested(graph: Graph, pending: [Visit]) -> Bool {
   every at, visit in pending {
