@@ -11,7 +11,6 @@ import ./output/symbols
 import ./output/writer
 import ./terms/graph { FunctionId, Graph, NodeId, Pattern, Quantifier, Shape }
 import ./terms/patterns/history { History }
-import ./terms/patterns/oversized { terms_stay_too_large }
 import ./terms/patterns { Checker, Flaw, is_legal, spells }
 import ./terms/sorts { Operator }
 
@@ -161,7 +160,6 @@ pub fn Builder.function(edit self, name: Str, arguments: [Sort], sort: Sort) -> 
 
   if arguments.is_empty() { fail Problem.no_arguments(name) }
   id = @graph.find_function(name) else @graph.add_function(name, arguments, sort)
-  proof terms_stay_too_large(@history.oversized, old @graph, @graph)
   found = @graph.functions[id]
   if found.arguments != arguments or found.result != sort {
     fail Problem.signature_taken(name, found.arguments, found.result)
@@ -531,7 +529,6 @@ fn Builder.intern(edit self, take shape: Shape, take sort: Sort) -> Term {
   )
 
   id = @graph.intern(shape, sort)
-  proof terms_stay_too_large(@history.oversized, old @graph, @graph)
   @term_at(id)
 }
 

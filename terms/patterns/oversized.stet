@@ -15,9 +15,17 @@ pub spec fn Excess.suits(self, graph: Graph) -> Bool {
   every term in @terms { is_too_large(graph, @variables, term) }
 }
 
+// This speaks for every graph that this one can grow into, so that adding a term or a function
+// needs no proof that what's remembered is still true.
 pub spec fn Oversized.suits(self, graph: Graph) -> Bool {
   every term, cause in @cause_of {
-    0 <= cause < @causes.size and is_too_large(graph, @causes.key_at(cause), term)
+    0 <= cause < @causes.size and stays_too_large(graph, @causes.key_at(cause), term)
+  }
+}
+
+spec fn stays_too_large(graph: Graph, variables: [NodeId], term: NodeId) -> Bool {
+  every later: Graph {
+    if graph.nodes.is_prefix_of(later.nodes) { is_too_large(later, variables, term) }
   }
 }
 
@@ -28,6 +36,7 @@ pub fn Oversized.add(edit self, excess: Excess) {
     if (old self).suits(graph) and excess.suits(graph) { @suits(graph) }
   }
 
+  proof excess_stays_too_large(excess)
   @causes.add(excess.variables)
   cause = @causes.position(excess.variables) else panic("it was just added")
   for term in excess.terms { @cause_of[term] = cause }
@@ -47,14 +56,22 @@ pub fn Oversized.find_cause(
   if tried.add(cause) and variables.all(id => bound.has(id)) { variables } else { none }
 }
 
-pub proof fn terms_stay_too_large(found: Oversized, graph: Graph, later: Graph) {
-  require found.suits(graph) and graph.nodes.is_prefix_of(later.nodes)
+proof fn excess_stays_too_large(excess: Excess) {
+  claim every graph: Graph {
+    every term in excess.terms {
+      if excess.suits(graph) { stays_too_large(graph, excess.variables, term) }
+    }
+  }
 
-  claim found.suits(later)
-
-  prove every term, cause in found.cause_of {
-    is_too_large(later, found.causes.key_at(cause), term)
+  prove every graph: Graph {
+    every later: Graph {
+      every term in excess.terms {
+        if excess.suits(graph) and graph.nodes.is_prefix_of(later.nodes) {
+          is_too_large(later, excess.variables, term)
+        }
+      }
+    }
   } by {
-    count_grows(graph, found.causes.key_at(cause), later, found.causes.key_at(cause), term)
+    count_grows(graph, excess.variables, later, excess.variables, term)
   }
 }
