@@ -91,7 +91,7 @@ fn Writer.write_step(edit self, step: Step) {
   match step {
     :declare(id) => {
       node = @layout.terms[id].node
-      @text.add("(declare-fun {@variable_symbol(node)} () {@sort_of(node)})\n")
+      @text.add("(declare-fun {@variable_symbol(node)} () {@sort_text_of(node)})\n")
     }
     :define(id) => @write_definition(id)
     :leave_unnamed(id) => @shared_symbols.swap_remove(id)  // It may have had a name before a pop.
@@ -103,8 +103,16 @@ fn Writer.write_step(edit self, step: Step) {
 fn Writer.write_definition(edit self, id: PlacedId) {
   placed = @layout.terms[id]
   parameters = if placed.form is :function(variables) { @sorted_variables(variables) } else { "" }
-  @text.add("(define-fun {@name(id)} ({parameters}) {@sort_of(placed.node)}")
-  @write_term(:in_full(id))
+  @text.add("(define-fun {@name(id)} ({parameters}) {@sort_text_of(placed.node)}")
+
+  var pending = List<Piece>()
+  if placed.form is :function(_) {
+    push_body(placed, edit pending)
+  } else {
+    pending.push(:in_full(id))
+  }
+
+  @write_pieces(pending)
   @text.add(")\n")
 }
 
@@ -112,7 +120,7 @@ fn Writer.write_command(edit self, command: Command) {
   match command {
     :assert(id) => {
       @text.add("(assert")
-      @write_term(:operand(@layout.root(id)))
+      @write_pieces([:operand(@layout.root(id))])
       @text.add(")\n")
     }
     :push => @text.add("(push 1)\n")
@@ -120,42 +128,47 @@ fn Writer.write_command(edit self, command: Command) {
     :check_sat => @text.add("(check-sat)\n")
     :get_model => @text.add("(get-model)\n")
     :get_value(ids) => {
-      @text.add("(get-value ")
-      start = @text.size
-      for id in ids { @write_term(:operand(@layout.root(id))) }
+      var pending: List<Piece> = [:close]
+      for id in reverse ids { pending.push(:operand(@layout.root(id))) }
+      pending.push(:list)
 
-      // Each term has a space before it. The list opens in place of the first.
-      @text.replace_range(start, start + 1, "(")
-      @text.add("))\n")
+      @text.add("(get-value")
+      @write_pieces(pending)
+      @text.add(")\n")
     }
   }
 }
 
-// A piece of a term that's still to be written. Each writes any space that goes before it.
+// A piece of a command that's still to be written.
 type Piece =
   | operand(PlacedId)  // The term's name, or the term in full if it has none.
   | in_full(PlacedId)
   | binding(PlacedId)  // A `let`, up to where its body starts.
-  | pattern            // A pattern, up to where its first term starts.
+  | annotation         // What holds a body and its patterns, up to where the body starts.
+  | pattern            // The keyword before a pattern's list of terms.
   | head(Head)         // An application in a pattern, up to where its operands start.
+  | list               // The start of a list of terms.
   | close
 
-// This keeps its own stack, since a term can be deeper than the call stack.
-fn Writer.write_term(edit self, first: Piece) {
-  var pending: List<Piece> = [first]
+// Writes a stack of pieces from its top, with a space before each that doesn't end a list or come
+// first in one. A term can be deeper than the call stack, so its parts go on this one.
+fn Writer.write_pieces(edit self, take pending: List<Piece>) {
+  var is_first_in_list = false
   while pending.pop() is some(piece) {
+    if piece is not :close and not is_first_in_list { @text.push(' ') }
+    is_first_in_list = piece is :list
+
     match piece {
-      :operand(id) if @shared_symbols.get(id) is some(symbol) => @text.add(" {symbol}")
+      :operand(id) if @shared_symbols.get(id) is some(symbol) => @text.add(symbol)
       :operand(id) | :in_full(id) => @begin_term(@layout.terms[id], edit pending)
       :binding(id) => {
-        @text.add(" (let (({@name(id)}")
+        @text.add("(let (({@name(id)}")
         pending.extend([:close, :close, :in_full(id)])
       }
-      :pattern => @text.add(" :pattern (")
-      :head(head) => {
-        if not @text.ends_with("(") { @text.push(' ') }
-        @text.add("({@head_symbol(head)}")
-      }
+      :annotation => @text.add("(!")
+      :pattern => @text.add(":pattern")
+      :head(head) => @text.add("({@head_symbol(head)}")
+      :list => @text.push('(')
       :close => @text.push(')')
     }
   }
@@ -165,50 +178,62 @@ fn Writer.write_term(edit self, first: Piece) {
 fn Writer.begin_term(edit self, placed: Placed, edit pending: List<Piece>) {
   match placed.form {
     :plain => @begin_plain_term(placed, edit pending)
-    :function(_) => push_contents(placed.lets, placed.operands, edit pending)
+    :function(_) => panic("a function is only defined or called")
     :call => {
       @open(@shared_symbols[placed.operands[0]], edit pending)
-      push_contents([], placed.operands[1..], edit pending)
+      push_operands(placed.operands[1..], edit pending)
     }
   }
 }
 
 fn Writer.begin_plain_term(edit self, placed: Placed, edit pending: List<Piece>) {
   match @graph.nodes[placed.node].shape {
-    :boolean(value) => @text.add(" {value}")
+    :boolean(value) => @text.add("{value}")
     // SMT-LIB has no negative numerals.
-    :integer(value) if value.negative => @text.add(" (- {value.magnitude})")
-    :integer(value) => @text.add(" {value}")
-    :variable(_) => @text.add(" {@variable_symbol(placed.node)}")
-    :application(head, _) => @open(@head_symbol(head), edit pending)
+    :integer(value) if value.negative => @text.add("(- {value.magnitude})")
+    :integer(value) => @text.add("{value}")
+    :variable(_) => @text.add(@variable_symbol(placed.node))
+    :application(head, _) => {
+      @open(@head_symbol(head), edit pending)
+      push_operands(placed.operands, edit pending)
+    }
     :quantified(kind, variables, _, patterns) => {
       @open("{kind.name} ({@sorted_variables(variables)})", edit pending)
-      if not patterns.is_empty() {
-        // The annotation has to be just inside the binder, so the `let`s go around the body alone.
-        @open("!", edit pending)
-        push_patterns(patterns, placed.operands[1..], edit pending)
-        push_contents(placed.lets, placed.operands[..1], edit pending)
-        return
+      if patterns.is_empty() {
+        push_body(placed, edit pending)
+      } else {
+        push_annotated_body(placed, patterns, edit pending)
       }
     }
   }
-
-  push_contents(placed.lets, placed.operands, edit pending)
 }
 
 fn Writer.open(edit self, head: Str, edit pending: List<Piece>) {
-  @text.add(" ({head}")
+  @text.add("({head}")
   pending.push(:close)
 }
 
-// Pushes some operands inside their `let`s, with the last piece first.
-fn push_contents(lets: [PlacedId], operands: [PlacedId], edit pending: List<Piece>) {
-  pending.grow_by(lets.size, :close)
+// This and the functions below push the last piece first.
+fn push_operands(operands: [PlacedId], edit pending: List<Piece>) {
   for operand in reverse operands { pending.push(:operand(operand)) }
-  for shared in lets { pending.push(:binding(shared)) }
 }
 
-// Pushes some patterns, with the last piece first. `parts` has the copy of each of their parts.
+// Pushes the body of a quantifier or a function, inside its `let`s.
+fn push_body(scope: Placed, edit pending: List<Piece>) {
+  pending.grow_by(scope.lets.size, :close)
+  pending.push(:operand(scope.operands[0]))
+  for shared in scope.lets { pending.push(:binding(shared)) }
+}
+
+// The annotation has to be just inside the binder, so the `let`s go around the body alone.
+fn push_annotated_body(quantifier: Placed, patterns: [Pattern], edit pending: List<Piece>) {
+  pending.push(:close)
+  push_patterns(patterns, quantifier.operands[1..], edit pending)
+  push_body(quantifier, edit pending)
+  pending.push(:annotation)
+}
+
+// `parts` has the copy of each of the patterns' parts.
 fn push_patterns(patterns: [Pattern], parts: [PlacedId], edit pending: List<Piece>) {
   var parts_left = parts.size
   for pattern in reverse patterns {
@@ -224,16 +249,16 @@ fn push_patterns(patterns: [Pattern], parts: [PlacedId], edit pending: List<Piec
       }
     }
 
-    pending.push(:pattern)
+    pending.extend([:list, :pattern])
   }
 }
 
 // Lists variables with their sorts, as in `(i_1 Int) (p_2 Bool)`.
 fn Writer.sorted_variables(edit self, variables: [NodeId]) -> Text {
-  variables.map(id => "({@variable_symbol(id)} {@sort_of(id)})").join(" ")
+  variables.map(id => "({@variable_symbol(id)} {@sort_text_of(id)})").join(" ")
 }
 
-fn Writer.sort_of(edit self, id: NodeId) -> Text { @sort_text(@graph.nodes[id].sort) }
+fn Writer.sort_text_of(edit self, id: NodeId) -> Text { @sort_text(@graph.nodes[id].sort) }
 
 fn Writer.sort_text(edit self, sort: Sort) -> Text {
   match sort {
