@@ -9,8 +9,8 @@ import ./schedule { Step }
 
 pub type Declaration = sort(Text) | function(FunctionId)
 
-// One entry of a script's plan.
-pub type Entry = declare(Declaration) | step(Step)
+// One entry of a script's plan. A variable is a term, so it's declared by a step.
+pub type Entry = declaration(Declaration) | step(Step)
 
 type Planner {
   graph: read Graph,
@@ -47,7 +47,7 @@ pub fn plan(graph: Graph, layout: Layout, steps: [Step]) -> List<Entry> {
     invariant identical(planner.graph, graph) and identical(planner.layout, layout)
     invariant every item: Declaration { not planner.is_new(item) }
 
-    if step is :declare(id) | :define(id) | :leave_unnamed(id) | :skip(id) {
+    if step is :declare_variable(id) | :define(id) | :leave_unnamed(id) | :skip(id) {
       planner.declare_for(layout.terms[id])
     }
 
@@ -161,10 +161,10 @@ fn Planner.declare_sort(edit self, sort: Sort) {
 
 fn Planner.declare(edit self, declaration: Declaration) {
   proved require every item: Declaration {
-    if Entry.declare(declaration).needs(@graph, @layout, item) { @declared.has(item) }
+    if Entry.declaration(declaration).needs(@graph, @layout, item) { @declared.has(item) }
   }
 
   claim every item: Declaration { @has_added(old self, item, item == declaration) }
 
-  if @declared.add(declaration) { @entries.push(:declare(declaration)) }
+  if @declared.add(declaration) { @entries.push(:declaration(declaration)) }
 }

@@ -25,7 +25,7 @@ pub spec fn depth_after(commands: [Command]) -> Int {
 }
 
 pub type Step =
-  | declare(PlacedId)
+  | declare_variable(PlacedId)
   | define(PlacedId)         // The term is shared, so it's given a name.
   | leave_unnamed(PlacedId)  // The term has one use, and is written there.
   | skip(PlacedId)           // It's a literal, or its home is a quantifier or a function.
@@ -196,7 +196,7 @@ fn first_step(graph: Graph, layout: Layout, id: PlacedId) -> Step {
 
   match graph.nodes[placed.node].shape {
     :boolean(_) | :integer(_) => :skip(id)
-    :variable(_) => :declare(id)
+    :variable(_) => :declare_variable(id)
     :application(_, _) | :quantified(_, _, _, _) => :leave_unnamed(id)
   }
 }

@@ -55,7 +55,7 @@ pub fn write(graph: Graph, layout: Layout, plan: [Entry], logic: Str) -> Output 
     invariant every done in plan[..at] { has_symbol_for(writer.user_symbols, layout, done) }
 
     match entry {
-      :declare(declaration) => writer.write_declaration(declaration)
+      :declaration(declaration) => writer.write_declaration(declaration)
       :step(step) => writer.write_step(step)
     }
   }
@@ -66,16 +66,16 @@ pub fn write(graph: Graph, layout: Layout, plan: [Entry], logic: Str) -> Output 
 // Whether whatever an entry declares has a symbol.
 spec fn has_symbol_for(given: Map<Named, Text>, layout: Layout, entry: Entry) -> Bool {
   match entry {
-    :declare(:sort(name)) => given.has(:sort(name))
-    :declare(:function(id)) => given.has(:function(id))
-    :step(:declare(id)) =>
+    :declaration(:sort(name)) => given.has(:sort(name))
+    :declaration(:function(id)) => given.has(:function(id))
+    :step(:declare_variable(id)) =>
       Int(id) < layout.terms.size and given.has(:variable(layout.terms[id].node))
     :step(_) => true
   }
 }
 
 fn Writer.write_declaration(edit self, declaration: Declaration) {
-  claim has_symbol_for(@user_symbols, @layout, :declare(declaration))
+  claim has_symbol_for(@user_symbols, @layout, :declaration(declaration))
 
   match declaration {
     :sort(name) => @text.add("(declare-sort {@symbol(:sort(name), name)} 0)\n")
@@ -89,7 +89,7 @@ fn Writer.write_declaration(edit self, declaration: Declaration) {
 
 fn Writer.write_step(edit self, step: Step) {
   match step {
-    :declare(id) => {
+    :declare_variable(id) => {
       node = @layout.terms[id].node
       @text.add("(declare-fun {@variable_symbol(node)} () {@sort_text_of(node)})\n")
     }

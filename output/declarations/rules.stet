@@ -14,7 +14,7 @@ spec fn solver_after(entries: [Entry]) -> Solver {
   last = entries.last() else return Solver { known: SpecSet(), newest: SpecSet(), saved: [] }
   Solver { known, newest, saved } = solver_after(entries[..entries.size - 1])
   match last {
-    :declare(new) => Solver { known: known.with_key(new), newest: newest.with_key(new), saved }
+    :declaration(new) => Solver { known: known.with_key(new), newest: newest.with_key(new), saved }
     :step(:run(:push)) => Solver { known, newest: SpecSet(), saved: saved + [known] }
     :step(:run(:pop)) if saved.last() is some(outer) => {
       Solver { known: outer, newest: SpecSet(), saved: saved[..saved.size - 1] }
@@ -32,7 +32,7 @@ pub spec fn is_well_declared(graph: Graph, layout: Layout, entries: [Entry]) -> 
     and (every needed: Declaration {
       if last.needs(graph, layout, needed) { known.has(needed) }
     })
-    and if last is :declare(new) { not known.has(new) }
+    and if last is :declaration(new) { not known.has(new) }
 }
 
 // Whether each declaration is needed by the next step.
@@ -56,9 +56,9 @@ pub spec fn keeps_models(entries: [Entry]) -> Bool {
 
 spec fn Entry.needs(self, graph: Graph, layout: Layout, needed: Declaration) -> Bool {
   match self {
-    :declare(:sort(_)) | :step(:run(_)) => false
-    :declare(:function(id)) => needed.is_in_signature(graph, id)
-    :step(:declare(id) | :define(id) | :leave_unnamed(id) | :skip(id)) => {
+    :declaration(:sort(_)) | :step(:run(_)) => false
+    :declaration(:function(id)) => needed.is_in_signature(graph, id)
+    :step(:declare_variable(id) | :define(id) | :leave_unnamed(id) | :skip(id)) => {
       layout.terms.get(Int(id)) is some(placed) and needed.is_needed_by(graph, placed)
     }
   }

@@ -49,7 +49,7 @@ spec fn solver_after(script: [Step]) -> Solver {
       saved: saved[..saved.size - 1],
     }
     :run(_) => Solver { known, saved }
-    :declare(id) | :define(id) | :leave_unnamed(id) | :skip(id) => {
+    :declare_variable(id) | :define(id) | :leave_unnamed(id) | :skip(id) => {
       Solver { known: known.with_entry(id, Position { at: script.size - 1 }), saved }
     }
   }
@@ -87,14 +87,14 @@ spec fn use_count(layout: Layout, script: [Step], id: PlacedId, at: Int) -> Int 
 
 spec fn Step.term(self) -> PlacedId? {
   match self {
-    :declare(id) | :define(id) | :leave_unnamed(id) | :skip(id) => id
+    :declare_variable(id) | :define(id) | :leave_unnamed(id) | :skip(id) => id
     :run(_) => none
   }
 }
 
 spec fn Step.needs(self, layout: Layout) -> [PlacedId] {
   match self {
-    :declare(id) | :define(id) | :leave_unnamed(id) | :skip(id) => layout.operands_of(id)
+    :declare_variable(id) | :define(id) | :leave_unnamed(id) | :skip(id) => layout.operands_of(id)
     :run(:assert(formula)) if layout.find_root(formula) is some(root) => [root]
     :run(:get_value(terms)) => terms.filter_map(term => layout.find_root(term))
     :run(_) => []
@@ -111,7 +111,7 @@ pub spec fn Step.suits_its_term(self, graph: Graph, layout: Layout) -> Bool {
   node = graph.nodes.get(Int(placed.node)) else return false
   match node.shape {
     :boolean(_) | :integer(_) => self is :skip(_)
-    :variable(_) => self is :declare(_)
+    :variable(_) => self is :declare_variable(_)
     :application(_, _) | :quantified(_, _, _, _) => self is :define(_) | :leave_unnamed(_)
   }
 }
