@@ -4,6 +4,7 @@ part declarations/rules, declarations/proofs
 
 import ../terms/graph { FunctionId, Graph, NodeId, Pattern, Token }
 import ../terms/sorts { Sort }
+import ./checkpoints { Given }
 import ./placement { Layout, Placed }
 import ./schedule { Step }
 
@@ -16,12 +17,9 @@ type Planner {
   graph: read Graph,
   layout: read Layout,
   entries: List<Entry> = [],
-  // What the solver has at this point. The newest come last.
-  declared: Set<Declaration> = Set(),
-  // The size of `declared` at each open checkpoint.
-  checkpoints: List<Size> = [],
+  declared: Given<Declaration, ()> = Given(),
 }
-  claim agrees(solver_after(@entries), @declared, @checkpoints)
+  claim tracks(@declared, solver_after(@entries))
   claim is_well_declared(@graph, @layout, @entries)
   claim declares_only_when_needed(@graph, @layout, @entries)
   claim every method {
@@ -60,7 +58,7 @@ pub fn plan(graph: Graph, layout: Layout, steps: [Step]) -> List<Entry> {
 fn Planner.add_step(edit self, step: Step) {
   proved require every item: Declaration {
     if Entry.step(step).needs(@graph, @layout, item) {
-      @declared.has(item)
+      @declared.items.has(item)
     } else {
       not @is_new(item)
     }
@@ -68,21 +66,10 @@ fn Planner.add_step(edit self, step: Step) {
 
   claim @entries == old @entries + [:step(step)]
 
-  if step is :run(:push) { @checkpoints.push(@declared.size) }
-  if step is :run(:pop) {
-    kept = @checkpoints.pop() else panic("a Builder refuses a pop that has no push")
-    forget_after(edit @declared, kept)
-  }
+  if step is :run(:push) { @declared.push() }
+  if step is :run(:pop) { @declared.pop() }
 
   @entries.push(:step(step))
-}
-
-fn forget_after(edit declared: Set<Declaration>, kept: Size) {
-  proved require kept <= declared.size
-
-  claim declared.keys() == (old declared).keys()[..kept]
-
-  for at in reverse kept..declared.size { declared.swap_remove(declared.key_at(at)) }
 }
 
 // A binder lists the sort of each variable, even one that nothing inside it uses. A call has its
@@ -161,10 +148,12 @@ fn Planner.declare_sort(edit self, sort: Sort) {
 
 fn Planner.declare(edit self, declaration: Declaration) {
   proved require every item: Declaration {
-    if Entry.declaration(declaration).needs(@graph, @layout, item) { @declared.has(item) }
+    if Entry.declaration(declaration).needs(@graph, @layout, item) { @declared.items.has(item) }
   }
 
   claim every item: Declaration { @has_added(old self, item, item == declaration) }
 
-  if @declared.add(declaration) { @entries.push(:declaration(declaration)) }
+  if @declared.items.has(declaration) { return }
+  @declared.add(declaration, ())
+  @entries.push(:declaration(declaration))
 }

@@ -3,6 +3,7 @@
 part schedule/rules, schedule/proofs
 
 import ../terms/graph { Graph, NodeId }
+import ./checkpoints { Given }
 import ./placement { Layout, PlacedId }
 
 pub type Command = assert(NodeId) | push | pop | check_sat | get_model | get_value(List<NodeId>)
@@ -36,13 +37,10 @@ type Schedule {
   layout: read Layout,
   steps: List<Step> = [],
   // For each term that the solver has at this point, the position of the step that introduced it.
-  // The newest come last.
-  introduced: Map<PlacedId, Size> = Map(),
-  // The size of `introduced` at each open checkpoint.
-  checkpoints: List<Size> = [],
+  introduced: Given<PlacedId, Size> = Given(),
 }
-  claim agrees(solver_after(@steps), @introduced, @checkpoints)
-  claim every id, at in @introduced { at < @steps.size and @steps[at].term() == id }
+  claim tracks(@introduced, solver_after(@steps))
+  claim every id, at in @introduced.items { at < @steps.size and @steps[at].term() == id }
   claim is_well_scoped(@layout, @steps)
   claim keeps_models(@steps)
   claim every step in @steps { step.suits_its_term(@graph, @layout) }
@@ -115,7 +113,7 @@ fn roots_of(layout: Layout, commands: [Command]) -> List<PlacedId> {
 }
 
 fn Schedule.run(edit self, command: Command) {
-  proved require every id in Step.run(command).needs(@layout) { @introduced.has(id) }
+  proved require every id in Step.run(command).needs(@layout) { @introduced.items.has(id) }
   proved require if command.needs_model() {
     @steps.last() is some(:run(last)) and last.leaves_model()
   }
@@ -128,25 +126,12 @@ fn Schedule.run(edit self, command: Command) {
   }
 
   match command {
-    :push => @checkpoints.push(@introduced.size)
-    :pop => {
-      kept = @checkpoints.pop() else panic("a Builder refuses a pop that has no push")
-      forget_after(edit @introduced, kept)
-    }
+    :push => @introduced.push()
+    :pop => @introduced.pop()
     :assert(_) | :check_sat | :get_model | :get_value(_) => {}
   }
 
   @steps.push(:run(command))
-}
-
-// A pop makes the solver forget declarations and definitions too, so they have to be introduced
-// again if they're needed later.
-fn forget_after(edit introduced: Map<PlacedId, Size>, kept: Size) {
-  proved require kept <= introduced.size
-
-  claim introduced.entry_list() == (old introduced).entry_list()[..kept]
-
-  for at in reverse kept..introduced.size { introduced.swap_remove(introduced.key_at(at)) }
 }
 
 type Visit = enter(PlacedId) | leave(PlacedId)
@@ -167,7 +152,7 @@ fn Schedule.introduce_all(edit self, roots: [PlacedId]) {
 
     prove @will_name_shared_terms(visits + [visit], roots)
     match visit {
-      :enter(id) if @introduced.has(id) => @use_again(id)
+      :enter(id) if @introduced.items.has(id) => @use_again(id)
       :enter(id) => plan_visits(@layout, id, edit visits)
       :leave(id) => @introduce(id)
     }
@@ -202,17 +187,17 @@ fn first_step(graph: Graph, layout: Layout, id: PlacedId) -> Step {
 }
 
 fn Schedule.introduce(edit self, id: PlacedId) {
-  proved require not @introduced.has(id)
-  proved require every operand in @layout.operands_of(id) { @introduced.has(operand) }
+  proved require not @introduced.items.has(id)
+  proved require every operand in @layout.operands_of(id) { @introduced.items.has(operand) }
 
   claim every other: PlacedId {
-    @introduced.has(other) == (other == id or (old @introduced).has(other))
+    @introduced.items.has(other) == (other == id or (old @introduced).items.has(other))
   }
 
   claim @has_made_visit(old self, :leave(id))
 
   proof later_steps_are_unused(@layout, @steps, id, @steps.size)
-  @introduced[id] = @steps.size
+  @introduced.add(id, @steps.size)
   @steps.push(first_step(@graph, @layout, id))
 }
 
@@ -221,7 +206,7 @@ fn Schedule.use_again(edit self, id: PlacedId) {
   claim identical(@introduced, old @introduced)
   claim @has_made_visit(old self, :enter(id))
 
-  at = @introduced[id]
+  at = @introduced.items[id]
   if @steps[at] is :leave_unnamed(_) { @steps[at] = :define(id) }
   proof naming_changes_nothing_else(@layout, old @steps, @steps)
 }

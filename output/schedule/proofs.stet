@@ -2,28 +2,10 @@
 
 part of schedule
 
-spec fn agrees(solver: Solver, introduced: Map<PlacedId, Size>, checkpoints: [Size]) -> Bool {
-  knows_first(solver.known, introduced, introduced.size)
-    and solver.saved.size == checkpoints.size
-    and every level, count in checkpoints {
-      count <= introduced.size
-        and knows_first(solver.saved[level], introduced, count)
-        and every outer in 0..level { checkpoints[outer] <= count }
-    }
-}
-
-spec fn knows_first(
-  known: SpecMap<PlacedId, Position>,
-  introduced: Map<PlacedId, Size>,
-  count: Int,
-) -> Bool {
-  every id: PlacedId {
-    if introduced.position(id) is some(position) and position < count {
-      known.get(id) == Position { at: introduced[id] }
-    } else {
-      not known.has(id)
-    }
-  }
+spec fn tracks(introduced: Given<PlacedId, Size>, solver: Solver) -> Bool {
+  introduced.agrees(solver.known, solver.saved, (known, id, note) => {
+    if note is some(at) { known.get(id) == Position { at } } else { not known.has(id) }
+  })
 }
 
 spec fn Visit.term(self) -> PlacedId {
@@ -37,7 +19,7 @@ spec fn Visit.term(self) -> PlacedId {
 spec fn Schedule.can_finish(self, visits: [Visit]) -> Bool {
   every at, visit in visits {
     if visit is :leave(id) {
-      not @introduced.has(id)
+      not @introduced.items.has(id)
         and (every above in at + 1..visits.size {
           @layout.rank(visits[above].term()) < @layout.rank(id)
         })
@@ -47,7 +29,7 @@ spec fn Schedule.can_finish(self, visits: [Visit]) -> Bool {
 }
 
 spec fn Schedule.will_have(self, id: PlacedId, visits: [Visit], first: Int) -> Bool {
-  @introduced.has(id) or any at, visit in visits { at >= first and visit.term() == id }
+  @introduced.items.has(id) or any at, visit in visits { at >= first and visit.term() == id }
 }
 
 // Whether each unnamed term will have one use at most, once the terms that are waiting to be left
@@ -55,11 +37,16 @@ spec fn Schedule.will_have(self, id: PlacedId, visits: [Visit], first: Int) -> B
 // entering it will name the term.
 spec fn Schedule.will_name_shared_terms(self, visits: [Visit], roots: [PlacedId]) -> Bool {
   (every id: PlacedId {
-    @introduced.has(id) or coming_uses(@layout, visits, roots, id) <= 0
+    @introduced.items.has(id) or coming_uses(@layout, visits, roots, id) <= 0
   })
     and every at, step in @steps {
       if step is :leave_unnamed(id) {
-        coming = if @introduced.get(id) == at { coming_uses(@layout, visits, roots, id) } else { 0 }
+        coming = if @introduced.items.get(id) == at {
+          coming_uses(@layout, visits, roots, id)
+        } else {
+          0
+        }
+
         use_count(@layout, @steps, id, at) + coming <= 1
       }
     }
@@ -67,7 +54,7 @@ spec fn Schedule.will_name_shared_terms(self, visits: [Visit], roots: [PlacedId]
 
 // Whether commands that use just these terms can be run, with nothing more introduced or named.
 spec fn Schedule.is_ready_for(self, roots: [PlacedId]) -> Bool {
-  (every root in roots { @introduced.has(root) }) and @will_name_shared_terms([], roots)
+  (every root in roots { @introduced.items.has(root) }) and @will_name_shared_terms([], roots)
 }
 
 spec fn needs_of(layout: Layout, commands: [Command]) -> [PlacedId] {
