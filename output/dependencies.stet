@@ -1,40 +1,44 @@
-// Works out which variables each term depends on.
+// Works out which groups of variables each term depends on.
+//
+// Only a variable that's bound somewhere in the script can limit where a term goes. Those that just
+// the same quantifiers bind limit it in the same way, so they form one *group*, and placement never
+// tells them apart. If each of a circuit's inputs were tracked alone, its gates' sets would take
+// quadratic memory.
 
 part dependencies/rules, dependencies/proofs
 
 import ../terms/graph { Graph, NodeId, quantifier_parts }
-import ./number_set { Number, NumberSet, Unions }
+import ./group_set { Group, GroupSet, Unions }
 
-// Only a variable that's bound somewhere in the script can limit where a term goes, and those that
-// just the same quantifiers bind limit it in the same way. So they share one number, and a term's
-// set has the numbers of its free variables. With a number for each of a circuit's inputs, its
-// gates' sets would take quadratic memory. A compound term that isn't in the script gets no set.
 pub type Dependencies {
   used: SideTable<NodeId, Bool>,
-  numbers: Map<NodeId, Size>,
-  pub readonly free: SideTable<NodeId, NumberSet>,
+  // The number of each bound variable's group.
+  groups: Map<NodeId, Size>,
+  // For each term, the groups that have a variable which is free in it. That may be just one of a
+  // group's variables. A compound term that isn't in the script has none.
+  pub readonly free: SideTable<NodeId, GroupSet>,
 }
 
 pub fn Dependencies.new(graph: Graph, formulas: [NodeId]) -> Dependencies {
   claim result.describes(graph) and every formula in formulas { result.covers(graph, formula) }
 
   used = find_used(graph, formulas)
-  numbers = number_variables(graph, used)
-  var found = Dependencies { used, numbers, free: SideTable() }, unions = Unions()
+  groups = group_variables(graph, used)
+  var found = Dependencies { used, groups, free: SideTable() }, unions = Unions()
   for id: NodeId, node in graph.nodes {
     invariant found.describes_first(graph, Int(id))
       and every formula in formulas { found.covers(graph, formula) }
 
     free = match node.shape {
-      :variable(_) if found.numbers.get(id) is some(number) => NumberSet.of(number)
+      :variable(_) if found.groups.get(id) is some(number) => GroupSet.of(number)
       :boolean(_) | :integer(_) | :variable(_) => :empty
       _ if not found.used[id] => :empty
-      :application(_, operands) => found.free_in(operands, edit unions)
+      :application(_, operands) => found.groups_free_in(operands, edit unions)
       :quantified(_, variables, body, patterns) => {
         parts = quantifier_parts(body, patterns)
-        (inside, bound) = (found.free_in(parts, edit unions), found.set_of(variables))
+        (inside, bound) = (found.groups_free_in(parts, edit unions), found.groups_of(variables))
         outside = inside.without(bound)
-        proof binding_removes_numbers(found, graph, id, variables, inside, bound, outside)
+        proof binding_removes_groups(found, graph, id, variables, inside, bound, outside)
         outside
       }
     }
@@ -96,44 +100,46 @@ fn find_binders(graph: Graph, used: SideTable<NodeId, Bool>) -> Map<NodeId, List
   binders
 }
 
-fn number_variables(graph: Graph, used: SideTable<NodeId, Bool>) -> Map<NodeId, Size> {
-  claim numbers_suit(graph, used, result)
+fn group_variables(graph: Graph, used: SideTable<NodeId, Bool>) -> Map<NodeId, Size> {
+  claim groups_suit(graph, used, result)
 
   binders = find_binders(graph, used)
-  var numbers = Map<NodeId, Size>(), groups = Map<List<NodeId>, Size>()
+  var groups = Map<NodeId, Size>(), by_binders = Map<List<NodeId>, Size>()
   for variable, own in binders {
-    invariant every list, number in groups { groups.position(list) == number }
-    invariant every done, number in numbers {
-      binders.get(done) is some(list) and groups.get(list) == number
+    invariant every list, number in by_binders { by_binders.position(list) == number }
+    invariant every done, number in groups {
+      binders.get(done) is some(list) and by_binders.get(list) == number
     }
 
-    invariant every done, list in binders { _rest.has(done) or list.size == 0 or numbers.has(done) }
+    invariant every done, list in binders { _rest.has(done) or list.size == 0 or groups.has(done) }
 
-    if not own.is_empty() { numbers[variable] = groups.get_or_insert(own, groups.size) }
+    if not own.is_empty() {
+      groups[variable] = by_binders.get_or_insert(own, by_binders.size)
+    }
   }
 
-  numbers
+  groups
 }
 
 // Lists the bound variables, in the order that a function takes them.
 pub fn Dependencies.variables(self) -> List<NodeId> {
-  claim every variable: NodeId { result.has(variable) == (@number_of(variable) is not none) }
+  claim every variable: NodeId { result.has(variable) == (@group_of(variable) is not none) }
 
-  @numbers.keys()
+  @groups.keys()
 }
 
-// Returns the variables that are free in any of these terms.
-fn Dependencies.free_in(self, terms: [NodeId], edit unions: Unions) -> NumberSet {
+// Returns the groups of the variables that are free in any of these terms.
+fn Dependencies.groups_free_in(self, terms: [NodeId], edit unions: Unions) -> GroupSet {
   claim @is_union(result, terms)
 
-  var variables = NumberSet.empty
-  for id in terms { variables = unions.of(variables, @free[id]) }
-  variables
+  var groups = GroupSet.empty
+  for id in terms { groups = unions.of(groups, @free[id]) }
+  groups
 }
 
-pub fn Dependencies.set_of(self, variables: [NodeId]) -> NumberSet {
+pub fn Dependencies.groups_of(self, variables: [NodeId]) -> GroupSet {
   claim @is_union(result, variables)
 
   var unions = Unions()
-  @free_in(variables, edit unions)
+  @groups_free_in(variables, edit unions)
 }

@@ -21,7 +21,7 @@ test "a quantifier that isn't in the script makes no term depend on its variable
   expect Dependencies(graph, [negated]).free[negated] is :empty
 }
 
-test "variables share a number just when the same quantifiers bind them" {
+test "variables are in one group just when the same quantifiers bind them" {
   var graph = Graph()
   [p, q, r] = ["p", "q", "r"].map(name => graph.intern(:variable(name), :bool)) else panic("three")
   inner = graph.intern(:quantified(:exists, [r], p, []), :bool)

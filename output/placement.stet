@@ -8,7 +8,7 @@ part placement/rules, placement/proofs, placement/parameter_proofs
 
 import ../terms/graph { Graph, NodeId, quantifier_parts }
 import ./dependencies { Dependencies }
-import ./number_set { NumberSet }
+import ./group_set { GroupSet }
 import ./scopes { Scopes }
 
 pub type PlacedId = index of Layout.terms
@@ -177,9 +177,10 @@ fn Placer.make_function(edit self, node: NodeId) {
   @add_body(function, node)
 }
 
-// Returns the variables of a node that are bound around any of its copies. The rest are the same
-// declared variable in every copy, so a function can share the terms that depend only on those.
-fn Placer.bound_variables(self, node: NodeId) -> NumberSet {
+// Returns the groups that a node depends on and that are bound around any of its copies. Its other
+// variables are the declared ones in every copy, so a function can share the terms that depend only
+// on those.
+fn Placer.bound_groups(self, node: NodeId) -> GroupSet {
   proved require @dependencies.covers(@graph, node)
 
   claim every variable: NodeId {
@@ -194,13 +195,12 @@ fn Placer.bound_variables(self, node: NodeId) -> NumberSet {
   var unbound = free
   for at, id in @copies[node] {
     invariant every variable: NodeId {
-      if @graph.is_free(variable, node) and @dependencies.number_of(variable) is some(number) {
-        unbound.has(number)
-          == every done in @copies[node][..at] { not @is_bound_at(done, variable) }
+      if @graph.is_free(variable, node) and @dependencies.group_of(variable) is some(group) {
+        unbound.has(group) == every done in @copies[node][..at] { not @is_bound_at(done, variable) }
       }
     }
 
-    unbound = @scopes.unbound(unbound, @layout.terms[id].home)
+    unbound = @scopes.unbound_groups(unbound, @layout.terms[id].home)
   }
 
   free.without(unbound)
@@ -216,7 +216,7 @@ fn Placer.add_function(edit self, node: NodeId) -> PlacedId {
   claim every id in @copies[node] { @has_bound_variables_in(id, result) }
   claim @takes_only_bound_variables(result, node)
 
-  binds = @bound_variables(node)
+  binds = @bound_groups(node)
 
   // Two copies have different homes, so one is in a scope, which binds a variable of the node.
   prove @layout.terms[@copies[node][0]].home != @layout.terms[@copies[node][1]].home
@@ -307,7 +307,7 @@ fn Placer.place_operands(edit self, id: PlacedId) {
       @layout.terms[id].operands = @use_all_from(home, operands, proof_only(node))
     }
     :quantified(_, variables, body, patterns) => {
-      binds = @dependencies.set_of(variables)
+      binds = @dependencies.groups_of(variables)
       proof dependencies.union_stands_for(@dependencies, @graph, node, variables, binds)
       @scopes.open(id, binds, home)
       parts = quantifier_parts(body, patterns)

@@ -39,7 +39,7 @@ fn expect_round_trip(seed: Int) -> Text {
     if sample.text.size < 1_000 { samples.push(sample) }
     if rng.chance(0.15) { asserted.push(sample) }
 
-    // These move the variables that are bound later to other branches of a NumberSet.
+    // These move the variables that are bound later to other branches of a GroupSet.
     if step < 8 and rng.chance(0.1) {
       for number in 0..rng.below(100) {
         other = variable(edit smt, "y{step}_{number}")

@@ -22,15 +22,15 @@ spec fn lists_binders(
     }
 }
 
-pub proof fn variable_has_its_number(found: Dependencies, graph: Graph, variable: NodeId) {
+pub proof fn variable_has_its_group(found: Dependencies, graph: Graph, variable: NodeId) {
   require found.describes_first(graph, found.free.items.size)
   require Int(variable) < found.free.items.size and graph.is_free(variable, variable)
 
-  claim every number: Number {
-    found.free[variable].has(number) == (found.number_of(variable) == number)
+  claim every group: Group {
+    found.free[variable].has(group) == (found.group_of(variable) == group)
   }
 
-  claim if found.number_of(variable) is some(number) { found.free[variable].is_just(number) }
+  claim if found.group_of(variable) is some(group) { found.free[variable].is_just(group) }
 }
 
 pub proof fn union_stands_for(
@@ -38,7 +38,7 @@ pub proof fn union_stands_for(
   graph: Graph,
   id: NodeId,
   variables: [NodeId],
-  set: NumberSet,
+  set: GroupSet,
 ) {
   require found.describes_first(graph, found.free.items.size) and Int(id) <= found.free.items.size
   require found.covers(graph, id)
@@ -53,28 +53,28 @@ pub proof fn union_stands_for(
   }
 
   prove every variable in variables {
-    every number: Number {
-      found.free[variable].has(number) == (found.number_of(variable) == number)
+    every group: Group {
+      found.free[variable].has(group) == (found.group_of(variable) == group)
     }
   }
 }
 
-proof fn binding_removes_numbers(
+proof fn binding_removes_groups(
   found: Dependencies,
   graph: Graph,
   id: NodeId,
   variables: [NodeId],
-  inside: NumberSet,
-  bound: NumberSet,
-  outside: NumberSet,
+  inside: GroupSet,
+  bound: GroupSet,
+  outside: GroupSet,
 ) {
   require found.describes_first(graph, Int(id))
   require found.covers(graph, id)
     and graph.nodes[id].shape is :quantified(_, listed, _, _)
     and listed == variables
   require found.is_union(inside, graph.nodes[id].shape.parts()) and found.is_union(bound, variables)
-  require every number: Number {
-    outside.has(number) == (inside.has(number) and not bound.has(number))
+  require every group: Group {
+    outside.has(group) == (inside.has(group) and not bound.has(group))
   }
 
   claim found.is_free_set(graph, outside, id)
@@ -94,27 +94,11 @@ proof fn binding_removes_numbers(
 pub proof fn meeting_finds_a_variable(
   found: Dependencies,
   graph: Graph,
-  set: NumberSet,
+  set: GroupSet,
   term: NodeId,
 ) {
   require found.describes(graph) and found.covers(graph, term)
 
   claim set.meets(found.free[term])
     == any variable: NodeId { graph.is_free(variable, term) and found.holds(set, variable) }
-}
-
-pub proof fn fewer_variables_have_fewer_numbers(
-  found: Dependencies,
-  graph: Graph,
-  few: NodeId,
-  many: NodeId,
-) {
-  require found.describes(graph) and found.covers(graph, few) and found.covers(graph, many)
-  require every variable: NodeId {
-    if graph.is_free(variable, few) { graph.is_free(variable, many) }
-  }
-
-  claim every number: Number {
-    if found.free[few].has(number) { found.free[many].has(number) }
-  }
 }

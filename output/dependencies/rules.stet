@@ -10,7 +10,7 @@ spec fn Dependencies.describes_first(self, graph: Graph, count: Int) -> Bool {
   @free.items.size == count
     and @used.items.size == graph.nodes.size
     and has_parts_from(graph, @used, 0)
-    and numbers_suit(graph, @used, @numbers)
+    and groups_suit(graph, @used, @groups)
     and every term: NodeId {
       if Int(term) < count and @covers(graph, term) { @is_free_set(graph, @free[term], term) }
     }
@@ -31,21 +31,21 @@ spec fn has_parts_from(graph: Graph, used: SideTable<NodeId, Bool>, first: Int) 
   }
 }
 
-// Whether each variable that the script binds has a number, and a quantifier that binds it also
-// binds all the others with that number.
-spec fn numbers_suit(
+// Whether each variable that the script binds has a group, and a quantifier that binds it also
+// binds the rest of that group.
+spec fn groups_suit(
   graph: Graph,
   used: SideTable<NodeId, Bool>,
-  numbers: Map<NodeId, Size>,
+  groups: Map<NodeId, Size>,
 ) -> Bool {
-  (every variable, _ in numbers {
+  (every variable, _ in groups {
     graph.is_free(variable, variable) and graph.is_quantified(variable)
   })
     and every id: NodeId {
       every variable: NodeId {
         if is_binder(graph, used, id, variable) {
-          numbers.has(variable) and every other, number in numbers {
-            if numbers.get(variable) == number { is_binder(graph, used, id, other) }
+          groups.has(variable) and every other, number in groups {
+            if groups.get(variable) == number { is_binder(graph, used, id, other) }
           }
         }
       }
@@ -64,33 +64,33 @@ spec fn is_binder(
     and bound.has(variable)
 }
 
-spec fn Dependencies.is_free_set(self, graph: Graph, set: NumberSet, term: NodeId) -> Bool {
-  (every variable, value in @numbers {
-    if graph.is_free(variable, term) { set.has(Number { value }) }
+spec fn Dependencies.is_free_set(self, graph: Graph, set: GroupSet, term: NodeId) -> Bool {
+  (every variable, number in @groups {
+    if graph.is_free(variable, term) { set.has(Group { number }) }
   })
-    and every number: Number {
-      if set.has(number) {
-        any variable, value in @numbers { value == number.value and graph.is_free(variable, term) }
+    and every group: Group {
+      if set.has(group) {
+        any variable, number in @groups { number == group.number and graph.is_free(variable, term) }
       }
     }
 }
 
-pub spec fn Dependencies.number_of(self, variable: NodeId) -> Number? {
-  Number { value: try @numbers.get(variable) }
+pub spec fn Dependencies.group_of(self, variable: NodeId) -> Group? {
+  Group { number: try @groups.get(variable) }
 }
 
-// Whether a set has a variable's number.
-pub spec fn Dependencies.holds(self, set: NumberSet, variable: NodeId) -> Bool {
-  @number_of(variable) is some(number) and set.has(number)
+// Whether a set has a variable's group.
+pub spec fn Dependencies.holds(self, set: GroupSet, variable: NodeId) -> Bool {
+  @group_of(variable) is some(group) and set.has(group)
 }
 
-pub spec fn Dependencies.is_union(self, set: NumberSet, terms: [NodeId]) -> Bool {
-  every number: Number {
-    set.has(number) == any term in terms { @free.get(term) is some(own) and own.has(number) }
+pub spec fn Dependencies.is_union(self, set: GroupSet, terms: [NodeId]) -> Bool {
+  every group: Group {
+    set.has(group) == any term in terms { @free.get(term) is some(own) and own.has(group) }
   }
 }
 
-// Whether a set has the numbers of these variables, and of no others.
-pub spec fn Dependencies.stands_for(self, set: NumberSet, variables: [NodeId]) -> Bool {
+// Whether a set has the groups of these variables, and those have no other variables.
+pub spec fn Dependencies.stands_for(self, set: GroupSet, variables: [NodeId]) -> Bool {
   every variable: NodeId { @holds(set, variable) == variables.has(variable) }
 }

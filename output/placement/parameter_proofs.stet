@@ -10,13 +10,13 @@ proof fn free_variables_are_single(placer: Placer, node: NodeId) {
   }
 }
 
-// Whether a variable's set is one of the node's numbers, unless it's never bound.
+// Whether a variable's set is one of the node's groups, unless it's never bound.
 spec fn Placer.is_single(self, variable: NodeId, node: NodeId) -> Bool {
-  if @dependencies.number_of(variable) is some(number) {
+  if @dependencies.group_of(variable) is some(group) {
     @dependencies.free.get(variable) is some(own)
-      and own.is_just(number)
+      and own.is_just(group)
       and @dependencies.free.get(node) is some(all)
-      and all.has(number)
+      and all.has(group)
   } else {
     every id: PlacedId { not @is_bound_at(id, variable) }
   }
@@ -201,7 +201,7 @@ proof fn passing_keeps_one_finished(
   (was, placed) = (earlier.layout.terms[id], now.layout.terms[id])
   prove earlier.is_finished(id) and earlier.is_finished(function)
   prove earlier.graph.is_quantified(variable) by {
-    dependencies.variable_has_its_number(earlier.dependencies, earlier.graph, variable)
+    dependencies.variable_has_its_group(earlier.dependencies, earlier.graph, variable)
   }
 
   prove every other: PlacedId {
@@ -260,7 +260,7 @@ proof fn calls_still_bind(earlier: Placer, now: Placer, variable: NodeId, functi
 
 spec fn Placer.has_passed_all(self) -> Bool {
   every variable: NodeId {
-    if @dependencies.number_of(variable) is not none { @layout.has_passed(variable) }
+    if @dependencies.group_of(variable) is not none { @layout.has_passed(variable) }
   }
 }
 
@@ -303,7 +303,7 @@ proof fn variable_is_reached(placer: Placer, id: PlacedId, variable: NodeId) {
   (layout, placed, scope) = (placer.layout, placer.layout.terms[id], placer.scope_inside(id))
   prove placer.is_finished(id)
   prove placer.graph.is_free(variable, variable)
-  dependencies.variable_has_its_number(placer.dependencies, placer.graph, variable)
+  dependencies.variable_has_its_group(placer.dependencies, placer.graph, variable)
   prove every operand in placed.operands { layout.rank(operand) < layout.rank(id) }
   prove every operand in placed.operands {
     if layout.terms[operand].form is not :function(_)
@@ -351,7 +351,7 @@ proof fn free_variable_leaves_its_term(placer: Placer, id: PlacedId, variable: N
   claim placer.search(placer.scope_inside(id), variable)
     == placer.search(placer.layout.terms[id].home, variable)
 
-  dependencies.variable_has_its_number(placer.dependencies, placer.graph, variable)
+  dependencies.variable_has_its_group(placer.dependencies, placer.graph, variable)
   if placer.scopes.opened.get(id) is some(scope) {
     prove not placer.dependencies.holds(scope.binds, variable)
     prove not scope.binds.meets(placer.dependencies.free[variable])

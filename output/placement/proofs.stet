@@ -23,7 +23,7 @@ spec fn scopes_agree(graph: Graph, found: Dependencies, all: Scopes, terms: [Pla
 }
 
 // Whether each variable of a node is free in this scope, or else bound by its quantifier. A
-// function binds numbers that other variables may have too, and this shows that those never turn up
+// function binds groups that other variables may have too, and this shows that those never turn up
 // in it.
 spec fn Placed.has_variables_for(self, graph: Graph, node: NodeId) -> Bool {
   every variable: NodeId {
