@@ -14,17 +14,23 @@ pub type Dependencies {
   used: SideTable<NodeId, Bool>,
   // The number of each bound variable's group.
   groups: Map<NodeId, Size>,
+  // The variables that have a group, in the order that a function takes them.
+  pub readonly parameter_order: List<NodeId>,
   // For each term, the groups that have a variable which is free in it. That may be just one of a
   // group's variables. A compound term that isn't in the script has none.
   pub readonly free: SideTable<NodeId, GroupSet>,
 }
+  claim every variable: NodeId { @parameter_order.has(variable) == @groups.has(variable) }
 
 pub fn Dependencies.new(graph: Graph, formulas: [NodeId]) -> Dependencies {
   claim result.describes(graph) and every formula in formulas { result.covers(graph, formula) }
 
   used = find_used(graph, formulas)
-  groups = group_variables(graph, used)
-  var found = Dependencies { used, groups, free: SideTable() }, unions = Unions()
+  var parameter_order = in_order_first_bound(graph)
+  groups = group_variables(graph, used, parameter_order)
+  parameter_order.retain(variable => groups.has(variable))
+
+  var found = Dependencies { used, groups, parameter_order, free: SideTable() }, unions = Unions()
   for id: NodeId, node in graph.nodes {
     invariant found.describes_first(graph, Int(id))
       and every formula in formulas { found.covers(graph, formula) }
@@ -81,51 +87,69 @@ fn mark(edit used: SideTable<NodeId, Bool>, terms: [NodeId]) {
   for term in terms { used[term] = true }
 }
 
-// Lists the script's quantifiers that bind each variable. The variables are in the order that they
-// were first bound, by any quantifier at all.
+// Lists the variables of all the graph's quantifiers, in the order that they were first bound. A
+// function's parameters are in this order, so even a quantifier that's in no script affects them.
+fn in_order_first_bound(graph: Graph) -> List<NodeId> {
+  claim every variable: NodeId { result.has(variable) == graph.is_quantified(variable) }
+
+  var order = Set<NodeId>()
+  for at, node in graph.nodes {
+    invariant every variable: NodeId {
+      order.has(variable) == any done in graph.nodes[..at] {
+        done.shape is :quantified(_, bound, _, _) and bound.has(variable)
+      }
+    }
+
+    if node.shape is :quantified(_, variables, _, _) { order.extend(variables) }
+  }
+
+  order.into_list()
+}
+
+// Lists the script's quantifiers that bind each variable.
 fn find_binders(graph: Graph, used: SideTable<NodeId, Bool>) -> Map<NodeId, List<NodeId>> {
   claim lists_binders(graph, used, result, graph.nodes.size, [])
 
   var binders = Map<NodeId, List<NodeId>>()
   for id: NodeId, node in graph.nodes {
     :quantified(_, variables, _, _) = node.shape else continue
+    if not used[id] { continue }
+
     for at, variable in variables {
       invariant lists_binders(graph, used, binders, Int(id), variables[..at])
 
-      edit own = binders.get_or_insert(variable, [])
-      if used[id] { own.push(id) }
+      binders.get_or_insert(variable, []).push(id)
     }
   }
 
   binders
 }
 
-fn group_variables(graph: Graph, used: SideTable<NodeId, Bool>) -> Map<NodeId, Size> {
+// Gives a group to each variable that the script binds. The groups are numbered in this order.
+fn group_variables(
+  graph: Graph,
+  used: SideTable<NodeId, Bool>,
+  order: [NodeId],
+) -> Map<NodeId, Size> {
+  proved require every variable: NodeId { order.has(variable) == graph.is_quantified(variable) }
+
   claim groups_suit(graph, used, result)
 
   binders = find_binders(graph, used)
   var groups = Map<NodeId, Size>(), by_binders = Map<List<NodeId>, Size>()
-  for variable, own in binders {
+  for at, variable in order {
     invariant every list, number in by_binders { by_binders.position(list) == number }
     invariant every done, number in groups {
       binders.get(done) is some(list) and by_binders.get(list) == number
     }
 
-    invariant every done, list in binders { _rest.has(done) or list.size == 0 or groups.has(done) }
+    invariant every done in order[..at] { groups.has(done) or not binders.has(done) }
 
-    if not own.is_empty() {
-      groups[variable] = by_binders.get_or_insert(own, by_binders.size)
-    }
+    own = binders.get(variable) else continue
+    groups[variable] = by_binders.get_or_insert(own, by_binders.size)
   }
 
   groups
-}
-
-// Lists the bound variables, in the order that a function takes them.
-pub fn Dependencies.variables(self) -> List<NodeId> {
-  claim every variable: NodeId { result.has(variable) == (@group_of(variable) is not none) }
-
-  @groups.keys()
 }
 
 // Returns the groups of the variables that are free in any of these terms.

@@ -77,13 +77,15 @@ pub fn place(graph: Graph, formulas: [NodeId]) -> Layout {
     if placer.would_multiply(node) { placer.make_function(node) } else { placer.place_copies(node) }
   }
 
-  variables = placer.dependencies.variables()
-  for at, variable in variables {
+  // Each variable goes at the end of a function's parameters, so they end up in this order.
+  spec order = placer.dependencies.parameter_order
+  for at in 0..placer.dependencies.parameter_order.size {
+    invariant placer.dependencies.parameter_order == order
     invariant every formula in formulas { placer.layout.has_root(formula) }
     invariant placer.are_all_finished()
-      and every done in variables[..at] { placer.layout.has_passed(done) }
+      and every done in order[..at] { placer.layout.has_passed(done) }
 
-    placer.pass_to_functions(variable)
+    placer.pass_to_functions(placer.dependencies.parameter_order[at])
   }
 
   placer.bind_shared_terms()
