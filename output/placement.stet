@@ -332,8 +332,9 @@ fn Placer.pass_to_functions(edit self, variable: NodeId) {
   while at < @copies[variable].size {
     invariant @are_all_finished() and @only_passes(old self, variable)
     invariant if (old @layout).has_no_lets() { @layout.has_no_lets() }
-    invariant 0 <= at <= @copies[variable].size
-      and every id in @copies[variable][..at] { @layout.is_passed(id) }
+    invariant 0 <= at <= @copies[variable].size and every id in @copies[variable][..at] {
+      @layout.is_passed_to(@layout.terms[id].home, variable)
+    }
 
     if @layout.terms[@copies[variable][at]].home is some(scope)
         and @layout.terms[scope].form is :function(_) {

@@ -2,6 +2,52 @@
 
 part of placement
 
+spec fn Placer.is_bound_at(self, id: PlacedId, variable: NodeId) -> Bool {
+  @layout.terms.get(Int(id)) is some(placed) and @search(placed.home, variable) is not none
+}
+
+// Whether a function has a variable as a parameter, or is yet to get it.
+spec fn Placer.takes(self, function: PlacedId, variable: NodeId) -> Bool {
+  @layout.terms.get(Int(function)) is some(placed)
+    and @scopes.opened.has(function)
+    and @graph.is_free(variable, placed.node)
+    and @search(function, variable) is not none
+}
+
+spec fn Placer.has_bound_variables_in(self, id: PlacedId, function: PlacedId) -> Bool {
+  placed = @layout.terms.get(Int(id)) else return false
+  every variable: NodeId {
+    if @graph.is_free(variable, placed.node) and @is_bound_at(id, variable) {
+      @takes(function, variable)
+    }
+  }
+}
+
+spec fn Placer.are_bound_at_calls(self, node: NodeId, function: PlacedId) -> Bool {
+  every variable: NodeId {
+    if @takes(function, variable) {
+      any id: PlacedId {
+        @layout.is_copy(id, node) and @layout.terms[id].form is :call and @is_bound_at(id, variable)
+      }
+    }
+  }
+}
+
+proof fn home_binds_a_variable(placer: Placer, id: PlacedId) {
+  require Int(id) < placer.layout.terms.size
+
+  claim placer.layout.terms[id].home is none or any variable: NodeId {
+    placer.graph.is_free(variable, placer.layout.terms[id].node)
+      and placer.is_bound_at(id, variable)
+  }
+
+  if placer.layout.terms[id].home is some(home) {
+    (found, node, binds) =
+      (placer.dependencies, placer.layout.terms[id].node, placer.scopes.opened[home].binds)
+    dependencies.meeting_finds_a_variable(found, placer.graph, binds, node)
+  }
+}
+
 proof fn free_variables_are_single(placer: Placer, node: NodeId) {
   require placer.dependencies.covers(placer.graph, node)
 
@@ -60,21 +106,17 @@ proof fn calls_bind_what_copies_did(
   }
 }
 
-// Whether a copy of a variable is a parameter of its home, if that's a function.
-spec fn Layout.is_passed(self, id: PlacedId) -> Bool {
-  placed = @terms.get(Int(id)) else return false
-  if placed.home is some(home)
-      and @terms.get(Int(home)) is some(scope)
-      and scope.form is :function(parameters) {
-    parameters.has(placed.node)
-  } else {
-    true
-  }
+// Whether a variable is a parameter of this scope, if that's a function.
+spec fn Layout.is_passed_to(self, scope: PlacedId?, variable: NodeId) -> Bool {
+  id = scope else return true
+  placed = @terms.get(Int(id)) else return true
+  :function(parameters) = placed.form else return true
+  parameters.has(variable)
 }
 
 spec fn Layout.has_passed(self, variable: NodeId) -> Bool {
   every id: PlacedId {
-    if @is_copy(id, variable) { @is_passed(id) }
+    if @is_copy(id, variable) { @is_passed_to(@terms[id].home, variable) }
   }
 }
 
@@ -298,7 +340,7 @@ proof fn variable_is_reached(placer: Placer, id: PlacedId, variable: NodeId) {
     and placer.graph.is_free(variable, term.node)
   decreases placer.layout.rank(id)
 
-  claim placer.is_passed_to(placer.search(placer.scope_inside(id), variable), variable)
+  claim placer.layout.is_passed_to(placer.search(placer.scope_inside(id), variable), variable)
 
   (layout, placed, scope) = (placer.layout, placer.layout.terms[id], placer.scope_inside(id))
   prove placer.is_finished(id)
@@ -308,7 +350,7 @@ proof fn variable_is_reached(placer: Placer, id: PlacedId, variable: NodeId) {
   prove every operand in placed.operands {
     if layout.terms[operand].form is not :function(_)
         and placer.graph.is_free(variable, layout.terms[operand].node) {
-      placer.is_passed_to(placer.search(scope, variable), variable)
+      placer.layout.is_passed_to(placer.search(scope, variable), variable)
     }
   } by {
     search_resumes_at_home(placer, scope, operand, variable)
@@ -336,13 +378,6 @@ proof fn variable_is_reached(placer: Placer, id: PlacedId, variable: NodeId) {
   }
 }
 
-spec fn Placer.is_passed_to(self, scope: PlacedId?, variable: NodeId) -> Bool {
-  id = scope else return true
-  placed = @layout.terms.get(Int(id)) else return true
-  :function(parameters) = placed.form else return true
-  parameters.has(variable)
-}
-
 proof fn free_variable_leaves_its_term(placer: Placer, id: PlacedId, variable: NodeId) {
   require placer.layout.terms.get(Int(id)) is some(placed)
     and placed.form is not :function(_)
@@ -355,5 +390,67 @@ proof fn free_variable_leaves_its_term(placer: Placer, id: PlacedId, variable: N
   if placer.scopes.opened.get(id) is some(scope) {
     prove not placer.dependencies.holds(scope.binds, variable)
     prove not scope.binds.meets(placer.dependencies.free[variable])
+  }
+}
+
+proof fn finished_calls_pass_bound_variables(placer: Placer) {
+  require placer.are_all_finished() and placer.has_all_parameters()
+
+  claim placer.layout.passes_bound_variables(placer.graph)
+
+  layout = placer.layout
+  prove every path: List<PlacedId> {
+    every variable: NodeId {
+      if layout.is_path(path)
+          and path.last() is some(id)
+          and placer.graph.is_free(variable, layout.terms[id].node) {
+        placer.search(layout.terms[id].home, variable)
+          == layout.innermost_binder(placer.graph, path[..path.size - 1], variable)
+      }
+    }
+  } by {
+    homes_follow_the_path(placer, path, variable)
+  }
+}
+
+proof fn finished_functions_need_their_parameters(placer: Placer) {
+  require placer.are_all_finished() and placer.has_all_parameters()
+
+  claim placer.layout.needs_every_parameter()
+
+  layout = placer.layout
+  prove every function: PlacedId, placed in layout.terms {
+    every parameter: NodeId {
+      if placed.form is :function(parameters) and parameters.has(parameter) {
+        layout.is_passed_from_a_binder(placed.node, parameter)
+      }
+    }
+  } by {
+    prove placer.is_finished(function) and placer.takes(function, parameter)
+
+    prove every id: PlacedId {
+      if layout.is_copy(id, placed.node)
+          and layout.terms[id].form is :call
+          and placer.is_bound_at(id, parameter) {
+        layout.is_passed_from_a_binder(placed.node, parameter)
+      }
+    } by {
+      call_passes_variable(placer, id, parameter)
+    }
+  }
+}
+
+proof fn call_passes_variable(placer: Placer, id: PlacedId, variable: NodeId) {
+  require placer.is_finished(id) and placer.layout.terms[id].form is :call
+  require placer.has_all_parameters()
+  require placer.graph.is_free(variable, placer.layout.terms[id].node)
+    and placer.is_bound_at(id, variable)
+
+  claim placer.layout.is_passed_from_a_binder(placer.layout.terms[id].node, variable)
+
+  (layout, call) = (placer.layout, placer.layout.terms[id])
+  if layout.parameters_for(id).find(variable) is some(at) {
+    argument = call.operands[at + 1]
+    prove layout.is_copy(argument, variable) and layout.terms[argument].home is not none
   }
 }

@@ -1,4 +1,5 @@
-// Says what's true partway through a placement.
+// Says what's true partway through a placement, and shows that each term gets the right home. All
+// that's about a function's parameters is in parameter_proofs.stet.
 
 part of placement
 
@@ -11,7 +12,7 @@ spec fn scopes_agree(graph: Graph, found: Dependencies, all: Scopes, terms: [Pla
         Int(home) < at
           and all.opened.get(home) is some(binder)
           and binder.binds.meets(found.free[placed.node])
-          and terms[Int(home)].has_variables_for(graph, placed.node)
+          and terms[Int(home)].can_enclose(graph, placed.node)
       }
   })
     and every id, scope in all.opened {
@@ -25,7 +26,7 @@ spec fn scopes_agree(graph: Graph, found: Dependencies, all: Scopes, terms: [Pla
 // Whether each variable of a node is free in this scope, or else bound by its quantifier. A
 // function binds groups that other variables may have too, and this shows that those never turn up
 // in it.
-spec fn Placed.has_variables_for(self, graph: Graph, node: NodeId) -> Bool {
+spec fn Placed.can_enclose(self, graph: Graph, node: NodeId) -> Bool {
   every variable: NodeId {
     if graph.is_free(variable, node) {
       graph.is_free(variable, @node) or (@form is :plain and @binds(graph).has(variable))
@@ -38,7 +39,7 @@ spec fn Placer.can_use(self, scope: PlacedId?, node: NodeId) -> Bool {
     and if scope is some(id) {
       @scopes.opened.has(id)
         and @layout.terms.get(Int(id)) is some(placed)
-        and placed.has_variables_for(@graph, node)
+        and placed.can_enclose(@graph, node)
     }
 }
 
@@ -126,37 +127,6 @@ spec fn Placer.is_finished(self, id: PlacedId) -> Bool {
       }
       :call => placed.operands.first() is some(function) and @has_bound_variables_in(id, function)
     }
-}
-
-spec fn Placer.is_bound_at(self, id: PlacedId, variable: NodeId) -> Bool {
-  @layout.terms.get(Int(id)) is some(placed) and @search(placed.home, variable) is not none
-}
-
-// Whether a function has a variable as a parameter, or is yet to get it.
-spec fn Placer.takes(self, function: PlacedId, variable: NodeId) -> Bool {
-  @layout.terms.get(Int(function)) is some(placed)
-    and @scopes.opened.has(function)
-    and @graph.is_free(variable, placed.node)
-    and @search(function, variable) is not none
-}
-
-spec fn Placer.has_bound_variables_in(self, id: PlacedId, function: PlacedId) -> Bool {
-  placed = @layout.terms.get(Int(id)) else return false
-  every variable: NodeId {
-    if @graph.is_free(variable, placed.node) and @is_bound_at(id, variable) {
-      @takes(function, variable)
-    }
-  }
-}
-
-spec fn Placer.are_bound_at_calls(self, node: NodeId, function: PlacedId) -> Bool {
-  every variable: NodeId {
-    if @takes(function, variable) {
-      any id: PlacedId {
-        @layout.is_copy(id, node) and @layout.terms[id].form is :call and @is_bound_at(id, variable)
-      }
-    }
-  }
 }
 
 // Where the search for the homes of a term's operands starts.
@@ -373,87 +343,10 @@ proof fn finished_homes_are_right(placer: Placer) {
   }
 }
 
-proof fn finished_calls_pass_bound_variables(placer: Placer) {
-  require placer.are_all_finished() and placer.has_all_parameters()
-
-  claim placer.layout.passes_bound_variables(placer.graph)
-
-  layout = placer.layout
-  prove every path: List<PlacedId> {
-    every variable: NodeId {
-      if layout.is_path(path)
-          and path.last() is some(id)
-          and placer.graph.is_free(variable, layout.terms[id].node) {
-        placer.search(layout.terms[id].home, variable)
-          == layout.innermost_binder(placer.graph, path[..path.size - 1], variable)
-      }
-    }
-  } by {
-    homes_follow_the_path(placer, path, variable)
-  }
-}
-
-proof fn finished_functions_need_their_parameters(placer: Placer) {
-  require placer.are_all_finished() and placer.has_all_parameters()
-
-  claim placer.layout.needs_every_parameter()
-
-  layout = placer.layout
-  prove every function: PlacedId, placed in layout.terms {
-    every parameter: NodeId {
-      if placed.form is :function(parameters) and parameters.has(parameter) {
-        layout.is_passed_from_a_binder(placed.node, parameter)
-      }
-    }
-  } by {
-    prove placer.is_finished(function) and placer.takes(function, parameter)
-
-    prove every id: PlacedId {
-      if layout.is_copy(id, placed.node)
-          and layout.terms[id].form is :call
-          and placer.is_bound_at(id, parameter) {
-        layout.is_passed_from_a_binder(placed.node, parameter)
-      }
-    } by {
-      call_passes_variable(placer, id, parameter)
-    }
-  }
-}
-
-proof fn call_passes_variable(placer: Placer, id: PlacedId, variable: NodeId) {
-  require placer.is_finished(id) and placer.layout.terms[id].form is :call
-  require placer.has_all_parameters()
-  require placer.graph.is_free(variable, placer.layout.terms[id].node)
-    and placer.is_bound_at(id, variable)
-
-  claim placer.layout.is_passed_from_a_binder(placer.layout.terms[id].node, variable)
-
-  (layout, call) = (placer.layout, placer.layout.terms[id])
-  if layout.parameters_for(id).find(variable) is some(at) {
-    argument = call.operands[at + 1]
-    prove layout.is_copy(argument, variable) and layout.terms[argument].home is not none
-  }
-}
-
-proof fn home_binds_a_variable(placer: Placer, id: PlacedId) {
-  require Int(id) < placer.layout.terms.size
-
-  claim placer.layout.terms[id].home is none or any variable: NodeId {
-    placer.graph.is_free(variable, placer.layout.terms[id].node)
-      and placer.is_bound_at(id, variable)
-  }
-
-  if placer.layout.terms[id].home is some(home) {
-    (found, node, binds) =
-      (placer.dependencies, placer.layout.terms[id].node, placer.scopes.opened[home].binds)
-    dependencies.meeting_finds_a_variable(found, placer.graph, binds, node)
-  }
-}
-
 proof fn search_resumes_at_home(placer: Placer, scope: PlacedId?, id: PlacedId, inner: NodeId) {
   require placer.is_placed_from(scope, id) and placer.layout.terms[id].form is not :function(_)
   require placer.dependencies.covers(placer.graph, inner)
-    and has_variables_of(placer.graph, placer.layout.terms[id].node, inner)
+    and has_every_free_variable(placer.graph, placer.layout.terms[id].node, inner)
 
   claim placer.search(placer.layout.terms[id].home, inner) == placer.search(scope, inner)
 
@@ -465,7 +358,7 @@ proof fn scope_meets_its_dependents(placer: Placer, id: PlacedId, inner: NodeId)
   require placer.has_all_parameters() and placer.is_finished(id) and placer.scopes.opened.has(id)
   require placer.dependencies.covers(placer.graph, inner)
   require placer.layout.terms[id].form is not :function(_)
-    or has_variables_of(placer.graph, placer.layout.terms[id].node, inner)
+    or has_every_free_variable(placer.graph, placer.layout.terms[id].node, inner)
 
   claim placer.scopes.opened[id].binds.meets(placer.dependencies.free[inner])
     == placer.graph.depends_on(inner, placer.layout.terms[id].binds(placer.graph))
@@ -487,7 +380,11 @@ proof fn homes_follow_the_path(placer: Placer, path: [PlacedId], inner: NodeId) 
     and placer.layout.is_path(path)
     and placer.has_all_parameters()
     and placer.dependencies.covers(placer.graph, inner)
-  require has_variables_of(placer.graph, placer.layout.terms[path[path.size - 1]].node, inner)
+  require has_every_free_variable(
+    placer.graph,
+    placer.layout.terms[path[path.size - 1]].node,
+    inner,
+  )
   decreases path.size
 
   claim placer.search(placer.layout.terms[path[path.size - 1]].home, inner)
@@ -504,7 +401,7 @@ proof fn homes_follow_the_path(placer: Placer, path: [PlacedId], inner: NodeId) 
           placer.graph.is_free(variable, layout.terms[user].node)
         }
       } by {
-        stays_free(placer.graph, layout, layout.terms[user], id, variable)
+        is_free_in_its_user(placer.graph, layout, layout.terms[user], id, variable)
       }
 
       homes_follow_the_path(placer, path[..path.size - 1], inner)
@@ -512,13 +409,14 @@ proof fn homes_follow_the_path(placer: Placer, path: [PlacedId], inner: NodeId) 
   }
 }
 
-spec fn has_variables_of(graph: Graph, outer: NodeId, inner: NodeId) -> Bool {
+// Whether each variable that's free in `inner` is free in `outer` too.
+spec fn has_every_free_variable(graph: Graph, outer: NodeId, inner: NodeId) -> Bool {
   every variable: NodeId {
     if graph.is_free(variable, inner) { graph.is_free(variable, outer) }
   }
 }
 
-proof fn stays_free(
+proof fn is_free_in_its_user(
   graph: Graph,
   layout: Layout,
   user: Placed,
