@@ -92,18 +92,20 @@ fn mark(edit used: SideTable<NodeId, Bool>, terms: [NodeId]) {
 fn in_order_first_bound(graph: Graph) -> List<NodeId> {
   claim every variable: NodeId { result.has(variable) == graph.is_quantified(variable) }
 
-  var order = Set<NodeId>()
+  var order = List<NodeId>(), is_listed = SideTable<NodeId, Bool>.filled(graph.nodes, false)
   for at, node in graph.nodes {
-    invariant every variable: NodeId {
-      order.has(variable) == any done in graph.nodes[..at] {
-        done.shape is :quantified(_, bound, _, _) and bound.has(variable)
-      }
-    }
+    invariant lists_bound_variables(graph, order, is_listed, at, [])
 
-    if node.shape is :quantified(_, variables, _, _) { order.extend(variables) }
+    :quantified(_, variables, _, _) = node.shape else continue
+    for done, variable in variables {
+      invariant lists_bound_variables(graph, order, is_listed, at, variables[..done])
+
+      if not is_listed[variable] { order.push(variable) }
+      is_listed[variable] = true
+    }
   }
 
-  order.into_list()
+  order
 }
 
 // Lists the script's quantifiers that bind each variable.

@@ -2,6 +2,23 @@
 
 part of dependencies
 
+// Whether a list and its flags have just the variables that are bound before `end`, and `more`.
+spec fn lists_bound_variables(
+  graph: Graph,
+  order: [NodeId],
+  is_listed: SideTable<NodeId, Bool>,
+  end: Int,
+  more: [NodeId],
+) -> Bool {
+  is_listed.items.size == graph.nodes.size and every variable: NodeId {
+    order.has(variable) == (is_listed.get(variable) == true)
+      and order.has(variable)
+        == (more.has(variable) or any at, node in graph.nodes {
+          at < end and node.shape is :quantified(_, bound, _, _) and bound.has(variable)
+        })
+  }
+}
+
 // Whether each variable's list has its binders before `end`, and that one too if it's in `more`.
 spec fn lists_binders(
   graph: Graph,
