@@ -28,6 +28,7 @@ pub spec fn is_identifier(symbol: [u8]) -> Bool {
     and every byte in symbol { byte is 'a'..='z' | 'A'..='Z' | '0'..='9' | '_' }
 }
 
+// No proof calls this. It's a rule of `for_name` that takes two calls to state.
 pub proof fn names_never_collide(name: Str, number: Size, other_name: Str, other_number: Size) {
   require number != other_number
 

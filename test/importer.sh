@@ -18,7 +18,7 @@ example() {
 stet new "$project/user" tool empty
 cd "$project/user"
 stet add "$package" local/smtlib
-for number in 1 2 3 4; do
+for number in 1 2 3 4 5; do
   example stet $number > src/main.stet
   stet prove
   stet run src/main.stet > "$project/printed"
