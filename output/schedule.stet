@@ -63,6 +63,7 @@ pub fn steps(graph: Graph, layout: Layout, commands: [Command]) -> List<Step> {
 
   var schedule = Schedule { graph, layout }, start = 0
   while start < commands.size {
+    // The commands so far have all been run, in order.
     invariant 0 <= start <= commands.size and commands_in(schedule.steps) == commands[..start]
 
     // A request is never parted from its check.

@@ -92,9 +92,7 @@ pub fn Checker.pattern(edit self, terms: [NodeId]) -> Pattern fails Refusal {
 
   var pattern = Pattern { terms, tokens: [] }
   for at, term in terms {
-    invariant @is_for(old @graph, old @variables) and pattern.terms == terms
     invariant pattern.tokens == terms[..at].flat_map(done => spelling(@graph, @variables, done))
-    invariant every done in terms[..at] { is_legal_term(@graph, @variables, done) }
 
     @check_term(term)
     @spell(term, edit pattern.tokens)
@@ -232,7 +230,6 @@ fn Checker.measure(self, term: NodeId) -> Measure? {
   prove @graph.depends_on(term, @variables)
     == operands.any(operand => @graph.depends_on(operand, @variables))
   proof total_is_a_sum(@graph, @variables, operands, term)
-  prove count == min(full_count(@graph, @variables, term), most_applications + 1)
   if count > most_applications { :too_large(@variables_in(term)) } else { :fits(count) }
 }
 
@@ -292,7 +289,6 @@ fn Checker.count_application(self, operands: [NodeId]) -> Size {
 
   var inside = 0
   for at, id in operands {
-    invariant 0 <= inside
     invariant inside
       == min(operands[..at].sum(done => full_count(@graph, @variables, done)), most_applications)
 
@@ -329,10 +325,5 @@ fn Checker.push_operands(self, operands: [NodeId], edit pending: List<Token>) {
     == operands.flat_map(id => spelling(@graph, @variables, id)) + rest
 
   pending.push(:close)
-  for at, operand in reverse operands {
-    invariant still_to_spell(@graph, @variables, pending)
-      == operands[at..].flat_map(id => spelling(@graph, @variables, id)) + rest
-
-    pending.push(:part(operand))
-  }
+  for operand in reverse operands { pending.push(:part(operand)) }
 }

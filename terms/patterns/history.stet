@@ -45,6 +45,8 @@ pub fn History.find_cutoffs(self, graph: ProofOnly<Graph>, variables: [NodeId]) 
 
   accepted = @accepted.count_before(variables)
   refused = @refused.count_before(variables)
+
+  // In each list, a term comes after the variables that it mentions.
   proof first_terms_lack_variables(@accepted, graph, variables, accepted)
   proof first_terms_lack_variables(@refused, graph, variables, refused)
   Cutoffs { accepted, refused }
